@@ -1,6 +1,7 @@
 // One version of one node's prices, which can be read from the cheapest entry on, a page at a time.
 
 pub type Cents = Int where it >= 0
+pub type Total = i128 where it >= 0  // This is wide enough for any sum of prices.
 pub type Destination = Text where it.size > 0
 pub type Prices = Map<Destination, Cents>
 
@@ -23,11 +24,11 @@ pub spec fn Span.covers(self, price: Cents, name: Str) -> Bool {
 }
 
 // Asks for the next `count` entries after a mark, but for none that costs more than the ceiling.
-pub data PageQuery { from: Mark, count: Size, ceiling: i128? = none }
+pub data PageQuery { from: Mark, count: Size, ceiling: Total? = none }
 
 pub data Page { entries: List<Entry>, span: Span }
 
-pub fn is_within(price: Cents, ceiling: i128?) -> Bool {
+pub fn is_within(price: Cents, ceiling: Total?) -> Bool {
   if ceiling is some(most) { price <= most } else { true }
 }
 

@@ -18,6 +18,12 @@ pub spec fn View.is_true_of(self, prices: Prices) -> Bool {
     })
 }
 
+pub fn View.new() -> View {
+  claim result.is_silent() and every prices: Prices { result.is_true_of(prices) }
+
+  View {}
+}
+
 pub fn View.is_silent(self) -> Bool { @version is none }
 
 pub fn View.quote(self, destination: Destination) -> Quote {

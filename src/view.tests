@@ -15,7 +15,7 @@ fn last_page(version: Version) -> Reply {
 }
 
 fn after(replies: [Reply]) -> View {
-  var view = View {}
+  var view = View()
   for heard in replies { view.learn(heard) }
   view
 }

@@ -8,6 +8,16 @@ pub data Trip { destination: Destination, least: Total, is_priced: Bool }
 // Every destination that no node has mentioned comes after this total and name.
 pub data Horizon { total: Total, name: Text }
 
+pub fn Trip.precedes(self, other: Trip) -> Bool {
+  @least < other.least or (@least == other.least and @destination < other.destination)
+}
+
+// Whether the trip comes before every destination that no node has mentioned.
+pub fn Trip.beats_unseen(self, unseen: Horizon?) -> Bool {
+  limit = unseen else return true
+  @least < limit.total or (@least == limit.total and @destination <= limit.name)
+}
+
 pub spec fn are_true_of(views: [View], lists: [Prices]) -> Bool {
   views.size == lists.size and every i in 0..views.size { views[i].is_true_of(lists[i]) }
 }

@@ -1,4 +1,5 @@
 // Helpers that the tests share.
+import ./bounds { Trip }
 import ./messages { Question, Request, RequestId }
 import ./node { Node }
 import ./price_list { Cents, Destination, Mark, PageQuery, Prices }
@@ -23,4 +24,40 @@ pub fn view_of(take prices: Prices, count: Size) -> View {
   var view = View()
   view.learn(Node(prices).answer(Request { id, version: none, question }))
   view
+}
+
+// Up to three nodes and six destinations, with so few prices that ties are common.
+pub type SmallPrice = Int where -1 <= it <= 4  // With -1, the destination isn't listed.
+pub type SmallWorld = List<[SmallPrice; 6]> where 1 <= it.size <= 3
+
+pub fn small_lists(world: SmallWorld) -> List<Prices> {
+  world.map(row => {
+    var prices = Prices()
+    for index, price in row {
+      if price >= 0 { prices["d{index}"] = price }
+    }
+
+    prices
+  })
+}
+
+// The slow and obvious answer: add up the complete lists, and sort.
+pub fn plain_ranking(lists: [Prices], top: Size) -> List<(i128, Text)> {
+  var ranked = List<(i128, Text)>()
+  for destination, _ in lists[0] {
+    if not lists.all(prices => prices.has(destination)) { continue }
+    var total: i128 = 0
+    for prices in lists { total += prices[destination] }
+    ranked.push((total, destination))
+  }
+
+  ranked.sort()
+  ranked.truncate(top)
+  ranked
+}
+
+pub fn totals(trips: [Trip]) -> List<(i128, Text)> {
+  var pairs = List<(i128, Text)>()
+  for trip in trips { pairs.push((trip.least, trip.destination)) }
+  pairs
 }

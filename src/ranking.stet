@@ -1,0 +1,125 @@
+// Ranks the trips, and decides how much of the ranking is certain.
+import ./bounds { Horizon, Trip, are_true_of, estimate, full_total, horizon, is_offered, is_unseen }
+import ./price_list { Destination, Prices }
+import ./view { View }
+
+// The trips that have been mentioned and not ruled out, from the lowest bound up.
+pub data Standings { trips: List<Trip>, horizon: Horizon? }
+
+// `settled` has the leading places that nothing unheard can change, and `provisional` a best guess
+// at the rest. The ranking is certain if there's no rest to guess at.
+pub data Ranking { settled: List<Trip>, provisional: List<Trip>, is_certain: Bool }
+
+fn mentioned(views: [View]) -> Set<Destination> {
+  claim every destination: Destination { result.has(destination) or is_unseen(views, destination) }
+
+  var destinations = Set<Destination>()
+  for view in views {
+    for destination, _ in view.quotes { destinations.add(destination) }
+  }
+
+  destinations
+}
+
+pub fn standings(views: [View]) -> Standings {
+  claim result.horizon == horizon(views)
+  claim every trip in result.trips { estimate(views, trip.destination) == trip }
+  claim every destination: Destination {
+    if not is_unseen(views, destination) and estimate(views, destination) is some(trip) {
+      result.trips.has(trip)
+    }
+  }
+
+  claim every i in 0..result.trips.size, j in i + 1..result.trips.size {
+    result.trips[i].precedes(result.trips[j])
+  }
+
+  destinations = mentioned(views)
+  var trips = List<Trip>()
+  for destination in destinations {
+    invariant every trip in trips { not _rest.has(trip.destination) }
+    invariant every i in 0..trips.size, j in i + 1..trips.size {
+      trips[i].destination != trips[j].destination
+    }
+
+    if estimate(views, destination) is some(trip) { trips.push(trip) }
+  }
+
+  trips.sort_with((a, b) => a.precedes(b))
+  Standings { trips, horizon: horizon(views) }
+}
+
+// Whether `a` is the better buy by the complete lists.
+pub spec fn is_cheaper(lists: [Prices], a: Destination, b: Destination) -> Bool {
+  full_total(lists, a) < full_total(lists, b)
+    or (full_total(lists, a) == full_total(lists, b) and a < b)
+}
+
+// These trips lead the ranking that adding up the complete lists gives, with the same totals.
+pub spec fn lead_the_ranking(trips: [Trip], lists: [Prices]) -> Bool {
+  (every trip in trips {
+    trip.is_priced
+      and is_offered(lists, trip.destination)
+      and trip.least == full_total(lists, trip.destination)
+  })
+    and (every i in 0..trips.size, j in i + 1..trips.size {
+      is_cheaper(lists, trips[i].destination, trips[j].destination)
+    })
+    and (every other: Destination {
+      if is_left_out(trips, lists, other) {
+        every trip in trips { is_cheaper(lists, trip.destination, other) }
+      }
+    })
+}
+
+pub spec fn is_left_out(trips: [Trip], lists: [Prices], destination: Destination) -> Bool {
+  is_offered(lists, destination) and every trip in trips { trip.destination != destination }
+}
+
+pub fn rank(views: [View], top: Size) -> Ranking {
+  claim result.settled.size + result.provisional.size <= top
+  claim every lists: List<Prices> {
+    if are_true_of(views, lists) { lead_the_ranking(result.settled, lists) }
+  }
+
+  // A certain ranking has no guesses, and is only short if there are no more trips.
+  claim if result.is_certain { result.provisional.is_empty() }
+  claim every lists: List<Prices>, destination: Destination {
+    if are_true_of(views, lists) and result.is_certain and result.settled.size < top {
+      not is_left_out(result.settled, lists, destination)
+    }
+  }
+
+  // While a node is silent, no place is settled and no total is taken as known.
+  claim if views.any(view => view.is_silent()) {
+    result.settled.is_empty() and every trip in result.provisional { not trip.is_priced }
+  }
+
+  Standings { trips, horizon: unseen } = standings(views)
+  var places = 0
+  while places < min(top, trips.size)
+      and trips[places].is_priced
+      and trips[places].beats_unseen(unseen) {
+    places += 1
+  }
+
+  is_certain = places == top or (places == trips.size and unseen is none)
+  Ranking {
+    settled: trips[..places],
+    provisional: best_guess(trips[places..], top - places),
+    is_certain,
+  }
+}
+
+// A bound can be far below the real total, so it never puts a trip ahead of one that's priced.
+fn best_guess(trips: [Trip], count: Size) -> List<Trip> {
+  claim result.size == min(count, trips.size)
+  claim every trip in result { trips.has(trip) }
+  claim every i in 0..result.size, j in i + 1..result.size {
+    result[i].is_priced or not result[j].is_priced
+  }
+
+  var guess = trips.sorted_by(trip => not trip.is_priced)
+  guess.truncate(count)
+  guess
+}

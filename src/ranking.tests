@@ -1,0 +1,54 @@
+import ./samples { list_of, plain_ranking, small_lists, SmallWorld, totals, view_of }
+
+fn flights(count: Size) -> View {
+  view_of(list_of("Baku 100, Oslo 110, Lima 150, Rome 300"), count)
+}
+
+fn hotels(count: Size) -> View {
+  view_of(list_of("Baku 10, Lima 20, Rome 30, Oslo 90"), count)
+}
+
+test "a ranking can be certain before the lists are read" {
+  ranking = rank([flights(1), hotels(1)], 1)
+  expect ranking.is_certain and totals(ranking.settled) == [(110, "Baku")]
+}
+
+test "a place isn't settled while an unpriced trip might take it" {
+  ranking = rank([flights(3), hotels(2)], 3)
+  expect not ranking.is_certain and totals(ranking.settled) == [(110, "Baku")]
+
+  // Oslo's bound is lower than Lima's total, but only Lima's is known.
+  expect totals(ranking.provisional) == [(170, "Lima"), (140, "Oslo")]
+}
+
+test "a run of equal prices needn't be read to its end" {
+  flat = view_of(list_of("a 5, b 5, c 5, d 5"), 2)
+  expect rank([flat, flat], 2).is_certain
+  expect not rank([flat, flat], 3).is_certain
+}
+
+test "a short ranking is certain once a list has ended" {
+  ranking = rank([view_of(list_of("Baku 1"), 1), hotels(1)], 10)
+  expect ranking.is_certain and totals(ranking.settled) == [(11, "Baku")]
+}
+
+test "a silent node leaves every place open" {
+  ranking = rank([flights(4), View()], 2)
+  expect not ranking.is_certain and ranking.settled.is_empty()
+  expect ranking.provisional.map(trip => trip.is_priced) == [false, false]
+}
+
+type Few = Int where 0 <= it <= 6
+
+test "however far each list was read, what's settled is right" (
+  world: SmallWorld,
+  depths: [Few; 3],
+  top: Few,
+) {
+  lists = small_lists(world)
+  ranking = rank(List.filled_by(lists.size, node => view_of(lists[node], depths[node])), top)
+  expected = plain_ranking(lists, top)
+  expect totals(ranking.settled) == expected.first_items(ranking.settled.size)
+  if ranking.is_certain { expect totals(ranking.settled) == expected }
+  expect rank(lists.map(prices => view_of(prices, prices.size)), top).is_certain
+}

@@ -1,0 +1,61 @@
+// Decides what to ask each node next. A mistake here costs traffic or time, but can't make a wrong
+// ranking certain, since that's for the ranking module to decide.
+import ./bounds { Horizon, Trip }
+import ./messages { Lookup, Question }
+import ./price_list { PageQuery, Total }
+import ./ranking { standings }
+import ./view { View }
+
+pub type Top = Size where it >= 1
+
+// Returns a question for each node, which may be empty.
+pub fn plan(views: [View], top: Top) -> List<Question> {
+  known = standings(views)
+
+  // No trip can win unless it beats this one. There's none until enough trips are priced.
+  cutoff = known.trips.filter(trip => trip.is_priced).get(top - 1)
+  contenders = known.trips.filter(trip => not trip.is_priced and could_win(trip, cutoff))
+
+  // With no cutoff, pricing the contenders may give one, and that's cheaper than reading on
+  // blindly.
+  reads_on = if cutoff is some(last) {
+    not last.beats_unseen(known.horizon)
+  } else {
+    contenders.is_empty()
+  }
+
+  views.map(view => Question {
+    page: if reads_on and known.horizon is some(horizon) {
+      next_page(view, top, cutoff.map(last => share_of_gap(last, horizon, views.size)))
+    } else {
+      none
+    },
+    lookups: contenders.filter_map(trip => lookup(view, trip, cutoff)),
+  })
+}
+
+fn could_win(trip: Trip, cutoff: Trip?) -> Bool {
+  if cutoff is some(last) { trip.precedes(last) } else { true }
+}
+
+// Asks for a missing price, but only if it's low enough for the trip to beat the cutoff.
+fn lookup(view: View, trip: Trip, cutoff: Trip?) -> Lookup? {
+  :at_least(least) = view.quote(trip.destination) else return none
+  last = cutoff else return Lookup { destination: trip.destination }
+  most = if trip.destination < last.destination { last.least } else { last.least - 1 }
+  Lookup { destination: trip.destination, ceiling: least + (most - trip.least) }
+}
+
+// Unseen trips are ruled out once the thresholds add up to more than the cutoff. That happens if
+// every node sends what's within this amount of its threshold.
+fn share_of_gap(cutoff: Trip, horizon: Horizon, node_count: Size) -> Total {
+  (cutoff.least - horizon.total) / node_count
+}
+
+// An early cutoff is often far too high. So a page at most doubles what the node has sent, which
+// lets the cutoff fall before the rest is asked for.
+fn next_page(view: View, top: Top, share: Total?) -> PageQuery? {
+  from = try view.frontier
+  count = max(top, view.quotes.count((_, quote) => quote is :exactly(_)))
+  PageQuery { from, count, ceiling: share.map(amount => from.price + amount) }
+}

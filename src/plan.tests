@@ -1,0 +1,96 @@
+import ./messages { Request, RequestId }
+import ./node { Node }
+import ./price_list { Mark }
+import ./ranking { rank }
+import ./samples { SmallWorld, list_of, plain_ranking, small_lists, totals, view_of }
+
+test "each node is first asked for its best few" {
+  opening = Question { page: PageQuery { from: Mark {}, count: 3 } }
+  expect plan([View(), View()], 3) == [opening, opening]
+}
+
+test "with no cutoff, the trips that were mentioned are priced before more is read" {
+  flights = view_of(list_of("Baku 100, Oslo 110"), 1)
+  hotels = view_of(list_of("Oslo 10, Baku 50"), 1)
+  expect plan([flights, hotels], 1) == [
+    Question { lookups: [Lookup { destination: "Oslo" }] },
+    Question { lookups: [Lookup { destination: "Baku" }] },
+  ]
+}
+
+test "a cutoff puts a ceiling on all that's asked" {
+  flights = view_of(list_of("Lima 100, Oslo 110, Baku 120, Rome 130"), 2)
+  hotels = view_of(list_of("Baku 10, Oslo 40, Lima 45, Rome 50"), 2)
+
+  // Oslo costs 150, and the thresholds add up to 165, so only Baku and Lima can beat it.
+  expect plan([flights, hotels], 1) == [
+    Question { lookups: [Lookup { destination: "Baku", ceiling: 140 }] },
+    Question { lookups: [Lookup { destination: "Lima", ceiling: 50 }] },
+  ]
+}
+
+fn answered(take view: View, node: Node, take question: Question) -> View {
+  id = RequestId { search: 0, node: 0, number: 0 }
+  view.learn(node.answer(Request { id, version: view.version, question }))
+  view
+}
+
+test "the nodes share the gap between their thresholds and the cutoff" {
+  flights = list_of("Baku 100, Oslo 110, Lima 500")
+  hotels = list_of("Lima 10, Oslo 20, Baku 90")
+  ask_baku = Question { lookups: [Lookup { destination: "Baku" }] }
+  views: List<View> = [view_of(flights, 1), answered(view_of(hotels, 1), Node(hotels), ask_baku)]
+
+  // Baku costs 190, and the thresholds add up to 130.
+  expect plan(views, 1).map(question => question.page?.ceiling) == [140, 50]
+}
+
+// The least that a trip could cost, if this node's price for it were `price`.
+fn least_with(views: [View], node: Size, price: Int, destination: Str) -> i128 {
+  var total = i128(price)
+  for other, view in views {
+    if other == node { continue }
+    match view.quote(destination) {
+      :exactly(cents) | :at_least(cents) => total += cents
+      :unlisted => panic("a trip that's ruled out was asked about")
+    }
+  }
+
+  total
+}
+
+type FewPlaces = Int where 1 <= it <= 4
+
+test "following the plan ends in certainty, and asks for nothing that's too dear to win" (
+  world: SmallWorld,
+  top: FewPlaces,
+) {
+  lists = small_lists(world)
+  var views = lists.map(_ => View()), rounds = 0
+  while not rank(views, top).is_certain {
+    rounds += 1
+    expect rounds <= 12
+
+    questions = plan(views, top)
+    if standings(views).trips.filter(trip => trip.is_priced).get(top - 1) is some(last) {
+      for node, question in questions {
+        for asked in question.lookups {
+          ceiling = asked.ceiling else panic("a lookup has no ceiling")
+          dearest = least_with(views, node, Int(ceiling), asked.destination)
+          expect (dearest, asked.destination) < (last.least, last.destination)
+        }
+
+        if question.page is some(page) {
+          ceiling = page.ceiling else panic("a page has no ceiling")
+          expect least_with(views, node, Int(ceiling), "unseen") <= last.least
+        }
+      }
+    }
+
+    for node, question in questions {
+      views[node] = answered(views[node], Node(lists[node]), question)
+    }
+  }
+
+  expect totals(rank(views, top).settled) == plain_ranking(lists, top)
+}

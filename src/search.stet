@@ -1,0 +1,121 @@
+// The rules that the asker follows during one search. It uses no clock and no network: its driver
+// passes it each reply, calls `step` after that and at `wakes_at`, and sends what `step` returns.
+import ./bounds { are_true_of }
+import ./messages { Question, Reply, Request, RequestId, Version }
+import ./plan { Top, plan }
+import ./price_list { Prices }
+import ./ranking { Ranking, rank }
+import ./view { View }
+
+pub type Patience = Duration where it > 0s, "must be more than 0s"
+
+// `retry` is how long to wait for a reply before asking again.
+pub data Terms { top: Top, deadline: Duration, retry: Patience }
+
+pub data Outcome { ranking: Ranking, took: Duration }
+
+pub type Search {
+  pub readonly id: Size,
+  pub readonly terms: Terms,
+  pub readonly started: Duration,
+  pub readonly views: List<View>,
+  pub readonly outcome: Outcome? = none,
+  unanswered: Map<Size, Request> = Map(),  // There's at most one for each node.
+  requests_made: Size = 0,
+  round_started: Duration,
+  retry_at: Duration,
+}
+  claim if @outcome is some(outcome) { outcome.ranking == rank(@views, @terms.top) }
+
+// The prices that each node has ever published, by node and version. Only the proofs use this.
+pub type History = Map<(Size, Version), Prices>
+
+// Each view is true of one list: the version that it names.
+pub spec fn Search.is_true_of(self, history: History) -> Bool {
+  every node, view in @views {
+    if view.version is some(version) {
+      history.get((node, version)) is some(prices) and view.is_true_of(prices)
+    } else {
+      true
+    }
+  }
+}
+
+pub spec fn is_honest(reply: Reply, history: History) -> Bool {
+  history.get((reply.id.node, reply.version)) is some(prices) and reply.is_true_of(prices)
+}
+
+pub fn Search.new(id: Size, node_count: Size, terms: Terms, now: Duration) -> Search {
+  claim every history: History { result.is_true_of(history) }
+
+  views = List.filled(node_count, View())
+  Search { id, terms, started: now, views, round_started: now, retry_at: now }
+}
+
+pub fn Search.receive(edit self, reply: Reply) {
+  // This holds whichever replies arrive, in any order and however often.
+  claim every history: History {
+    if (old self).is_true_of(history) and is_honest(reply, history) { @is_true_of(history) }
+  }
+
+  // A reply to another search may hold prices that were replaced long ago.
+  claim if reply.id.search != @id or old @outcome is not none { identical(self, old self) }
+
+  if reply.id.search != @id or @outcome is not none { return }
+  @views[reply.id.node].learn(reply)
+  if @unanswered.get(reply.id.node)?.id == reply.id { _ = @unanswered.swap_remove(reply.id.node) }
+}
+
+pub fn Search.wakes_at(self) -> Duration {
+  claim result <= @started + @terms.deadline
+
+  min(@retry_at, @started + @terms.deadline)
+}
+
+// Ends the search if it's certain or out of time, and otherwise returns the requests to send now.
+pub fn Search.step(edit self, now: Duration) -> List<Request> {
+  claim identical(@views, old @views)
+  claim if now >= old @started + old @terms.deadline { @outcome is not none and result.is_empty() }
+
+  // It doesn't give up early.
+  claim if old @outcome is none and @outcome is some(outcome) {
+    outcome.ranking.is_certain or now >= @started + @terms.deadline
+  }
+
+  is_new_round = @unanswered.is_empty()
+  if @outcome is not none or not (is_new_round or now >= @wakes_at()) { return [] }
+
+  ranking = rank(@views, @terms.top)
+  if ranking.is_certain or now >= @started + @terms.deadline {
+    @outcome = Outcome { ranking, took: now - @started }
+    return []
+  }
+
+  for node, question in plan(@views, @terms.top) {
+    if @unanswered.has(node) { continue }
+
+    // While a node is overdue, the others price the trips that are known, for a better guess at the
+    // deadline. They don't read on, or they'd send their whole lists while it's silent.
+    asked = if is_new_round { question } else { Question { lookups: question.lookups } }
+    if asked == Question {} { continue }
+    id = RequestId { search: @id, node, number: @requests_made }
+    @unanswered[node] = Request { id, version: @views[node].version, question: asked }
+    @requests_made += 1
+  }
+
+  // The longer a round has been waiting, the less often it asks again.
+  if is_new_round { @round_started = now }
+  @retry_at = now + max(@terms.retry, (now - @round_started) / 4)
+  @unanswered.values()
+}
+
+// This joins the claims above to those of `rank`. Take each node's list at the version that the
+// search names, or any list at all for a silent node. The views are true of those lists.
+pub proof fn reads_one_version_of_each(search: Search, history: History, lists: [Prices]) {
+  require search.is_true_of(history), lists.size == search.views.size
+  require every node, view in search.views {
+    if view.version is some(version) { history.get((node, version)) == lists[node] } else { true }
+  }
+
+  claim are_true_of(search.views, lists)
+}

@@ -24,6 +24,9 @@ pub type Quotes = Map<Destination, Quote>
 // `quotes` has every entry in `span`, and an answer to each lookup.
 pub data Reply { id: RequestId, version: Version, quotes: Quotes, span: Span? = none }
 
+// How many of the list's entries the reply carries. A bound or an `unlisted` isn't one.
+pub fn Reply.entry_count(self) -> Size { @quotes.count((_, quote) => quote is :exactly(_)) }
+
 pub spec fn Quote.is_true_of(self, listed: Cents?) -> Bool {
   match self {
     :exactly(price) => listed == price

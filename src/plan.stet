@@ -16,22 +16,19 @@ pub fn plan(views: [View], top: Top) -> List<Question> {
   cutoff = known.trips.filter(trip => trip.is_priced).get(top - 1)
   contenders = known.trips.filter(trip => not trip.is_priced and could_win(trip, cutoff))
 
-  // With no cutoff, pricing the contenders may give one, and that's cheaper than reading on
-  // blindly.
-  reads_on = if cutoff is some(last) {
-    not last.beats_unseen(known.horizon)
-  } else {
-    contenders.is_empty()
+  // Pricing the contenders may lower the cutoff, so that comes before reading further.
+  if not contenders.is_empty() {
+    return views.map(view => Question {
+      lookups: contenders.filter_map(trip => lookup(view, trip, cutoff)),
+    })
   }
 
-  views.map(view => Question {
-    page: if reads_on and known.horizon is some(horizon) {
-      next_page(view, top, cutoff.map(last => share_of_gap(last, horizon, views.size)))
-    } else {
-      none
-    },
-    lookups: contenders.filter_map(trip => lookup(view, trip, cutoff)),
-  })
+  if known.horizon is some(horizon) and not (cutoff is some(last) and last.beats_unseen(horizon)) {
+    share = cutoff.map(last => share_of_gap(last, horizon, views.size))
+    return views.map(view => Question { page: next_page(view, top, share) })
+  }
+
+  views.map(_ => Question {})
 }
 
 fn could_win(trip: Trip, cutoff: Trip?) -> Bool {

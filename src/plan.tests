@@ -9,7 +9,7 @@ test "each node is first asked for its best few" {
   expect plan([View(), View()], 3) == [opening, opening]
 }
 
-test "with no cutoff, the trips that were mentioned are priced before more is read" {
+test "the trips that were mentioned are priced before more is read" {
   flights = view_of(list_of("Baku 100, Oslo 110"), 1)
   hotels = view_of(list_of("Oslo 10, Baku 50"), 1)
   expect plan([flights, hotels], 1) == [
@@ -38,8 +38,14 @@ fn answered(take view: View, node: Node, take question: Question) -> View {
 test "the nodes share the gap between their thresholds and the cutoff" {
   flights = list_of("Baku 100, Oslo 110, Lima 500")
   hotels = list_of("Lima 10, Oslo 20, Baku 90")
-  ask_baku = Question { lookups: [Lookup { destination: "Baku" }] }
-  views: List<View> = [view_of(flights, 1), answered(view_of(hotels, 1), Node(hotels), ask_baku)]
+  views: List<View> = [
+    answered(view_of(flights, 1), Node(flights), Question {
+      lookups: [Lookup { destination: "Lima" }],
+    }),
+    answered(view_of(hotels, 1), Node(hotels), Question {
+      lookups: [Lookup { destination: "Baku" }],
+    }),
+  ]
 
   // Baku costs 190, and the thresholds add up to 130.
   expect plan(views, 1).map(question => question.page?.ceiling) == [140, 50]

@@ -1,0 +1,102 @@
+// Runs the nodes and the searches against each other, over a simulated network and clock.
+import ./messages { Reply, Request, Version }
+import ./network { Conditions, Network }
+import ./node { Node }
+import ./price_list { Prices }
+import ./search { Outcome, Search, Terms }
+
+// A silent source's node never answers.
+pub data Source { name: Text, prices: Prices, is_silent: Bool = false }
+
+// There's a search for each of `starts`, and they may overlap.
+pub data Setup { starts: List<Duration>, terms: Terms, conditions: Conditions }
+
+// What was sent for one search, including what was lost, sent again or came too late.
+pub data Traffic { entries: Size = 0, lookups: Size = 0, messages: Size = 0 }
+
+// `listed` is how many entries the lists had when the search started.
+pub data Run { search: Search, traffic: Traffic = Traffic {}, listed: Size = 0 }
+
+type Event = start(Size) | wake(Size) | request(Request) | reply(Reply)
+
+// Events at the same time happen in the order in which they were scheduled.
+type Scheduled { at: Duration, order: Size, event: Event }
+
+fn is_earlier(a: Scheduled, b: Scheduled) -> Bool { (a.at, a.order) < (b.at, b.order) }
+
+type Host { node: Node, is_silent: Bool }
+
+type World {
+  hosts: List<Host>,
+  runs: List<Run>,
+  network: Network,
+  now: Duration = 0s,
+  queue: Heap<Scheduled> = Heap(),
+  scheduled: Size = 0,
+}
+
+// Returns a run for each start, in the same order. Every search in them has ended.
+pub fn simulate_searches(take sources: List<Source>, setup: Setup) -> List<Run> {
+  var world = World { hosts: [], runs: [], network: Network(setup.conditions) }
+  for source in take sources {
+    world.hosts.push(Host { is_silent: source.is_silent, node: Node(take source.prices) })
+  }
+
+  for id, start in setup.starts {
+    world.runs.push(Run { search: Search(id, world.hosts.size, setup.terms, start) })
+    world.schedule(start, :start(id))
+  }
+
+  while world.queue.pop(is_earlier) is some(next) {
+    world.now = next.at
+    world.handle(next.event)
+  }
+
+  world.runs
+}
+
+fn World.handle(edit self, event: Event) {
+  match event {
+    :start(id) => {
+      @runs[id].listed = @hosts.sum(host => host.node.current.list.prices.size)
+      @step(id)
+    }
+    :wake(id) => @step(id)
+    :request(request) => @serve(request)
+    :reply(reply) => {
+      @runs[reply.id.search].search.receive(reply)
+      @step(reply.id.search)
+    }
+  }
+}
+
+fn World.step(edit self, id: Size) {
+  alarm = @runs[id].search.wakes_at()
+  requests = @runs[id].search.step(@now)
+  for request in take requests {
+    @runs[id].traffic.lookups += request.question.lookups.size
+    @send(id, :request(request))
+  }
+
+  // An earlier alarm may still be queued, but a search ignores one that comes too soon.
+  next_alarm = @runs[id].search.wakes_at()
+  if next_alarm != alarm { @schedule(next_alarm, :wake(id)) }
+}
+
+fn World.serve(edit self, request: Request) {
+  host = @hosts[request.id.node]
+  if host.is_silent { return }
+  reply = host.node.answer(request)
+  @runs[request.id.search].traffic.entries += reply.entry_count()
+  @send(request.id.search, :reply(reply))
+}
+
+fn World.send(edit self, search: Size, message: Event) {
+  @runs[search].traffic.messages += 1
+  for delay in @network.delays() { @schedule(@now + delay, message) }
+}
+
+fn World.schedule(edit self, at: Duration, take event: Event) {
+  @queue.push(Scheduled { at, order: @scheduled, event }, is_earlier)
+  @scheduled += 1
+}

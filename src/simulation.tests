@@ -1,0 +1,110 @@
+import random
+import ./network { Percent }
+import ./samples { SmallWorld, list_of, plain_ranking, small_lists, totals }
+
+fn sources(lists: [Prices]) -> List<Source> { lists.map(prices => Source { name: "n", prices }) }
+
+fn setup(top: Int, conditions: Conditions = Conditions {}, deadline: Duration = 1h) -> Setup {
+  Setup { starts: [0s], terms: Terms { top, deadline, retry: 50ms }, conditions }
+}
+
+fn Run.ended(self) -> Outcome { @search.outcome else panic("the search didn't end") }
+
+fn expect_exact(run: Run, lists: [Prices]) {
+  expect run.ended().ranking.is_certain
+  expect totals(run.ended().ranking.settled) == plain_ranking(lists, run.search.terms.top)
+}
+
+test "the traffic of a small search can be counted by hand" {
+  lists: List<Prices> = [
+    list_of("Baku 100, Oslo 110, Rome 900"),
+    list_of("Oslo 10, Baku 50, Rome 900"),
+  ]
+
+  // Each node sends its cheapest, and is then asked about the other's.
+  run = simulate_searches(sources(lists), setup(1))[0]
+  expect_exact(run, lists)
+  expect run.traffic == Traffic { entries: 4, lookups: 2, messages: 8 }
+  expect run.listed == 6 and run.ended().took == 40ms
+}
+
+type FewPlaces = Int where 1 <= it <= 7
+type Millis = Int where 0 <= it <= 600
+type Survivable = Int where 0 <= it <= 30
+
+test "given time, a search is certain despite late, repeated and lost messages" (
+  world: SmallWorld,
+  top: FewPlaces,
+  loss: Survivable,
+  repeat: Percent,
+  delay: Millis,
+  seed: Int,
+) {
+  lists = small_lists(world)
+  conditions = Conditions { loss, repeat, min_delay: 0s, max_delay: delay * 1ms, seed }
+  expect_exact(simulate_searches(sources(lists), setup(top, conditions))[0], lists)
+}
+
+test "whatever the network does, a search ends on time, and shows no wrong total" (
+  world: SmallWorld,
+  top: FewPlaces,
+  loss: Percent,
+  deadline: Millis,
+  seed: Int,
+) {
+  lists = small_lists(world)
+  conditions = Conditions { loss, repeat: 30, min_delay: 0s, max_delay: 90ms, seed }
+  outcome = simulate_searches(sources(lists), setup(top, conditions, deadline * 1ms))[0].ended()
+  expect outcome.took <= deadline * 1ms
+
+  everything = plain_ranking(lists, 6)
+  expect totals(outcome.ranking.settled) == everything.first_items(outcome.ranking.settled.size)
+  for trip in outcome.ranking.provisional {
+    if trip.is_priced { expect everything.has((trip.least, trip.destination)) }
+  }
+}
+
+fn long_lists(price: fn(Int, Int) -> Int) -> List<Prices> {
+  List.filled_by(3, node => {
+    var prices = Prices()
+    for place in 0..5000 { prices["d{place}"] = price(node, place) }
+    prices
+  })
+}
+
+// Returns how many of the 15,000 entries traveled for a certain top ten.
+fn entries_for(lists: [Prices]) -> Int {
+  run = simulate_searches(sources(lists), setup(10))[0]
+  expect_exact(run, lists)
+  run.traffic.entries
+}
+
+test "only a small part of long lists travels" {
+  var rng = random.new(1)
+  expect entries_for(long_lists((_, place) => place)) == 30
+  expect entries_for(long_lists((_, _) => 500)) == 30
+  expect entries_for(long_lists((_, place) => place * 10 + rng.below(2000))) < 500
+}
+
+// With unrelated prices, the thresholds only add up to the tenth total once each list has been read
+// to about a third of it. A page doubles what was sent, so the search may go up to twice as far.
+test "unrelated lists are read little further than they have to be" {
+  var rng = random.new(each(1..=4))
+  lists = long_lists((_, _) => rng.below(100_000))
+  (tenth, _) = plain_ranking(lists, 10)[9]
+  needed = lists.sum(prices => prices.count((_, price) => price <= tenth / 3))
+  expect entries_for(lists) < needed * 2
+}
+
+test "a search is exact when the cheapest flights have the dearest hotels" {
+  _ = entries_for(long_lists((node, place) => if node == 0 { place * 2 } else { 5000 - place }))
+}
+
+test "a silent node doesn't make the others send their whole lists" {
+  var rng = random.new(1)
+  var nodes = sources(long_lists((_, _) => rng.below(100_000)))
+  nodes[1].is_silent = true
+  run = simulate_searches(nodes, setup(10))[0]
+  expect run.ended().took == 1h and not run.ended().ranking.is_certain
+  expect run.traffic.entries <= 40 and run.traffic.messages < 100
+}

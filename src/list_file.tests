@@ -1,0 +1,30 @@
+import ./samples { list_of }
+
+test "prices are read to the cent" {
+  expect parse("destination,price\nBaku,89\nOslo,0.1\nRome,0\n")
+    == list_of("Baku 8900, Oslo 10, Rome 0")
+  expect parse("destination,price\n").is_empty()
+}
+
+test "a spreadsheet's headings, spaces and quotes are understood" {
+  expect parse("Price, Destination\r\n 1.50 ,\"Paris, TX \"\r\n").get("Paris, TX") == 150
+}
+
+fn mistake_in(rows: Str) -> BadRow? {
+  _ = parse("destination,price\nBaku,1\n{rows}\n") catch BadRow(bad) { return bad }
+  none
+}
+
+test "a mistake is refused, with its line" {
+  expect mistake_in(" ,2") == BadRow { line: 3, mistake: :no_destination }
+  expect mistake_in("Oslo,2\nBaku,2") == BadRow { line: 4, mistake: :repeated }
+  expect mistake_in("Oslo,-0.01")?.mistake == :negative_price
+  expect mistake_in("Oslo,{each("", "free", "1.005", "92233720368547758.08")}")?.mistake
+    == :bad_price
+  expect parse(each("", "Baku,1\n")) fails BadRow { line: 1, mistake: :bad_header }
+}
+
+test "any price reads back as it was written" (price: Cents) {
+  expect parse("destination,price\nBaku,{price / 100}.{(price % 100).zero_pad(2)}").get("Baku")
+    == price
+}

@@ -6,7 +6,7 @@ import ./price_list { PageQuery, Total }
 import ./ranking { standings }
 import ./view { View }
 
-pub type Top = Size where it >= 1
+pub type Top = Int where it >= 1
 
 // Returns a question for each node, which may be empty.
 pub fn plan(views: [View], top: Top) -> List<Question> {

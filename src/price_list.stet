@@ -4,6 +4,7 @@ pub type Cents = Int where it >= 0
 pub type Total = i128 where it >= 0  // This is wide enough for any sum of prices.
 pub type Destination = Text where it.size > 0
 pub type Prices = Map<Destination, Cents>
+pub type Count = Int where it >= 0
 
 pub data Entry { price: Cents, destination: Destination }
 
@@ -24,7 +25,7 @@ pub spec fn Span.covers(self, price: Cents, name: Str) -> Bool {
 }
 
 // Asks for the next `count` entries after a mark, but for none that costs more than the ceiling.
-pub data PageQuery { from: Mark, count: Size, ceiling: Total? = none }
+pub data PageQuery { from: Mark, count: Count, ceiling: Total? = none }
 
 pub data Page { entries: List<Entry>, span: Span }
 

@@ -1,6 +1,6 @@
 // Ranks the trips, and decides how much of the ranking is certain.
 import ./bounds { Horizon, Trip, are_true_of, estimate, full_total, horizon, is_offered, is_unseen }
-import ./price_list { Destination, Prices }
+import ./price_list { Count, Destination, Prices }
 import ./view { View }
 
 // The trips that have been mentioned and not ruled out, from the lowest bound up.
@@ -76,7 +76,7 @@ pub spec fn is_left_out(trips: [Trip], lists: [Prices], destination: Destination
   is_offered(lists, destination) and every trip in trips { trip.destination != destination }
 }
 
-pub fn rank(views: [View], top: Size) -> Ranking {
+pub fn rank(views: [View], top: Count) -> Ranking {
   claim result.settled.size + result.provisional.size <= top
   claim every lists: List<Prices> {
     if are_true_of(views, lists) { lead_the_ranking(result.settled, lists) }
@@ -112,7 +112,7 @@ pub fn rank(views: [View], top: Size) -> Ranking {
 }
 
 // A bound can be far below the real total, so it never puts a trip ahead of one that's priced.
-fn best_guess(trips: [Trip], count: Size) -> List<Trip> {
+fn best_guess(trips: [Trip], count: Count) -> List<Trip> {
   claim result.size == min(count, trips.size)
   claim every trip in result { trips.has(trip) }
   claim every i in 0..result.size, j in i + 1..result.size {

@@ -6,7 +6,7 @@ import ./price_list { Prices }
 import ./search { Outcome, Search, Terms }
 
 // A silent source's node never answers.
-pub data Source { name: Text, prices: Prices, is_silent: Bool = false }
+pub data Source { prices: Prices, is_silent: Bool = false }
 
 // There's a search for each of `starts`, and they may overlap.
 pub data Setup { starts: List<Duration>, terms: Terms, conditions: Conditions }
@@ -16,6 +16,10 @@ pub data Traffic { entries: Size = 0, lookups: Size = 0, messages: Size = 0 }
 
 // `listed` is how many entries the lists had when the search started.
 pub data Run { search: Search, traffic: Traffic = Traffic {}, listed: Size = 0 }
+
+pub fn Run.outcome(self) -> Outcome {
+  @search.outcome else panic("a run lasts until its search ends")
+}
 
 type Event = start(Size) | wake(Size) | request(Request) | reply(Reply)
 

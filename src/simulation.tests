@@ -2,17 +2,15 @@ import random
 import ./network { Percent }
 import ./samples { SmallWorld, list_of, plain_ranking, small_lists, totals }
 
-fn sources(lists: [Prices]) -> List<Source> { lists.map(prices => Source { name: "n", prices }) }
+fn sources(lists: [Prices]) -> List<Source> { lists.map(prices => Source { prices }) }
 
 fn setup(top: Int, conditions: Conditions = Conditions {}, deadline: Duration = 1h) -> Setup {
   Setup { starts: [0s], terms: Terms { top, deadline, retry: 50ms }, conditions }
 }
 
-fn Run.ended(self) -> Outcome { @search.outcome else panic("the search didn't end") }
-
 fn expect_exact(run: Run, lists: [Prices]) {
-  expect run.ended().ranking.is_certain
-  expect totals(run.ended().ranking.settled) == plain_ranking(lists, run.search.terms.top)
+  expect run.outcome().ranking.is_certain
+  expect totals(run.outcome().ranking.settled) == plain_ranking(lists, run.search.terms.top)
 }
 
 test "the traffic of a small search can be counted by hand" {
@@ -25,7 +23,7 @@ test "the traffic of a small search can be counted by hand" {
   run = simulate_searches(sources(lists), setup(1))[0]
   expect_exact(run, lists)
   expect run.traffic == Traffic { entries: 4, lookups: 2, messages: 8 }
-  expect run.listed == 6 and run.ended().took == 40ms
+  expect run.listed == 6 and run.outcome().took == 40ms
 }
 
 type FewPlaces = Int where 1 <= it <= 7
@@ -54,7 +52,7 @@ test "whatever the network does, a search ends on time, and shows no wrong total
 ) {
   lists = small_lists(world)
   conditions = Conditions { loss, repeat: 30, min_delay: 0s, max_delay: 90ms, seed }
-  outcome = simulate_searches(sources(lists), setup(top, conditions, deadline * 1ms))[0].ended()
+  outcome = simulate_searches(sources(lists), setup(top, conditions, deadline * 1ms))[0].outcome()
   expect outcome.took <= deadline * 1ms
 
   everything = plain_ranking(lists, 6)
@@ -105,6 +103,6 @@ test "a silent node doesn't make the others send their whole lists" {
   var nodes = sources(long_lists((_, _) => rng.below(100_000)))
   nodes[1].is_silent = true
   run = simulate_searches(nodes, setup(10))[0]
-  expect run.ended().took == 1h and not run.ended().ranking.is_certain
+  expect run.outcome().took == 1h and not run.outcome().ranking.is_certain
   expect run.traffic.entries <= 40 and run.traffic.messages < 100
 }

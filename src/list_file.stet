@@ -1,6 +1,9 @@
-// Reads a node's price list from CSV.
+// Reads a node's price list from CSV. A row with a time in the optional column as_of changes the
+// list at that time, and takes the destination off it if the price is blank.
 import csv
+import time
 import unicode
+import ./feed { Change, Feed }
 import ./price_list { Cents, Destination, Prices }
 
 type Money = Decimal(2)
@@ -10,7 +13,8 @@ pub table Mistake | message: Str {
   no_destination  | "the destination is blank"
   bad_price       | "a price is an amount such as 89 or 89.50, with no fraction of a cent"
   negative_price  | "a price can't be negative"
-  repeated        | "this destination already has a price"
+  bad_time        | "as_of is a time such as 500ms or 2s"
+  repeated        | "this destination already has a price at that time"
 }
 
 pub data BadRow { line: Size, mistake: Mistake }
@@ -19,24 +23,39 @@ BadRow is Shown {
   fn text(self) -> Text { "line {@line}: {@mistake.message}" }
 }
 
-pub fn parse(text: Str) -> Prices {
-  var reader = csv.named_reader(text, ','), prices = Prices()
+type Rows { opening: Prices = Prices(), changes: Map<(Duration, Destination), Cents?> = Map() }
+
+pub fn parse(text: Str) -> Feed {
+  var reader = csv.named_reader(text, ','), rows = Rows {}
   reader.rename_columns(name => name.trim().lower_ascii())
   if not (reader.names.has("destination") and reader.names.has("price")) {
     fail BadRow { line: 1, mistake: :bad_header }
   }
 
   while reader.next() {
-    add_row(edit prices, reader) catch mistake { fail BadRow { line: reader.line, mistake } }
+    rows.add(reader) catch mistake { fail BadRow { line: reader.line, mistake } }
   }
 
-  prices
+  changes = rows.changes.map((key, price) => Change { at: key.0, destination: key.1, price })
+  Feed(take rows.opening, changes)
 }
 
-fn add_row(edit prices: Prices, row: csv.Reader) {
+fn Rows.add(edit self, row: csv.Reader) {
   destination = Destination.of(cell(row, "destination")) else fail Mistake.no_destination
-  if prices.has(destination) { fail Mistake.repeated }
-  prices[destination] = parse_price(cell(row, "price"))
+  price = cell(row, "price")
+  at = if row.get("as_of") is some(text) and not text.is_blank() {
+    parse_time(text.trim())
+  } else {
+    0s
+  }
+
+  if at == 0s {
+    if @opening.has(destination) { fail Mistake.repeated }
+    @opening[destination] = parse_price(price)
+  } else {
+    if @changes.has((at, destination)) { fail Mistake.repeated }
+    @changes[(at, destination)] = if price.is_empty() { none } else { parse_price(price) }
+  }
 }
 
 fn cell(row: csv.Reader, column: Str) -> Str {
@@ -46,4 +65,10 @@ fn cell(row: csv.Reader, column: Str) -> Str {
 fn parse_price(text: Str) -> Cents {
   amount = Money.read(text) else fail Mistake.bad_price
   Cents.of(amount.units) else fail Mistake.negative_price
+}
+
+fn parse_time(text: Str) -> Duration {
+  at = time.parse_duration(text) else fail Mistake.bad_time
+  if at < 0s { fail Mistake.bad_time }
+  at
 }

@@ -1,13 +1,13 @@
 import ./samples { list_of }
 
 test "prices are read to the cent" {
-  expect parse("destination,price\nBaku,89\nOslo,0.1\nRome,0\n")
+  expect parse("destination,price\nBaku,89\nOslo,0.1\nRome,0\n").prices
     == list_of("Baku 8900, Oslo 10, Rome 0")
-  expect parse("destination,price\n").is_empty()
+  expect parse("destination,price\n").prices.is_empty()
 }
 
 test "a spreadsheet's headings, spaces and quotes are understood" {
-  expect parse("Price, Destination\r\n 1.50 ,\"Paris, TX \"\r\n").get("Paris, TX") == 150
+  expect parse("Price, Destination\r\n 1.50 ,\"Paris, TX \"\r\n").prices.get("Paris, TX") == 150
 }
 
 fn mistake_in(rows: Str) -> BadRow? {
@@ -25,6 +25,26 @@ test "a mistake is refused, with its line" {
 }
 
 test "any price reads back as it was written" (price: Cents) {
-  expect parse("destination,price\nBaku,{price / 100}.{(price % 100).zero_pad(2)}").get("Baku")
+  expect parse("destination,price\nBaku,{price / 100}.{(price % 100).zero_pad(2)}").prices
+      .get("Baku")
     == price
+}
+
+test "a row with a time is a change" {
+  var feed = parse("destination,price,as_of\nBaku,2,1s\nBaku,1,\nOslo,3,0s\nOslo,,1000ms\n")
+  expect feed.prices == list_of("Baku 100, Oslo 300")
+  feed.advance(1s)
+  expect feed.prices == list_of("Baku 200")
+}
+
+test "a change needs a time, and one of its own" {
+  expect parse("destination,price,as_of\nBaku,1,{each("soon", "5", "-1s")}\n") fails BadRow {
+    line: 2,
+    mistake: :bad_time,
+  }
+
+  expect parse("destination,price,as_of\nBaku,1,1s\nBaku,,1000ms\n") fails BadRow {
+    line: 3,
+    mistake: :repeated,
+  }
 }

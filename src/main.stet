@@ -13,10 +13,12 @@ import ./simulation { Setup, Source, simulate_searches }
 type Files = List<cli.File> where it.size > 0
 
 // Finds the cheapest trips. Each LIST is one node's prices, as CSV with the columns destination and
-// price. Exits with 0 if every ranking is certain, and 1 if not.
+// price, and as_of for a price that changes. Exits with 0 if every ranking is certain, and 1 if
+// not.
 data Options {
   lists: Files,
   top: Top = 10,              // how many destinations to rank
+  at: List<Elapsed>,          // start a search at this time, in place of one at 0s
   deadline: Elapsed = 5s,     // how long a search may take, in simulated time
   retry: Patience = 150ms,    // how long to wait for a reply before asking again
   silent: List<Text>,         // a node that never answers, such as hotels for hotels.csv
@@ -35,7 +37,7 @@ type BadInput { message: Text }
 
 fn Options.setup(self) -> Setup {
   Setup {
-    starts: [0s],
+    starts: if @at.is_empty() { [0s] } else { @at },
     terms: Terms { top: @top, deadline: @deadline, retry: @retry },
     conditions: Conditions {
       loss: @loss,
@@ -73,8 +75,8 @@ fn read_sources(options: Options, names: [Text]) -> List<Source> {
 
     // Its prices would be added twice.
     if names[..node].has(names[node]) { fail BadInput { message: "{file} is given twice" } }
-    prices = list_file.parse(text) catch e { fail BadInput { message: "{file}: {e}" } }
-    sources.push(Source { prices, is_silent: options.silent.has(names[node]) })
+    feed = list_file.parse(text) catch e { fail BadInput { message: "{file}: {e}" } }
+    sources.push(Source { feed, is_silent: options.silent.has(names[node]) })
   }
 
   sources

@@ -94,3 +94,30 @@ test "bad input is refused" with scenarios {
 
 expect node_names(["a/cars.csv", "b/cars.csv", "b/hotels.csv", "boats"])
   == ["a/cars.csv", "b/cars.csv", "hotels", "boats"]
+
+test "a search keeps its prices when they change, and the next one gets the new ones"
+    with scenarios {
+  with_lists(() => {
+    // The first search has heard from the hotels, but not of Baku, when both prices change.
+    write_file(
+      "hotels.csv",
+      "destination,price,as_of\nOslo,10,\nBaku,15,\nOslo,5,25ms\nBaku,99,25ms\n",
+    )
+    expect trips("--top 1 --at 0s --at 1s") == CommandResult {
+      stdout: """
+        Search at 0s: certain, after 40ms
+            destination  flights  hotels   total
+        1.  Baku          100.00   15.00  115.00
+        Prices: flights as of 0s, hotels as of 0s
+        Traveled: 4 entries of 6 listed, and 2 lookups, in 8 messages
+
+        Search at 1s: certain, after 40ms
+            destination  flights  hotels   total
+        1.  Oslo          110.50    5.00  115.50
+        Prices: flights as of 0s, hotels as of 25ms
+        Traveled: 4 entries of 6 listed, and 2 lookups, in 8 messages
+
+        """,
+    }
+  })
+}

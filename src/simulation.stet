@@ -1,12 +1,12 @@
 // Runs the nodes and the searches against each other, over a simulated network and clock.
+import ./feed { Feed }
 import ./messages { Reply, Request, Version }
 import ./network { Conditions, Network }
 import ./node { Node }
-import ./price_list { Prices }
 import ./search { Outcome, Search, Terms }
 
 // A silent source's node never answers.
-pub data Source { prices: Prices, is_silent: Bool = false }
+pub data Source { feed: Feed, is_silent: Bool = false }
 
 // There's a search for each of `starts`, and they may overlap.
 pub data Setup { starts: List<Duration>, terms: Terms, conditions: Conditions }
@@ -28,7 +28,15 @@ type Scheduled { at: Duration, order: Size, event: Event }
 
 fn is_earlier(a: Scheduled, b: Scheduled) -> Bool { (a.at, a.order) < (b.at, b.order) }
 
-type Host { node: Node, is_silent: Bool }
+type Host { source: Source, node: Node }
+
+// A node takes up its new prices when it's next asked, so a version that nobody reads isn't sorted.
+fn Host.answer(edit self, request: Request, now: Duration) -> Reply {
+  edit feed = @source.feed
+  feed.advance(now)
+  if feed.version > @node.current.version { @node.publish(feed.version, feed.prices) }
+  @node.answer(request)
+}
 
 type World {
   hosts: List<Host>,
@@ -43,7 +51,7 @@ type World {
 pub fn simulate_searches(take sources: List<Source>, setup: Setup) -> List<Run> {
   var world = World { hosts: [], runs: [], network: Network(setup.conditions) }
   for source in take sources {
-    world.hosts.push(Host { is_silent: source.is_silent, node: Node(take source.prices) })
+    world.hosts.push(Host { node: Node(source.feed.prices), source })
   }
 
   for id, start in setup.starts {
@@ -62,7 +70,8 @@ pub fn simulate_searches(take sources: List<Source>, setup: Setup) -> List<Run> 
 fn World.handle(edit self, event: Event) {
   match event {
     :start(id) => {
-      @runs[id].listed = @hosts.sum(host => host.node.current.list.prices.size)
+      for edit host in @hosts { host.source.feed.advance(@now) }
+      @runs[id].listed = @hosts.sum(host => host.source.feed.prices.size)
       @step(id)
     }
     :wake(id) => @step(id)
@@ -88,9 +97,9 @@ fn World.step(edit self, id: Size) {
 }
 
 fn World.serve(edit self, request: Request) {
-  host = @hosts[request.id.node]
-  if host.is_silent { return }
-  reply = host.node.answer(request)
+  edit host = @hosts[request.id.node]
+  if host.source.is_silent { return }
+  reply = host.answer(request, @now)
   @runs[request.id.search].traffic.entries += reply.entry_count()
   @send(request.id.search, :reply(reply))
 }

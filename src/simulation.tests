@@ -1,8 +1,10 @@
 import random
+import ./feed { Change }
 import ./network { Percent }
 import ./samples { SmallWorld, list_of, plain_ranking, small_lists, totals }
+import ./price_list { Prices }
 
-fn sources(lists: [Prices]) -> List<Source> { lists.map(prices => Source { prices }) }
+fn sources(lists: [Prices]) -> List<Source> { lists.map(prices => Source { feed: Feed(prices) }) }
 
 fn setup(top: Int, conditions: Conditions = Conditions {}, deadline: Duration = 1h) -> Setup {
   Setup { starts: [0s], terms: Terms { top, deadline, retry: 50ms }, conditions }
@@ -105,4 +107,54 @@ test "a silent node doesn't make the others send their whole lists" {
   run = simulate_searches(nodes, setup(10))[0]
   expect run.outcome().took == 1h and not run.outcome().ranking.is_certain
   expect run.traffic.entries <= 40 and run.traffic.messages < 100
+}
+
+// Each node goes through these lists in turn, one for each period, and then keeps the last.
+fn changing_sources(worlds: [List<Prices>], period: Duration) -> List<Source> {
+  List.filled_by(worlds.size, node => {
+    var changes = List<Change>()
+    for turn in 1..worlds[node].size {
+      for place in 0..6 {
+        destination = "d{place}"
+        changes.push(Change {
+          at: period * turn,
+          destination,
+          price: worlds[node][turn].get(destination),
+        })
+      }
+    }
+
+    Source { feed: Feed(worlds[node][0], changes) }
+  })
+}
+
+type Period = Int where 1 <= it <= 200
+
+test "overlapping searches each add up one version of each list, while the prices change" (
+  histories: [SmallWorld; 3],
+  period: Period,
+  starts: [Millis; 3],
+  top: FewPlaces,
+  seed: Int,
+) {
+  worlds = histories.map(small_lists)
+  conditions = Conditions { loss: 20, repeat: 30, min_delay: 0s, max_delay: 120ms, seed }
+  overlapping = Setup { ..setup(top, conditions), starts: starts.map(start => start * 1ms) }
+  for run in simulate_searches(changing_sources(worlds, period * 1ms), overlapping) {
+    var lists = List<Prices>()
+    for node, view in run.search.views {
+      // If another list is enough to show that there are no trips, a node may not be waited for.
+      turn = if view.version is some(version) {
+        version / (period * 1ms)
+      } else {
+        worlds[node].size - 1
+      }
+
+      // No search uses prices that were replaced before it started.
+      expect turn >= min(run.search.started / (period * 1ms), worlds[node].size - 1)
+      lists.push(worlds[node][turn])
+    }
+
+    expect_exact(run, lists)
+  }
 }

@@ -76,6 +76,10 @@ pub spec fn is_left_out(trips: [Trip], lists: [Prices], destination: Destination
   is_offered(lists, destination) and every trip in trips { trip.destination != destination }
 }
 
+pub spec fn has_priced_first(trips: [Trip]) -> Bool {
+  every i in 0..trips.size, j in i + 1..trips.size { trips[i].is_priced or not trips[j].is_priced }
+}
+
 pub fn rank(views: [View], top: Count) -> Ranking {
   claim result.settled.size + result.provisional.size <= top
   claim every lists: List<Prices> {
@@ -89,6 +93,16 @@ pub fn rank(views: [View], top: Count) -> Ranking {
       not is_left_out(result.settled, lists, destination)
     }
   }
+
+  // A total is right even where its place is a guess, and an unknown one is never guessed ahead of
+  // it.
+  claim every lists: List<Prices> {
+    if are_true_of(views, lists) {
+      every trip in result.provisional { trip.is_true_of(lists) }
+    }
+  }
+
+  claim has_priced_first(result.provisional)
 
   // While a node is silent, no place is settled and no total is taken as known.
   claim if views.any(view => view.is_silent()) {
@@ -115,9 +129,7 @@ pub fn rank(views: [View], top: Count) -> Ranking {
 fn best_guess(trips: [Trip], count: Count) -> List<Trip> {
   claim result.size == min(count, trips.size)
   claim every trip in result { trips.has(trip) }
-  claim every i in 0..result.size, j in i + 1..result.size {
-    result[i].is_priced or not result[j].is_priced
-  }
+  claim has_priced_first(result)
 
   var guess = trips.sorted_by(trip => not trip.is_priced)
   guess.truncate(count)

@@ -15,5 +15,25 @@
 3. A silent node's price is shown as unknown. It never counts as zero, and never makes a trip look
    cheaper than one whose total is known.
 4. A late, repeated or lost reply can cost me time or certainty, but never gives me a wrong price.
-5. I get an answer by the deadline, and it's certain if the nodes could be reached in time.
-6. After each node's first few prices, only entries that could still change the winners are fetched.
+5. I get an answer by the deadline. It's certain if the nodes could be reached in time, and their
+   prices held still for long enough to be read.
+6. Once enough trips are priced to give a cutoff, no price is fetched that's too high to beat it.
+
+## Other rules
+- Names match exactly, apart from spaces at either end, so "Paris" and "paris" are two destinations.
+- A list is refused if it has a negative price, a fraction of a cent, or two prices for one
+  destination at one time. Columns that the program doesn't know are ignored.
+- A node is named after its file, without the folder or `.csv`, unless two would then share a name.
+- A node keeps its current version and the last one that it served before that. So a search can
+  finish on prices that changed after it started. If it hears of a newer version, it drops all that
+  it had from that node, and reads the new one. The output names the versions that were used.
+- If the lists that were heard show that there's no trip at all, that's certain even with a silent
+  node.
+- Guesses with unknown totals are ordered by the least that they could cost.
+- A request is sent again after `--retry`, or after a quarter of the time that its round has waited,
+  if that's longer. Requests are delayed, repeated and lost as replies are.
+- An entry counts as traveled each time that a node sends it with its price, even if it's lost or
+  late. Thresholds and the network's own copies don't count. Names that the asker sends are counted
+  separately, as lookups.
+- A node doesn't know what the asker has, so a page can include an entry that was already looked
+  up, or one whose trip another node's price has ruled out.

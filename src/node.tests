@@ -30,6 +30,20 @@ test "an entry that's both in the page and looked up is sent once, with its pric
     == Map.of_pairs([("Rome", Quote.exactly(300))])
 }
 
+test "only a price counts as an entry, and not a bound or an unlisted name" {
+  node = Node(Map.of_pairs([("Baku", 100), ("Oslo", 200), ("Rome", 300)]))
+  reply = node.answer(request(Question {
+    page: PageQuery { from: Mark {}, count: 1 },
+    lookups: [
+      Lookup { destination: "Oslo" },
+      Lookup { destination: "Rome", ceiling: 250 },
+      Lookup { destination: "Nuuk" },
+    ],
+  }))
+
+  expect reply.quotes.size == 4 and reply.entry_count() == 2
+}
+
 test "a search can go on with its version after one change, but not after two" {
   rome = Lookup { destination: "Rome" }
   var node = Node(only_rome(300))

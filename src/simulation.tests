@@ -28,6 +28,60 @@ test "the traffic of a small search can be counted by hand" {
   expect run.listed == 6 and run.outcome().took == 40ms
 }
 
+// One node is asked once for its two entries, and each message takes 10ms.
+fn ask_once(conditions: Conditions, deadline: Duration = 30ms) -> Run {
+  simulate_searches(sources([list_of("Baku 1, Oslo 2")]), setup(2, conditions, deadline))[0]
+}
+
+test "a reply's entries count even if it's lost" {
+  conditions = Conditions { loss: 50, seed: each(0..20) }
+  var twin = Network(conditions)
+  is_asked = not twin.delays().is_empty()
+  is_answered = is_asked and not twin.delays().is_empty()
+
+  run = ask_once(conditions)
+  expect run.outcome().ranking.is_certain == is_answered
+  if is_answered {
+    expect run.traffic == Traffic { entries: 2, messages: 2 }
+  } else if is_asked {
+    expect run.search.views[0].is_silent() and run.traffic == Traffic { entries: 2, messages: 2 }
+  } else {
+    expect run.traffic == Traffic { entries: 0, messages: 1 }
+  }
+}
+
+test "a reply's entries count even if it's sent or arrives after the deadline" {
+  run = ask_once(Conditions {}, each(5ms, 15ms))
+  expect run.search.views[0].is_silent() and run.traffic == Traffic { entries: 2, messages: 2 }
+}
+
+test "each reply that a node sends counts, and the network's own copies don't" {
+  // The request arrives twice, so the node answers twice, and four replies arrive.
+  expect ask_once(Conditions { repeat: 100 }).traffic == Traffic { entries: 4, messages: 3 }
+}
+
+test "a lookup counts each time that it's sent" {
+  lists: List<Prices> = [list_of("Baku 100, Oslo 110"), list_of("Oslo 10, Baku 50")]
+
+  // A round trip takes 60ms and a retry comes after 50ms, so everything is asked twice.
+  slow = Conditions { min_delay: 30ms, max_delay: 30ms }
+  expect simulate_searches(sources(lists), setup(1, slow))[0].traffic
+    == Traffic { entries: 8, lookups: 4, messages: 16 }
+}
+
+test "overlapping searches each count their own traffic" {
+  lists: List<Prices> = [list_of("Baku 100, Oslo 110"), list_of("Oslo 10, Baku 50")]
+  runs = simulate_searches(sources(lists), Setup { ..setup(1), starts: [5ms, 0s, 5ms] })
+  expect runs.map(run => run.search.started) == [5ms, 0s, 5ms]
+  expect runs.all(run => run.traffic == Traffic { entries: 4, lookups: 2, messages: 8 })
+}
+
+test "the entries that were listed are counted when each search starts" {
+  feed = Feed(list_of("Baku 1"), [Change { at: 5ms, destination: "Oslo", price: 2 }])
+  runs = simulate_searches([Source { feed }], Setup { ..setup(1), starts: [0s, 5ms] })
+  expect runs.map(run => run.listed) == [1, 2]
+}
+
 type FewPlaces = Int where 1 <= it <= 7
 type Millis = Int where 0 <= it <= 600
 type Survivable = Int where 0 <= it <= 30

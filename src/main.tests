@@ -121,3 +121,25 @@ test "a search keeps its prices when they change, and the next one gets the new 
     }
   })
 }
+
+test "it exits with 0 only if every search is certain" with scenarios {
+  with_lists(() => {
+    // From 1s on, the cheapest flight and hotel differ, and there's no time to look them up.
+    write_file("hotels.csv", "destination,price,as_of\nBaku,10,\nOslo,50,\nOslo,5,1s\n")
+    for (starts, verdicts, exit_code) in [
+      ("--at 0s --at 500ms", "certain certain", 0),
+      ("--at 0s --at 2s", "certain NOT", 1),
+      ("--at 2s --at 0s", "NOT certain", 1),
+      ("--at 0s --at 2s --at 500ms", "certain NOT certain", 1),
+      ("--at 2s --at 3s", "NOT NOT", 1),
+    ] {
+      result = trips("--top 1 --deadline 30ms {starts}")
+      headings = result.stdout.lines().filter(line => line.starts_with("Search at"))
+      expect headings
+          .map(line => if line.contains("NOT CERTAIN") { "NOT" } else { "certain" })
+          .join(" ")
+        == verdicts
+      expect result.exit_code == exit_code
+    }
+  })
+}

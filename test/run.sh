@@ -24,3 +24,11 @@ grep -q 'no such file or folder' err
 
 expect_exit 0 --help
 grep -q usage out
+
+# Output that's lost doesn't pass for a certain ranking.
+if [ -c /dev/full ]; then
+  code=0
+  "$PROGRAM" flights.csv hotels.csv > /dev/full 2> err || code=$?
+  [ "$code" = 3 ] || { echo "a full disk: exited with $code, not 3"; exit 1; }
+  grep -q 'the output is incomplete' err
+fi

@@ -1,5 +1,5 @@
 // These tests run the real main on a simulated machine.
-import server/scenarios { CommandResult, run_command, write_file }
+import server/scenarios { CommandResult, read_file, run_command, write_file }
 
 fn with_lists(scene: fn()) {
   files: [(Str, [u8])] = [
@@ -141,5 +141,64 @@ test "it exits with 0 only if every search is certain" with scenarios {
         == verdicts
       expect result.exit_code == exit_code
     }
+  })
+}
+
+test "with --repeat, requests arrive twice and are answered twice" with scenarios {
+  with_lists(() => {
+    expect trips("--top 2 --repeat 100").stdout.lines().last()
+      == "Traveled: 8 entries of 7 listed, and 0 lookups, in 6 messages"
+  })
+}
+
+test "the same --seed gives the same run, and others give other runs" with scenarios {
+  with_lists(() => {
+    runs = List.filled_by(6, turn => run_command("flights.csv hotels.csv --seed {turn / 2}").stdout)
+    expect runs[0] == runs[1] and runs[2] == runs[3] and runs[4] == runs[5]
+    expect Set.of(runs).size == 3
+  })
+}
+
+// What the command should print for this setup, without its options having been read.
+fn simulated(setup: Setup) -> Text {
+  names: List<Text> = ["flights", "hotels"]
+  var sources = List<Source>()
+  for name in names {
+    text = read_file("{name}.csv") else panic("the scene has both lists")
+    sources.push(Source { feed: list_file.parse(text) })
+  }
+
+  simulate_searches(sources, setup).map(run => report(run, names)).join("\n")
+}
+
+test "each option reaches the simulation as it was given" with scenarios {
+  with_lists(() => {
+    for seed in -2..3 {
+      search = "--top 1 --at 7ms --at 3ms --deadline 400ms --retry 45ms"
+      network = "--loss 35 --repeat 60 --min-delay 4ms --max-delay 33ms --seed={seed}"
+      expect run_command("flights.csv hotels.csv {search} {network}").stdout == simulated(Setup {
+        starts: [7ms, 3ms],
+        terms: Terms { top: 1, deadline: 400ms, retry: 45ms },
+        conditions: Conditions { loss: 35, repeat: 60, min_delay: 4ms, max_delay: 33ms, seed },
+      })
+    }
+  })
+}
+
+test "with no options, one search ranks ten trips in 5s, on a network that only delays"
+    with scenarios {
+  with_lists(() => {
+    rows = List.filled_by(11, place => "d{place},{place}\n").join("")
+    for name in ["flights", "hotels"] { write_file("{name}.csv", "destination,price\n{rows}") }
+
+    usual = Setup {
+      starts: [0s],
+      terms: Terms { top: 10, deadline: 5s, retry: 150ms },
+      conditions: Conditions { min_delay: 10ms, max_delay: 50ms },
+    }
+
+    expect run_command("flights.csv hotels.csv").stdout == simulated(usual)
+    expect run_command("flights.csv hotels.csv --loss 100").stdout
+      == simulated(Setup { ..usual, conditions: Conditions { ..usual.conditions, loss: 100 } })
   })
 }

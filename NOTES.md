@@ -31,7 +31,10 @@
   node.
 - Guesses with unknown totals are ordered by the least that they could cost.
 - A request is sent again after `--retry`, or after a quarter of the time that its round has waited,
-  if that's longer. Requests are delayed, repeated and lost as replies are.
+  if that's longer. It then asks for what still matters, by the cutoff and versions of that moment.
+  Requests are delayed, repeated and lost as replies are.
+- Rule 6 is judged by what the asker knows as it sends a request. One that's already on its way is
+  still answered, even if the cutoff has fallen since.
 - An entry counts as traveled each time that a node sends it with its price, even if it's lost or
   late. Thresholds and the network's own copies don't count. Names that the asker sends are counted
   separately, as lookups.

@@ -10,7 +10,7 @@ pub data Lookup { destination: Destination, ceiling: Total? = none }
 
 pub data Question { page: PageQuery? = none, lookups: List<Lookup> = [] }
 
-// `number` counts a search's requests. One that's sent again keeps its number.
+// `number` counts a search's requests. An overdue one keeps its number when it's asked again.
 pub data RequestId { search: Size, node: Size, number: Size }
 
 // `version` is the one that the search has been reading, if this node has answered it before.

@@ -8,27 +8,35 @@ import ./view { View }
 
 pub type Top = Int where it >= 1
 
-// Returns a question for each node, which may be empty.
-pub fn plan(views: [View], top: Top) -> List<Question> {
+// Returns a question for each node, which may be empty. `overdue` has the nodes that were asked for
+// a page, and haven't sent it.
+pub fn plan(views: [View], top: Top, overdue: [Size] = []) -> List<Question> {
   known = standings(views)
 
   // No trip can win unless it beats this one. There's none until enough trips are priced.
   cutoff = known.trips.filter(trip => trip.is_priced).get(top - 1)
   contenders = known.trips.filter(trip => not trip.is_priced and could_win(trip, cutoff))
-
-  // Pricing the contenders may lower the cutoff, so that comes before reading further.
-  if not contenders.is_empty() {
-    return views.map(view => Question {
-      lookups: contenders.filter_map(trip => lookup(view, trip, cutoff)),
-    })
-  }
+  var questions = views.map(view => Question {
+    lookups: contenders.filter_map(trip => lookup(view, trip, cutoff)),
+  })
 
   if known.horizon is some(horizon) and not (cutoff is some(last) and last.beats_unseen(horizon)) {
-    share = cutoff.map(last => share_of_gap(last, horizon, views.size))
-    return views.map(view => Question { page: next_page(view, top, share) })
+    // Pricing the contenders may lower the cutoff, so that comes before reading further. Nor do the
+    // others read on while a page is overdue, or they'd send their whole lists if its node is
+    // silent.
+    readers: List<Size> = if contenders.is_empty() and overdue.is_empty() {
+      List.filled_by(views.size, node => node)
+    } else {
+      copy overdue
+    }
+
+    for node in readers {
+      share = cutoff.map(last => share_of_gap(last, horizon, readers.size))
+      questions[node] = Question { page: next_page(views[node], top, share) }
+    }
   }
 
-  views.map(_ => Question {})
+  questions
 }
 
 fn could_win(trip: Trip, cutoff: Trip?) -> Bool {
@@ -44,7 +52,7 @@ fn lookup(view: View, trip: Trip, cutoff: Trip?) -> Lookup? {
 }
 
 // Unseen trips are ruled out once the thresholds add up to more than the cutoff. That happens if
-// every node sends what's within this amount of its threshold.
+// every node that's asked sends what's within this amount of its threshold.
 fn share_of_gap(cutoff: Trip, horizon: Horizon, node_count: Size) -> Total {
   (cutoff.least - horizon.total) / node_count
 }

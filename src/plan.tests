@@ -49,6 +49,10 @@ test "the nodes share the gap between their thresholds and the cutoff" {
 
   // Baku costs 190, and the thresholds add up to 130.
   expect plan(views, 1).map(question => question.page?.ceiling) == [140, 50]
+
+  // While a page is overdue, only its node reads on, so it has the whole gap.
+  expect plan(views, 1, overdue: [1]).map(question => question.page?.ceiling) == [none, 80]
+  expect plan(views, 1, overdue: [1])[0] == Question {}
 }
 
 // The least that a trip could cost, if this node's price for it were `price`.

@@ -82,8 +82,7 @@ pub fn Search.step(edit self, now: Duration) -> List<Request> {
     outcome.ranking.is_certain or now >= @started + @terms.deadline
   }
 
-  is_new_round = @unanswered.is_empty()
-  if @outcome is not none or not (is_new_round or now >= @wakes_at()) { return [] }
+  if @outcome is not none or not (@unanswered.is_empty() or now >= @wakes_at()) { return [] }
 
   ranking = rank(@views, @terms.top)
   if ranking.is_certain or now >= @started + @terms.deadline {
@@ -91,22 +90,32 @@ pub fn Search.step(edit self, now: Duration) -> List<Request> {
     return []
   }
 
-  for node, question in plan(@views, @terms.top) {
-    if @unanswered.has(node) { continue }
-
-    // While a node is overdue, the others price the trips that are known, for a better guess at the
-    // deadline. They don't read on, or they'd send their whole lists while it's silent.
-    asked = if is_new_round { question } else { Question { lookups: question.lookups } }
-    if asked == Question {} { continue }
-    id = RequestId { search: @id, node, number: @requests_made }
-    @unanswered[node] = Request { id, version: @views[node].version, question: asked }
-    @requests_made += 1
+  // An overdue request isn't sent again as it was, since the cutoff may have fallen or a version
+  // may have changed. If it still has a purpose, it keeps its number, so that a slow reply counts.
+  var overdue = replace(edit @unanswered, Map())
+  unsent_pages = overdue.filter_map((node, sent) => sent.question.page.map(_ => node))
+  questions = plan(@views, @terms.top, unsent_pages)
+  overdue.retain((node, sent) => is_followed_up(sent.question, questions[node]))
+  for node, question in take questions {
+    if question == Question {} { continue }
+    id = overdue.get(node)?.id else @new_request_id(node)
+    @unanswered[node] = Request { id, version: @views[node].version, question }
   }
 
   // The longer a round has been waiting, the less often it asks again.
-  if is_new_round { @round_started = now }
+  if overdue.is_empty() { @round_started = now }
   @retry_at = now + max(@terms.retry, (now - @round_started) / 4)
   @unanswered.values()
+}
+
+// Whether both ask for a page, or both for lookups.
+fn is_followed_up(sent: Question, next: Question) -> Bool {
+  if sent.page is none { not next.lookups.is_empty() } else { next.page is not none }
+}
+
+fn Search.new_request_id(edit self, node: Size) -> RequestId {
+  @requests_made += 1
+  RequestId { search: @id, node, number: @requests_made - 1 }
 }
 
 // This joins the claims above to those of `rank`. Take each node's list at the version that the

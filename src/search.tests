@@ -1,5 +1,8 @@
+import random
+import ./messages { Lookup }
 import ./node { Node }
-import ./samples { list_of, totals }
+import ./price_list { Mark, PageQuery }
+import ./samples { list_of, plain_ranking, totals }
 
 fn nodes() -> List<Node> {
   [Node(list_of("Baku 100, Oslo 110, Rome 900")), Node(list_of("Oslo 10, Baku 50, Rome 900"))]
@@ -36,6 +39,16 @@ test "only the unanswered request is sent again, and not before it's overdue" {
 
   answer_all(edit search, nodes(), opening[..1])
   expect search.step(100ms) == opening[1..]
+}
+
+test "a request waits for a quarter of its round's time, once that's longer than the retry" {
+  var search = new_search(), times = List<Duration>()
+  while search.outcome is none {
+    now = search.wakes_at()
+    if not search.step(now).is_empty() { times.push(now) }
+  }
+
+  expect times == [0s, 100ms, 200ms, 300ms, 400ms, 500ms, 625ms, 781_250us, 976_562us]
 }
 
 test "a repeated reply doesn't pass for the answer to a later request" {
@@ -82,4 +95,119 @@ fn search_across(changes: Int) -> (Version?, List<(i128, Text)>) {
 test "a search keeps to the version that it started on, or starts again if that's gone" {
   expect search_across(1) == (0s, [(120, "Oslo")])
   expect search_across(2) == (2ms, [(160, "Baku")])
+}
+
+test "a lookup that's sent again gets the ceiling of a cutoff that was found meanwhile" {
+  var search = new_search()
+  sources = [Node(list_of("Baku 100, Oslo 110")), Node(list_of("Oslo 10, Lima 15, Baku 50"))]
+  opening = search.step(0s)
+  answer_all(edit search, sources, opening)
+  lookups = search.step(0s)
+  expect lookups[1].question.lookups == [Lookup { destination: "Baku" }]
+
+  // Oslo turns out to cost 120, and Baku's flight is 100.
+  answer_all(edit search, sources, lookups[..1])
+  narrower = Question { lookups: [Lookup { destination: "Baku", ceiling: 20 }] }
+  expect search.step(100ms) == [Request { ..lookups[1], question: narrower }]
+}
+
+test "an overdue lookup is dropped when another node's new version makes it useless" {
+  var search = new_search()
+  var sources = [Node(list_of("Baku 100, Oslo 110")), Node(list_of("Oslo 10, Lima 15, Baku 50"))]
+  opening = search.step(0s)
+  answer_all(edit search, sources, opening)
+  lookups = search.step(0s)
+  for version in [1ms, 2ms] { sources[0].publish(version, list_of("Baku 100, Oslo 20")) }
+  answer_all(edit search, sources, lookups[..1])
+
+  // Oslo now costs 30, and the flights are read from the top again. That's a new round, which waits
+  // no longer than the first did.
+  expect search.step(800ms).map(request => (request.version, request.question)) == [
+    (2ms, Question { page: PageQuery { from: Mark {}, count: 1, ceiling: 7 } }),
+    (0s, Question { page: PageQuery { from: Mark { price: 15 }, count: 1, ceiling: 22 } }),
+  ]
+
+  expect search.wakes_at() == 900ms
+}
+
+// The total and name of the last place, among the trips whose every price has been heard.
+fn plain_cutoff(search: Search) -> (i128, Text)? {
+  heard = search.views.map(view => {
+    var prices = Prices()
+    for destination, quote in view.quotes {
+      if quote is :exactly(price) { prices[destination] = price }
+    }
+
+    prices
+  })
+
+  plain_ranking(heard, search.terms.top).get(search.terms.top - 1)
+}
+
+// Checks each price that the node would send for this request against what the search knows now.
+fn expect_none_too_dear(search: Search, request: Request, node: Node) {
+  (cutoff, last) = plain_cutoff(search) else return
+  for destination, quote in node.answer(request).quotes {
+    :exactly(price) = quote else continue
+
+    // A page is for the trips that nobody has mentioned, so it's judged by the thresholds alone.
+    is_lookup = request.question.lookups.any(lookup => lookup.destination == destination)
+    var least = i128(price)
+    for other, view in search.views {
+      if other == request.id.node { continue }
+      match view.quote(if is_lookup { destination } else { "unseen" }) {
+        :exactly(cents) | :at_least(cents) => least += cents
+        :unlisted => panic("a trip that's ruled out was asked about")
+      }
+    }
+
+    expect least < cutoff or (least == cutoff and (destination < last or not is_lookup))
+  }
+}
+
+fn random_list(edit rng: random.Rng, dearest: Int) -> Prices {
+  var prices = Prices()
+  for place in 0..16 {
+    if rng.below(10) > 0 { prices["d{place}"] = rng.below(dearest + 1) }
+  }
+
+  prices
+}
+
+type FewPlaces = Int where 1 <= it <= 3
+type FewNodes = Int where 2 <= it <= 3
+type FewChanges = Int where 0 <= it <= 9
+type Dearest = Int where 2 <= it <= 40
+
+test "whatever is lost, late or changed, a search asks for nothing that's too dear to win" (
+  node_count: FewNodes,
+  top: FewPlaces,
+  dearest: Dearest,
+  changes: FewChanges,
+  seed: Int,
+) {
+  var rng = random.new(seed), now = 0s, changes_left = changes
+  var sources = List.filled_by(node_count, _ => Node(random_list(edit rng, dearest)))
+  var search = Search(0, node_count, Terms { top, deadline: 1000h, retry: 100ms }, now)
+  var requests = List<Request>(), replies = List<Reply>()
+  while search.outcome is none {
+    for request in search.step(now) {
+      expect_none_too_dear(search, request, sources[request.id.node])
+      requests.push(request)
+    }
+
+    // Any of the latest messages may arrive next, whether or not it has arrived before.
+    match rng.below(10) {
+      0 => now = search.wakes_at()
+      1 => if changes_left > 0 {
+        changes_left -= 1
+        edit node = sources[rng.below(node_count)]
+        node.publish(node.current.version + 1ms, random_list(edit rng, dearest))
+      }
+      2..=5 => if rng.choice(requests.last_items(4)) is some(request) {
+        replies.push(sources[request.id.node].answer(request))
+      }
+      else => if rng.choice(replies.last_items(4)) is some(reply) { search.receive(reply) }
+    }
+  }
 }

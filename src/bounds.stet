@@ -39,6 +39,22 @@ pub spec fn Trip.is_true_of(self, lists: [Prices]) -> Bool {
   }
 }
 
+// The least that this node could charge, if it lists the destination at all.
+pub spec fn least_price(view: View, destination: Destination) -> Int {
+  match view.quote(destination) {
+    :exactly(price) | :at_least(price) => price
+    :unlisted => 0
+  }
+}
+
+pub spec fn least_total(views: [View], destination: Destination) -> Int {
+  views.sum(view => least_price(view, destination))
+}
+
+pub spec fn is_ruled_out(views: [View], destination: Destination) -> Bool {
+  any view in views { view.quote(destination) is :unlisted }
+}
+
 // Returns none if some node is known not to list the destination.
 pub fn estimate(views: [View], destination: Destination) -> Trip? {
   claim if result is some(trip) { trip.destination == destination }
@@ -46,6 +62,13 @@ pub fn estimate(views: [View], destination: Destination) -> Trip? {
     if are_true_of(views, lists) {
       if result is some(trip) { trip.is_true_of(lists) } else { not is_offered(lists, destination) }
     }
+  }
+
+  // It uses all that has been heard.
+  claim (result is none) == is_ruled_out(views, destination)
+  claim if result is some(trip) {
+    trip.least == least_total(views, destination)
+      and trip.is_priced == every view in views { view.quote(destination) is :exactly(_) }
   }
 
   // No total is taken as known while a node is silent.
@@ -58,6 +81,8 @@ pub fn estimate(views: [View], destination: Destination) -> Trip? {
         Trip { destination, least, is_priced }.is_true_of(lists[..at])
       }
     }
+
+    invariant least == least_total(views[..at], destination)
 
     match view.quote(destination) {
       :exactly(price) => least += price
@@ -80,6 +105,8 @@ pub spec fn Horizon.is_before(self, total: Int, destination: Destination) -> Boo
   @total < total or (@total == total and @name < destination)
 }
 
+pub spec fn threshold(view: View) -> Int { view.frontier?.price else 0 }
+
 // Returns none if some list has been read to its end, since every trip has then been mentioned.
 //
 // An unseen trip costs at least the sum of the frontiers. To cost just that, it has to tie with
@@ -94,8 +121,12 @@ pub fn horizon(views: [View]) -> Horizon? {
     }
   }
 
+  claim (result is none) == any view in views { view.frontier is none }
+  claim if result is some(found) { found.total == views.sum(view => threshold(view)) }
+
   var total: Total = 0, name = ""
   for at, view in views {
+    invariant total == views[..at].sum(earlier => threshold(earlier))
     invariant every lists: List<Prices>, destination: Destination {
       if are_true_of(views, lists)
           and is_unseen(views, destination)

@@ -1,7 +1,7 @@
 // The rules that a node with prices follows. It keeps nothing for each search, so a request that's
 // repeated or lost does it no harm.
-import ./messages { Lookup, Quote, Quotes, Reply, Request, Version }
-import ./price_list { Cents, PriceList, Prices, Span, Total }
+import ./messages { Lookup, Question, Quote, Quotes, Reply, Request, Version }
+import ./price_list { Cents, Destination, PriceList, Prices, Span, Total, is_within }
 
 pub data Edition { version: Version, list: PriceList }
 
@@ -23,9 +23,24 @@ pub fn Node.publish(edit self, version: Version, take prices: Prices) {
   @previous = replace(edit @current, Edition { version, list: PriceList(prices) })
 }
 
+// The question has a page or a lookup whose ceiling allows this price.
+pub spec fn is_asked_for(question: Question, destination: Destination, price: Cents) -> Bool {
+  (question.page is some(page) and is_within(price, page.ceiling))
+    or any lookup in question.lookups {
+      lookup.destination == destination and is_within(price, lookup.ceiling)
+    }
+}
+
+pub spec fn keeps_to_ceilings(quotes: Quotes, question: Question) -> Bool {
+  every destination, quote in quotes {
+    if quote is :exactly(price) { is_asked_for(question, destination, price) } else { true }
+  }
+}
+
 // Answers from the version that was asked for, or from the current one if that's gone.
 pub fn Node.answer(self, request: Request) -> Reply {
   claim result.id == request.id
+  claim keeps_to_ceilings(result.quotes, request.question)
 
   // All that a reply says is true of the version that it names.
   claim (result.version == @current.version and result.is_true_of(@current.list.prices))
@@ -43,6 +58,7 @@ pub fn Node.answer(self, request: Request) -> Reply {
 fn Edition.answer(self, request: Request) -> Reply {
   claim result.id == request.id and result.version == @version
   claim result.is_true_of(@list.prices)
+  claim keeps_to_ceilings(result.quotes, request.question)
 
   var quotes = Quotes(), span: Span? = none
   for lookup in request.question.lookups {

@@ -1,6 +1,6 @@
 // Decides what to ask each node next. A mistake here costs traffic or time, but can't make a wrong
 // ranking certain, since that's for the ranking module to decide.
-import ./bounds { Horizon, Trip }
+import ./bounds { Horizon, Trip, is_ruled_out, least_price, least_total, threshold }
 import ./messages { Lookup, Question }
 import ./price_list { PageQuery, Total }
 import ./ranking { standings }
@@ -8,9 +8,41 @@ import ./view { View }
 
 pub type Top = Int where it >= 1
 
+// The last place among the priced trips, if there are enough of them. `trips` is in order.
+pub spec fn cutoff_among(trips: [Trip], top: Top) -> Trip? {
+  trips.filter(trip => trip.is_priced).get(top - 1)
+}
+
+// Even at its ceiling, the price would leave its trip a chance of beating the cutoff.
+pub spec fn is_useful_lookup(asked: Lookup, view: View, views: [View], cutoff: Trip) -> Bool {
+  ceiling = asked.ceiling else return false
+  dearest = least_total(views, asked.destination) - least_price(view, asked.destination) + ceiling
+  not is_ruled_out(views, asked.destination)
+    and (dearest < cutoff.least
+      or (dearest == cutoff.least and asked.destination < cutoff.destination))
+}
+
+// Even at its ceiling, a price and the other nodes' thresholds add up to no more than the cutoff.
+pub spec fn is_useful_page(asked: PageQuery, view: View, views: [View], cutoff: Trip) -> Bool {
+  ceiling = asked.ceiling else return false
+  (every each in views { each.frontier is not none })
+    and views.sum(each => threshold(each)) - threshold(view) + ceiling <= cutoff.least
+}
+
+// A question to the node of this view asks for no price that's too high to beat the cutoff.
+pub spec fn is_useful(question: Question, view: View, views: [View], cutoff: Trip) -> Bool {
+  (every asked in question.lookups { is_useful_lookup(asked, view, views, cutoff) })
+    and if question.page is some(asked) { is_useful_page(asked, view, views, cutoff) } else { true }
+}
+
 // Returns a question for each node, which may be empty. `overdue` has the nodes that were asked for
 // a page, and haven't sent it.
 pub fn plan(views: [View], top: Top, overdue: [Size] = []) -> List<Question> {
+  claim result.size == views.size
+  claim if cutoff_among(standings(views).trips, top) is some(last) {
+    every node, question in result { is_useful(question, views[node], views, last) }
+  }
+
   known = standings(views)
 
   // No trip can win unless it beats this one. There's none until enough trips are priced.
@@ -19,6 +51,10 @@ pub fn plan(views: [View], top: Top, overdue: [Size] = []) -> List<Question> {
   var questions = views.map(view => Question {
     lookups: contenders.filter_map(trip => lookup(view, trip, cutoff)),
   })
+
+  prove if cutoff is some(last) {
+    every node, question in questions { is_useful(question, views[node], views, last) }
+  }
 
   if known.horizon is some(horizon) and not (cutoff is some(last) and last.beats_unseen(horizon)) {
     // Pricing the contenders may lower the cutoff, so that comes before reading further. Nor do the
@@ -31,6 +67,11 @@ pub fn plan(views: [View], top: Top, overdue: [Size] = []) -> List<Question> {
     }
 
     for node in readers {
+      invariant questions.size == views.size
+      invariant if cutoff is some(last) {
+        every at, question in questions { is_useful(question, views[at], views, last) }
+      }
+
       share = cutoff.map(last => share_of_gap(last, horizon, readers.size))
       questions[node] = Question { page: next_page(views[node], top, share) }
     }
@@ -45,6 +86,15 @@ fn could_win(trip: Trip, cutoff: Trip?) -> Bool {
 
 // Asks for a missing price, but only if it's low enough for the trip to beat the cutoff.
 fn lookup(view: View, trip: Trip, cutoff: Trip?) -> Lookup? {
+  claim every views: List<View> {
+    if result is some(asked)
+        and cutoff is some(last)
+        and trip.least == least_total(views, trip.destination)
+        and not is_ruled_out(views, trip.destination) {
+      is_useful_lookup(asked, view, views, last)
+    }
+  }
+
   :at_least(least) = view.quote(trip.destination) else return none
   last = cutoff else return Lookup { destination: trip.destination }
   most = if trip.destination < last.destination { last.least } else { last.least - 1 }
@@ -54,6 +104,8 @@ fn lookup(view: View, trip: Trip, cutoff: Trip?) -> Lookup? {
 // Unseen trips are ruled out once the thresholds add up to more than the cutoff. That happens if
 // every node that's asked sends what's within this amount of its threshold.
 fn share_of_gap(cutoff: Trip, horizon: Horizon, node_count: Size) -> Total {
+  claim if cutoff.least >= horizon.total { result <= cutoff.least - horizon.total }
+
   (cutoff.least - horizon.total) / node_count
 }
 

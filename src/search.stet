@@ -2,9 +2,9 @@
 // passes it each reply, calls `step` after that and at `wakes_at`, and sends what `step` returns.
 import ./bounds { are_true_of }
 import ./messages { Question, Reply, Request, RequestId, Version }
-import ./plan { Top, plan }
+import ./plan { Top, cutoff_among, is_useful, plan }
 import ./price_list { Prices }
-import ./ranking { Ranking, rank }
+import ./ranking { Ranking, rank, standings }
 import ./view { View }
 
 pub type Patience = Duration where it > 0s, "must be more than 0s"
@@ -26,6 +26,7 @@ pub type Search {
   retry_at: Duration,
 }
   claim if @outcome is some(outcome) { outcome.ranking == rank(@views, @terms.top) }
+  claim every node, request in @unanswered { request.id.search == @id and request.id.node == node }
 
 // The prices that each node has ever published, by node and version. Only the proofs use this.
 pub type History = Map<(Size, Version), Prices>
@@ -80,6 +81,20 @@ pub fn Search.step(edit self, now: Duration) -> List<Request> {
   // It doesn't give up early.
   claim if old @outcome is none and @outcome is some(outcome) {
     outcome.ranking.is_certain or now >= @started + @terms.deadline
+  }
+
+  // Each request, new or repeated, asks for the version that's being read, and for no price that's
+  // too high to beat the cutoff.
+  claim every request in result {
+    request.id.search == @id
+      and request.id.node < @views.size
+      and request.version == @views[request.id.node].version
+  }
+
+  claim if cutoff_among(standings(@views).trips, @terms.top) is some(cutoff) {
+    every request in result {
+      is_useful(request.question, @views[request.id.node], @views, cutoff)
+    }
   }
 
   if @outcome is not none or not (@unanswered.is_empty() or now >= @wakes_at()) { return [] }

@@ -9,8 +9,8 @@ pub data Edition { version: Version, list: PriceList }
 pub type Node { pub readonly current: Edition, pub readonly previous: Edition? = none }
   claim if @previous is some(previous) { previous.version < @current.version }
 
-pub fn Node.new(take prices: Prices) -> Node {
-  Node { current: Edition { version: 0s, list: PriceList(prices) } }
+pub fn Node.new(take prices: Prices, version: Version = 0s) -> Node {
+  Node { current: Edition { version, list: PriceList(prices) } }
 }
 
 // Versions only go up, so that no two lists ever have the same one.

@@ -76,6 +76,21 @@ pub spec fn is_left_out(trips: [Trip], lists: [Prices], destination: Destination
   is_offered(lists, destination) and every trip in trips { trip.destination != destination }
 }
 
+// The settled places and every known total are what adding up the complete lists gives. If the
+// ranking is certain, it has all the places that were asked for, or else all the trips.
+pub spec fn Ranking.is_right(self, lists: [Prices], top: Int) -> Bool {
+  lead_the_ranking(@settled, lists)
+    and (every trip in @provisional { trip.is_true_of(lists) })
+    and @settled.size + @provisional.size <= top
+    and if @is_certain {
+      @provisional.is_empty()
+        and (@settled.size == top
+          or every other: Destination { not is_left_out(@settled, lists, other) })
+    } else {
+      true
+    }
+}
+
 pub spec fn has_priced_first(trips: [Trip]) -> Bool {
   every i in 0..trips.size, j in i + 1..trips.size { trips[i].is_priced or not trips[j].is_priced }
 }

@@ -1,7 +1,8 @@
 // The rules that the asker follows during one search. It uses no clock and no network: its driver
 // passes it each reply, calls `step` after that and at `wakes_at`, and sends what `step` returns.
 import ./bounds { are_true_of }
-import ./messages { Question, Reply, Request, RequestId, Version }
+import ./feed { History }
+import ./messages { Question, Reply, Request, RequestId }
 import ./plan { Top, cutoff_among, is_useful, plan }
 import ./price_list { Prices }
 import ./ranking { Ranking, rank, standings }
@@ -26,28 +27,35 @@ pub type Search {
   retry_at: Duration,
 }
   claim if @outcome is some(outcome) { outcome.ranking == rank(@views, @terms.top) }
+  claim every lists: List<Prices> {
+    if @outcome is some(outcome) and are_true_of(@views, lists) {
+      outcome.ranking.is_right(lists, @terms.top)
+    }
+  }
+
   claim every node, request in @unanswered { request.id.search == @id and request.id.node == node }
 
-// The prices that each node has ever published, by node and version. Only the proofs use this.
-pub type History = Map<(Size, Version), Prices>
+// Each view is true of one list: what its node's history lists at the version that the view names.
+pub spec fn Search.is_true_of(self, histories: [History]) -> Bool {
+  histories.size == @views.size
+    and every node, view in @views { is_true_at_its_version(view, histories[node]) }
+}
 
-// Each view is true of one list: the version that it names.
-pub spec fn Search.is_true_of(self, history: History) -> Bool {
-  every node, view in @views {
-    if view.version is some(version) {
-      history.get((node, version)) is some(prices) and view.is_true_of(prices)
-    } else {
-      true
-    }
+pub spec fn is_true_at_its_version(view: View, history: History) -> Bool {
+  version = view.version else return true
+  every prices: Prices {
+    if history.lists(version, prices) { view.is_true_of(prices) }
   }
 }
 
 pub spec fn is_honest(reply: Reply, history: History) -> Bool {
-  history.get((reply.id.node, reply.version)) is some(prices) and reply.is_true_of(prices)
+  every prices: Prices {
+    if history.lists(reply.version, prices) { reply.is_true_of(prices) }
+  }
 }
 
 pub fn Search.new(id: Size, node_count: Size, terms: Terms, now: Duration) -> Search {
-  claim every history: History { result.is_true_of(history) }
+  claim result.views.size == node_count and every view in result.views { view.is_silent() }
 
   views = List.filled(node_count, View())
   Search { id, terms, started: now, views, round_started: now, retry_at: now }
@@ -55,8 +63,12 @@ pub fn Search.new(id: Size, node_count: Size, terms: Terms, now: Duration) -> Se
 
 pub fn Search.receive(edit self, reply: Reply) {
   // This holds whichever replies arrive, in any order and however often.
-  claim every history: History {
-    if (old self).is_true_of(history) and is_honest(reply, history) { @is_true_of(history) }
+  claim every histories: List<History> {
+    if (old self).is_true_of(histories)
+        and reply.id.node < histories.size
+        and is_honest(reply, histories[reply.id.node]) {
+      @is_true_of(histories)
+    }
   }
 
   // A reply to another search may hold prices that were replaced long ago.
@@ -133,13 +145,18 @@ fn Search.new_request_id(edit self, node: Size) -> RequestId {
   RequestId { search: @id, node, number: @requests_made - 1 }
 }
 
-// This joins the claims above to those of `rank`. Take each node's list at the version that the
-// search names, or any list at all for a silent node. The views are true of those lists.
-pub proof fn reads_one_version_of_each(search: Search, history: History, lists: [Prices]) {
-  require search.is_true_of(history), lists.size == search.views.size
-  require every node, view in search.views {
-    if view.version is some(version) { history.get((node, version)) == lists[node] } else { true }
+// `lists` has each node's complete list at the version that the search names, and any list at all
+// for a node that it hasn't heard from.
+pub spec fn Search.names_versions_of(self, histories: [History], lists: [Prices]) -> Bool {
+  histories.size == @views.size and lists.size == @views.size and every node, view in @views {
+    if view.version is some(version) { histories[node].lists(version, lists[node]) } else { true }
   }
+}
+
+// This joins the claims above to those of `rank`.
+pub proof fn outcome_is_right(search: Search, histories: [History], lists: [Prices]) {
+  require search.is_true_of(histories), search.names_versions_of(histories, lists)
 
   claim are_true_of(search.views, lists)
+  claim if search.outcome is some(outcome) { outcome.ranking.is_right(lists, search.terms.top) }
 }

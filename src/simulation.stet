@@ -1,9 +1,10 @@
 // Runs the nodes and the searches against each other, over a simulated network and clock.
-import ./feed { Feed }
+import ./feed { Feed, History }
 import ./messages { Reply, Request, Version }
 import ./network { Conditions, Network }
-import ./node { Node }
-import ./search { Outcome, Search, Terms }
+import ./node { Edition, Node }
+import ./price_list { Prices }
+import ./search { Outcome, Search, Terms, is_honest, outcome_is_right }
 
 // A silent source's node never answers.
 pub data Source { feed: Feed, is_silent: Bool = false }
@@ -28,10 +29,20 @@ type Scheduled { at: Duration, order: Size, event: Event }
 
 fn is_earlier(a: Scheduled, b: Scheduled) -> Bool { (a.at, a.order) < (b.at, b.order) }
 
+// Each edition that the node serves is the source's complete list at that version's time.
 type Host { source: Source, node: Node }
+  claim is_from(@node.current, @source.feed.history)
+  claim if @node.previous is some(previous) { is_from(previous, @source.feed.history) }
+
+spec fn is_from(edition: Edition, history: History) -> Bool {
+  history.lists(edition.version, edition.list.prices)
+}
 
 // A node takes up its new prices when it's next asked, so a version that nobody reads isn't sorted.
 fn Host.answer(edit self, request: Request, now: Duration) -> Reply {
+  claim identical(@source.feed.history, old @source.feed.history)
+  claim result.id == request.id and is_honest(result, @source.feed.history)
+
   edit feed = @source.feed
   feed.advance(now)
   if feed.version > @node.current.version { @node.publish(feed.version, feed.prices) }
@@ -45,29 +56,79 @@ type World {
   now: Duration = 0s,
   queue: Heap<Scheduled> = Heap(),
   scheduled: Size = 0,
+  histories: ProofOnly<List<History>>,
+}
+  claim identical(@hosts.map(host => host.source.feed.history), @histories)
+  claim every run in @runs { run.search.is_true_of(@histories) }
+  claim every queued in @queue.items() { is_truthful(queued.event, @histories) }
+
+spec fn is_truthful(event: Event, histories: [History]) -> Bool {
+  :reply(reply) = event else return true
+  reply.id.node < histories.size and is_honest(reply, histories[reply.id.node])
+}
+
+pub spec fn histories_of(sources: [Source]) -> [History] {
+  sources.map(source => source.feed.history)
 }
 
 // Returns a run for each start, in the same order. Every search in them has ended.
 pub fn simulate_searches(take sources: List<Source>, setup: Setup) -> List<Run> {
-  var world = World { hosts: [], runs: [], network: Network(setup.conditions) }
-  for source in take sources {
-    world.hosts.push(Host { node: Node(source.feed.prices), source })
+  // Whatever the network does and however the prices change, each search's ranking is right for one
+  // version of each source's list: the one that it names.
+  claim every run in result, lists: List<Prices> {
+    if run.search.names_versions_of(histories_of(old sources), lists)
+        and run.search.outcome is some(outcome) {
+      outcome.ranking.is_right(lists, run.search.terms.top)
+    }
+  }
+
+  claim every run in result { run.search.is_true_of(histories_of(old sources)) }
+
+  spec histories = histories_of(sources)
+  var hosts = List<Host>()
+  for at, source in take sources {
+    invariant identical(hosts.map(host => host.source.feed.history), histories[..at])
+
+    hosts.push(Host { node: Node(source.feed.prices, source.feed.version), source })
+  }
+
+  var world = World {
+    hosts,
+    runs: [],
+    network: Network(setup.conditions),
+    histories: proof_only(histories),
   }
 
   for id, start in setup.starts {
+    invariant identical(world.histories, histories)
+
     world.runs.push(Run { search: Search(id, world.hosts.size, setup.terms, start) })
     world.schedule(start, :start(id))
   }
 
   while world.queue.pop(is_earlier) is some(next) {
+    invariant identical(world.histories, histories)
+
     world.now = next.at
     world.handle(next.event)
+  }
+
+  prove every run in world.runs, lists: List<Prices> {
+    if run.search.names_versions_of(histories, lists) and run.search.outcome is some(outcome) {
+      outcome.ranking.is_right(lists, run.search.terms.top)
+    }
+  } by {
+    outcome_is_right(run.search, histories, lists)
   }
 
   world.runs
 }
 
 fn World.handle(edit self, event: Event) {
+  proved require is_truthful(event, @histories)
+
+  claim identical(@histories, old @histories)
+
   match event {
     :start(id) => {
       for edit host in @hosts { host.source.feed.advance(@now) }
@@ -105,11 +166,15 @@ fn World.serve(edit self, request: Request) {
 }
 
 fn World.send(edit self, search: Size, message: Event) {
+  proved require is_truthful(message, @histories)
+
   @runs[search].traffic.messages += 1
   for delay in @network.delays() { @schedule(@now + delay, message) }
 }
 
 fn World.schedule(edit self, at: Duration, take event: Event) {
+  proved require is_truthful(event, @histories)
+
   @queue.push(Scheduled { at, order: @scheduled, event }, is_earlier)
   @scheduled += 1
 }

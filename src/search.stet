@@ -11,7 +11,7 @@ import ./view { View }
 pub type Patience = Duration where it > 0s, "must be more than 0s"
 
 // `retry` is how long to wait for a reply before asking again.
-pub data Terms { top: Top, deadline: Duration, retry: Patience }
+pub data Terms { top: Top, deadline: Duration, retry: Patience } where deadline >= 0s
 
 pub data Outcome { ranking: Ranking, took: Duration }
 
@@ -56,6 +56,8 @@ pub spec fn is_honest(reply: Reply, history: History) -> Bool {
 
 pub fn Search.new(id: Size, node_count: Size, terms: Terms, now: Duration) -> Search {
   claim result.views.size == node_count and every view in result.views { view.is_silent() }
+  claim result.id == id and result.terms == terms and result.started == now
+  claim result.outcome is none and result.wakes_at() == now
 
   views = List.filled(node_count, View())
   Search { id, terms, started: now, views, round_started: now, retry_at: now }
@@ -74,6 +76,9 @@ pub fn Search.receive(edit self, reply: Reply) {
   // A reply to another search may hold prices that were replaced long ago.
   claim if reply.id.search != @id or old @outcome is not none { identical(self, old self) }
 
+  claim @terms == old @terms and @started == old @started and @wakes_at() == (old self).wakes_at()
+  claim identical(@outcome, old @outcome)
+
   if reply.id.search != @id or @outcome is not none { return }
   @views[reply.id.node].learn(reply)
   if @unanswered.get(reply.id.node)?.id == reply.id { _ = @unanswered.swap_remove(reply.id.node) }
@@ -89,6 +94,13 @@ pub fn Search.wakes_at(self) -> Duration {
 pub fn Search.step(edit self, now: Duration) -> List<Request> {
   claim identical(@views, old @views)
   claim if now >= old @started + old @terms.deadline { @outcome is not none and result.is_empty() }
+
+  claim @terms == old @terms and @started == old @started
+  claim if old @outcome is not none { identical(self, old self) }
+  claim if old @outcome is none and @outcome is some(outcome) { outcome.took == now - @started }
+
+  // Once it has been woken, it either ends or sets a later alarm.
+  claim if @outcome is none { @wakes_at() > now }
 
   // It doesn't give up early.
   claim if old @outcome is none and @outcome is some(outcome) {

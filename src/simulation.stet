@@ -1,4 +1,6 @@
 // Runs the nodes and the searches against each other, over a simulated network and clock.
+part proofs/alarms
+
 import ./feed { Feed, History }
 import ./messages { Reply, Request, Version }
 import ./network { Conditions, Network }
@@ -60,6 +62,7 @@ type World {
 }
   claim identical(@hosts.map(host => host.source.feed.history), @histories)
   claim every run in @runs { run.search.is_true_of(@histories) }
+  claim is_heap(@queue.items(), is_earlier)
   claim every queued in @queue.items() { is_truthful(queued.event, @histories) }
 
 spec fn is_truthful(event: Event, histories: [History]) -> Bool {
@@ -84,6 +87,14 @@ pub fn simulate_searches(take sources: List<Source>, setup: Setup) -> List<Run> 
 
   claim every run in result { run.search.is_true_of(histories_of(old sources)) }
 
+  // Every search that was asked for is run, and ends by its deadline.
+  claim result.map(run => run.search.started) == setup.starts
+  claim every run in result { run.search.terms == setup.terms }
+  claim every run in result {
+    run.search.outcome is some(outcome) and outcome.took <= setup.terms.deadline
+  }
+
+  spec ordered = setup.starts.map(start => (start, setup.terms))
   spec histories = histories_of(sources)
   var hosts = List<Host>()
   for at, source in take sources {
@@ -100,6 +111,7 @@ pub fn simulate_searches(take sources: List<Source>, setup: Setup) -> List<Run> 
   }
 
   for id, start in setup.starts {
+    invariant orders(world.runs) == ordered[..id] and world.is_on_time()
     invariant identical(world.histories, histories)
 
     world.runs.push(Run { search: Search(id, world.hosts.size, setup.terms, start) })
@@ -107,6 +119,7 @@ pub fn simulate_searches(take sources: List<Source>, setup: Setup) -> List<Run> 
   }
 
   while world.queue.pop(is_earlier) is some(next) {
+    invariant orders(world.runs) == ordered and world.is_on_time()
     invariant identical(world.histories, histories)
 
     world.now = next.at
@@ -126,8 +139,10 @@ pub fn simulate_searches(take sources: List<Source>, setup: Setup) -> List<Run> 
 
 fn World.handle(edit self, event: Event) {
   proved require is_truthful(event, @histories)
+  proved require @is_on_time_given(event)
 
-  claim identical(@histories, old @histories)
+  claim identical(@histories, old @histories) and orders(@runs) == orders(old @runs)
+  claim @is_on_time()
 
   match event {
     :start(id) => {
@@ -145,9 +160,19 @@ fn World.handle(edit self, event: Event) {
 }
 
 fn World.step(edit self, id: Size) {
+  proved require @is_on_time_given(:wake(id))
+
+  claim identical(@histories, old @histories) and orders(@runs) == orders(old @runs)
+  claim @is_on_time()
+
   alarm = @runs[id].search.wakes_at()
   requests = @runs[id].search.step(@now)
+  spec stepped = self
   for request in take requests {
+    invariant keeps_alarms(stepped.queue.items(), @queue.items())
+      and identical(@histories, old @histories)
+    invariant identical(searches(@runs), searches(stepped.runs))
+
     @runs[id].traffic.lookups += request.question.lookups.size
     @send(id, :request(request))
   }
@@ -158,6 +183,9 @@ fn World.step(edit self, id: Size) {
 }
 
 fn World.serve(edit self, request: Request) {
+  claim identical(@histories, old @histories) and identical(searches(@runs), searches(old @runs))
+  claim keeps_alarms(old @queue.items(), @queue.items())
+
   edit host = @hosts[request.id.node]
   if host.source.is_silent { return }
   reply = host.answer(request, @now)
@@ -168,12 +196,25 @@ fn World.serve(edit self, request: Request) {
 fn World.send(edit self, search: Size, message: Event) {
   proved require is_truthful(message, @histories)
 
+  claim identical(@histories, old @histories) and identical(searches(@runs), searches(old @runs))
+  claim keeps_alarms(old @queue.items(), @queue.items())
+
   @runs[search].traffic.messages += 1
-  for delay in @network.delays() { @schedule(@now + delay, message) }
+  for delay in @network.delays() {
+    invariant keeps_alarms(old @queue.items(), @queue.items())
+
+    @schedule(@now + delay, message)
+  }
 }
 
 fn World.schedule(edit self, at: Duration, take event: Event) {
   proved require is_truthful(event, @histories)
+
+  claim identical(@histories, old @histories) and identical(@runs, old @runs)
+  claim keeps_alarms(old @queue.items(), @queue.items())
+  claim every id: Int {
+    if is_alarm_for(old event, id) { has_alarm(@queue.items(), id, at) }
+  }
 
   @queue.push(Scheduled { at, order: @scheduled, event }, is_earlier)
   @scheduled += 1

@@ -1,9 +1,9 @@
 // Decides what to ask each node next. A mistake here costs traffic or time, but can't make a wrong
 // ranking certain, since that's for the ranking module to decide.
-import ./bounds { Horizon, Trip, is_ruled_out, least_price, least_total, threshold }
+import ./bounds { Horizon, Trip, estimate, is_ruled_out, least_price, least_total, threshold }
 import ./messages { Lookup, Question }
 import ./price_list { PageQuery, Total }
-import ./ranking { standings }
+import ./ranking { Standings, standings }
 import ./view { View }
 
 pub type Top = Int where it >= 1
@@ -35,6 +35,10 @@ pub spec fn is_useful(question: Question, view: View, views: [View], cutoff: Tri
     and if question.page is some(asked) { is_useful_page(asked, view, views, cutoff) } else { true }
 }
 
+pub spec fn asks_something(questions: [Question]) -> Bool {
+  any question in questions { question.page is not none or not question.lookups.is_empty() }
+}
+
 // Returns a question for each node, which may be empty. `overdue` has the nodes that were asked for
 // a page, and haven't sent it.
 pub fn plan(views: [View], top: Top, overdue: [Size] = []) -> List<Question> {
@@ -43,18 +47,20 @@ pub fn plan(views: [View], top: Top, overdue: [Size] = []) -> List<Question> {
     every node, question in result { is_useful(question, views[node], views, last) }
   }
 
+  // While one of the places is open, there's always something to ask.
+  claim every place: Size {
+    if views.size > 0 and place < top and standings(views).is_open_at(place) {
+      asks_something(result)
+    }
+  }
+
   known = standings(views)
 
   // No trip can win unless it beats this one. There's none until enough trips are priced.
   cutoff = known.trips.filter(trip => trip.is_priced).get(top - 1)
   contenders = known.trips.filter(trip => not trip.is_priced and could_win(trip, cutoff))
-  var questions = views.map(view => Question {
-    lookups: contenders.filter_map(trip => lookup(view, trip, cutoff)),
-  })
-
-  prove if cutoff is some(last) {
-    every node, question in questions { is_useful(question, views[node], views, last) }
-  }
+  proof cutoff_follows_open_place(known, top)
+  var questions = ask_for_prices(views, contenders, cutoff)
 
   if known.horizon is some(horizon) and not (cutoff is some(last) and last.beats_unseen(horizon)) {
     // Pricing the contenders may lower the cutoff, so that comes before reading further. Nor do the
@@ -66,18 +72,42 @@ pub fn plan(views: [View], top: Top, overdue: [Size] = []) -> List<Question> {
       copy overdue
     }
 
-    for node in readers {
+    for at, node in readers {
       invariant questions.size == views.size
       invariant if cutoff is some(last) {
-        every at, question in questions { is_useful(question, views[at], views, last) }
+        every index, question in questions { is_useful(question, views[index], views, last) }
       }
+
+      invariant if at > 0 or not contenders.is_empty() { asks_something(questions) }
 
       share = cutoff.map(last => share_of_gap(last, horizon, readers.size))
       questions[node] = Question { page: next_page(views[node], top, share) }
+      prove questions[node].page is not none
     }
   }
 
   questions
+}
+
+// Asks each node for the prices that these trips lack.
+fn ask_for_prices(views: [View], trips: [Trip], cutoff: Trip?) -> List<Question> {
+  proved require every trip in trips {
+    estimate(views, trip.destination) == trip and not trip.is_priced
+  }
+
+  claim result.size == views.size
+  claim if cutoff is some(last) {
+    every node, question in result { is_useful(question, views[node], views, last) }
+  }
+
+  claim if not trips.is_empty() { asks_something(result) } by {
+    prove any view in views { view.quote(trips[0].destination) is :at_least(_) }
+    prove every node, view in views {
+      if view.quote(trips[0].destination) is :at_least(_) { not result[node].lookups.is_empty() }
+    }
+  }
+
+  views.map(view => Question { lookups: trips.filter_map(trip => lookup(view, trip, cutoff)) })
 }
 
 fn could_win(trip: Trip, cutoff: Trip?) -> Bool {
@@ -115,4 +145,19 @@ fn next_page(view: View, top: Top, share: Total?) -> PageQuery? {
   from = try view.frontier
   count = max(top, view.quotes.count((_, quote) => quote is :exactly(_)))
   PageQuery { from, count, ceiling: share.map(amount => from.price + amount) }
+}
+
+proof fn cutoff_follows_open_place(known: Standings, top: Top) {
+  require every i in 0..known.trips.size, j in i + 1..known.trips.size {
+    known.trips[i].precedes(known.trips[j])
+  }
+
+  claim every place: Size {
+    if place < top and known.is_open_at(place) and cutoff_among(known.trips, top) is some(last) {
+      place < known.trips.size and (last == known.trips[place] or known.trips[place].precedes(last))
+    }
+  } by {
+    filter_join(known.trips[..place], known.trips[place..], trip => trip.is_priced)
+    prove known.trips[..place] + known.trips[place..] == known.trips
+  }
 }

@@ -95,6 +95,17 @@ pub spec fn has_priced_first(trips: [Trip]) -> Bool {
   every i in 0..trips.size, j in i + 1..trips.size { trips[i].is_priced or not trips[j].is_priced }
 }
 
+// The places before this one are priced, and this one is unpriced or open to an unseen trip.
+pub spec fn Standings.is_open_at(self, place: Size) -> Bool {
+  place <= @trips.size
+    and (every trip in @trips[..place] { trip.is_priced })
+    and if @trips.get(place) is some(trip) {
+      not (trip.is_priced and trip.beats_unseen(@horizon))
+    } else {
+      @horizon is not none
+    }
+}
+
 pub fn rank(views: [View], top: Count) -> Ranking {
   claim result.settled.size + result.provisional.size <= top
   claim every lists: List<Prices> {
@@ -122,6 +133,11 @@ pub fn rank(views: [View], top: Count) -> Ranking {
   // While a node is silent, no place is settled and no total is taken as known.
   claim if views.any(view => view.is_silent()) {
     result.settled.is_empty() and every trip in result.provisional { not trip.is_priced }
+  }
+
+  // A ranking is only uncertain for a reason.
+  claim if not result.is_certain {
+    result.settled.size < top and standings(views).is_open_at(result.settled.size)
   }
 
   Standings { trips, horizon: unseen } = standings(views)

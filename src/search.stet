@@ -3,7 +3,7 @@
 import ./bounds { are_true_of }
 import ./feed { History }
 import ./messages { Question, Reply, Request, RequestId }
-import ./plan { Top, cutoff_among, is_useful, plan }
+import ./plan { Top, asks_something, cutoff_among, is_useful, plan }
 import ./price_list { Prices }
 import ./ranking { Ranking, rank, standings }
 import ./view { View }
@@ -73,6 +73,11 @@ pub fn Search.receive(edit self, reply: Reply) {
     }
   }
 
+  // It takes in its own replies until it ends.
+  claim if reply.id.search == @id and @outcome is none {
+    @views[reply.id.node].version is some(version) and version >= reply.version
+  }
+
   // A reply to another search may hold prices that were replaced long ago.
   claim if reply.id.search != @id or old @outcome is not none { identical(self, old self) }
 
@@ -101,6 +106,13 @@ pub fn Search.step(edit self, now: Duration) -> List<Request> {
 
   // Once it has been woken, it either ends or sets a later alarm.
   claim if @outcome is none { @wakes_at() > now }
+
+  // It's never idle: when it's woken, or has had all its answers, it either ends or asks for more.
+  claim if @views.size > 0
+      and @outcome is none
+      and (now >= (old self).wakes_at() or (old @unanswered).is_empty()) {
+    not result.is_empty()
+  }
 
   // It doesn't give up early.
   claim if old @outcome is none and @outcome is some(outcome) {
@@ -135,7 +147,11 @@ pub fn Search.step(edit self, now: Duration) -> List<Request> {
   unsent_pages = overdue.filter_map((node, sent) => sent.question.page.map(_ => node))
   questions = plan(@views, @terms.top, unsent_pages)
   overdue.retain((node, sent) => is_followed_up(sent.question, questions[node]))
+  spec planned = questions
+  prove if @views.size > 0 { asks_something(planned) }
   for node, question in take questions {
+    invariant if asks_something(planned[..node]) { not @unanswered.is_empty() }
+
     if question == Question {} { continue }
     id = overdue.get(node)?.id else @new_request_id(node)
     @unanswered[node] = Request { id, version: @views[node].version, question }

@@ -1,7 +1,7 @@
 // The rules that a node with prices follows. It keeps nothing for each search, so a request that's
 // repeated or lost does it no harm.
 import ./messages { Lookup, Question, Quote, Quotes, Reply, Request, Version }
-import ./price_list { Cents, Destination, PriceList, Prices, Span, Total, is_within }
+import ./price_list { Cents, Destination, PriceList, Prices, Span, Total }
 
 pub data Edition { version: Version, list: PriceList }
 
@@ -23,12 +23,15 @@ pub fn Node.publish(edit self, version: Version, take prices: Prices) {
   @previous = replace(edit @current, Edition { version, list: PriceList(prices) })
 }
 
+spec fn allows(ceiling: Total?, price: Cents) -> Bool {
+  not (ceiling is some(most) and price > most)
+}
+
 // The question has a page or a lookup whose ceiling allows this price.
 pub spec fn is_asked_for(question: Question, destination: Destination, price: Cents) -> Bool {
-  (question.page is some(page) and is_within(price, page.ceiling))
-    or any lookup in question.lookups {
-      lookup.destination == destination and is_within(price, lookup.ceiling)
-    }
+  (question.page is some(page) and allows(page.ceiling, price)) or any lookup in question.lookups {
+    lookup.destination == destination and allows(lookup.ceiling, price)
+  }
 }
 
 pub spec fn keeps_to_ceilings(quotes: Quotes, question: Question) -> Bool {
@@ -37,10 +40,22 @@ pub spec fn keeps_to_ceilings(quotes: Quotes, question: Question) -> Bool {
   }
 }
 
+pub spec fn answers_all_of(reply: Reply, question: Question) -> Bool {
+  reply.span?.from == question.page?.from
+    and every lookup in question.lookups { reply.quotes.has(lookup.destination) }
+}
+
 // Answers from the version that was asked for, or from the current one if that's gone.
 pub fn Node.answer(self, request: Request) -> Reply {
   claim result.id == request.id
   claim keeps_to_ceilings(result.quotes, request.question)
+  claim answers_all_of(result, request.question)
+  claim result.version
+    == if request.version is some(asked) and @previous?.version == asked {
+      asked
+    } else {
+      @current.version
+    }
 
   // All that a reply says is true of the version that it names.
   claim (result.version == @current.version and result.is_true_of(@current.list.prices))
@@ -58,16 +73,24 @@ pub fn Node.answer(self, request: Request) -> Reply {
 fn Edition.answer(self, request: Request) -> Reply {
   claim result.id == request.id and result.version == @version
   claim result.is_true_of(@list.prices)
+  claim answers_all_of(result, request.question)
   claim keeps_to_ceilings(result.quotes, request.question)
 
   var quotes = Quotes(), span: Span? = none
-  for lookup in request.question.lookups {
+  for at, lookup in request.question.lookups {
+    invariant every done in request.question.lookups[..at] { quotes.has(done.destination) }
+
     quotes[lookup.destination] = quote(@list.prices.get(lookup.destination), lookup.ceiling)
   }
 
   if request.question.page is some(query) {
     page = @list.page(query)
-    for entry in page.entries { quotes[entry.destination] = :exactly(entry.price) }
+    for entry in page.entries {
+      invariant every lookup in request.question.lookups { quotes.has(lookup.destination) }
+
+      quotes[entry.destination] = :exactly(entry.price)
+    }
+
     span = page.span
   }
 

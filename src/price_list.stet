@@ -51,7 +51,7 @@ pub fn PriceList.new(take prices: Prices) -> PriceList {
 }
 
 pub fn PriceList.page(self, query: PageQuery) -> Page {
-  claim result.entries.size <= query.count
+  claim result.span.from == query.from and result.entries.size <= query.count
   claim every entry in result.entries {
     @prices.get(entry.destination) == entry.price and is_within(entry.price, query.ceiling)
   }

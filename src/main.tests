@@ -1,5 +1,9 @@
 // These tests run the real main on a simulated machine.
+import random
+import time
 import server/scenarios { CommandResult, read_file, run_command, write_file }
+import ./price_list { Prices }
+import ./samples { plain_ranking }
 
 fn with_lists(scene: fn()) {
   files: [(Str, [u8])] = [
@@ -200,5 +204,107 @@ test "with no options, one search ranks ten trips in 5s, on a network that only 
     expect run_command("flights.csv hotels.csv").stdout == simulated(usual)
     expect run_command("flights.csv hotels.csv --loss 100").stdout
       == simulated(Setup { ..usual, conditions: Conditions { ..usual.conditions, loss: 100 } })
+  })
+}
+
+// One row of a list's file. With no price, it withdraws the destination.
+data Row { destination: Text, cents: Int?, as_of: Duration }
+
+// Six destinations, whose prices may change every 60ms, in no order.
+fn random_rows(edit rng: random.Rng) -> List<Row> {
+  var rows = List<Row>()
+  for place in 0..6 {
+    for turn in 0..4 {
+      cents: Int? = if rng.below(8) > 0 { rng.below(6) * 55 } else { none }
+      if (turn == 0 and cents is not none) or (turn > 0 and rng.below(4) == 0) {
+        rows.push(Row { destination: "d{place}", cents, as_of: turn * 60ms })
+      }
+    }
+  }
+
+  rng.shuffle(edit rows)
+  rows
+}
+
+fn amount(cents: Int) -> Text { "{cents / 100}.{(cents % 100).zero_pad(2)}" }
+
+fn file_of(rows: [Row]) -> Text {
+  lines = rows.map(row => "{row.destination},{row.cents.map(amount) else ""},{row.as_of}\n")
+  "destination,price,as_of\n" + lines.join("")
+}
+
+fn list_at(rows: [Row], at: Duration) -> Prices {
+  var prices = Prices()
+  for row in rows.filter(row => row.as_of <= at).sorted_by(row => row.as_of) {
+    _ = prices.swap_remove(row.destination)
+    if row.cents is some(cents) { prices[row.destination] = cents }
+  }
+
+  prices
+}
+
+// Reads the time of each node's version from a report, or none where it calls the node silent.
+fn printed_versions(lines: [Str]) -> List<Duration?> {
+  line = lines.first_where(each => each.starts_with("Prices: ")) else panic("no versions")
+  line.split(',').map(part => part.cut_text(" as of ").1
+    .map(at => { time.parse_duration(at) else panic("a version is a time") }))
+}
+
+// Checks all that one search's report says of prices against the files' rows.
+fn expect_true_report(printed: Str, files: [List<Row>], top: Int, start: Duration) {
+  lines = printed.lines()
+  versions = printed_versions(lines)
+  lists = List.filled_by(files.size, node => list_at(files[node], versions[node] else start))
+  for node, version in versions {
+    // No row had replaced this version when the search started.
+    if version is some(at) { expect not files[node].any(row => at < row.as_of <= start) }
+  }
+
+  var settled = List<(i128, Text)>()
+  for line in lines.filter(each => each[0].is_digit()) {
+    cells = line.words().list()
+    destination: Text = cells[1]
+    prices = cells[2..cells.size - 1]
+    for node, price in prices {
+      if price == "unknown" { continue }
+      expect versions[node] is not none and lists[node].get(destination).map(amount) == price
+    }
+
+    if prices.has("unknown") {
+      expect cells.last() == "unknown" and cells[0].ends_with("?")
+    } else {
+      total = lists.sum(list => list[destination])
+      expect cells.last() == amount(total)
+      if cells[0].ends_with(".") { settled.push((total, destination)) }
+    }
+  }
+
+  expected = plain_ranking(lists, top)
+  is_certain = lines[0].starts_with("Search at {start}: certain")
+  expect settled == if is_certain { expected[..] } else { expected.first_items(settled.size) }
+}
+
+type FewPlaces = Int where 1 <= it <= 6
+
+test "from files to output, each price shown is the one listed at the version that's named" (
+  top: FewPlaces,
+  seed: Int,
+) with scenarios {
+  var rng = random.new(seed)
+  files = List.filled_by(3, _ => random_rows(edit rng))
+  scenarios.run(main, autostart: false, () => {
+    for node, rows in files { write_file("n{node}.csv", file_of(rows)) }
+    starts = [0ms, 50ms, 120ms]
+    searches = "n0.csv n1.csv n2.csv --top {top} --at 0ms --at 50ms --at 120ms --seed={seed}"
+    network = "--loss 20 --repeat 30 --max-delay 80ms --retry 60ms"
+    for limit in ["--deadline 1h", "--deadline 200ms", "--silent n1"] {
+      result = run_command("{searches} {network} {limit}")
+      reports = result.stdout.split_text("\n\n").list()
+      expect reports.size == starts.size
+      for index, printed in reports { expect_true_report(printed, files, top, starts[index]) }
+
+      if limit == "--deadline 1h" { expect result.exit_code == 0 }
+      if limit == "--silent n1" { expect reports.all(printed => printed.contains("n1 silent")) }
+    }
   })
 }

@@ -118,6 +118,42 @@ test "whatever the network does, a search ends on time, and shows no wrong total
   }
 }
 
+test "a deadline that leaves just enough time changes nothing" (
+  world: SmallWorld,
+  top: FewPlaces,
+  seed: Int,
+) {
+  nodes = sources(small_lists(world))
+  conditions = Conditions { loss: 20, repeat: 30, min_delay: 0s, max_delay: 90ms, seed }
+  unhurried = simulate_searches(nodes, setup(top, conditions))[0].outcome()
+  just_enough = setup(top, conditions, unhurried.took + 1us)
+  expect unhurried.ranking.is_certain
+  expect simulate_searches(nodes, just_enough)[0].outcome() == unhurried
+}
+
+test "a search is certain even if every reply comes long after its retry" (
+  world: SmallWorld,
+  top: FewPlaces,
+) {
+  lists = small_lists(world)
+  slow = Conditions { min_delay: 1s, max_delay: 1s }
+  run = simulate_searches(sources(lists), setup(top, slow))[0]
+  expect_exact(run, lists)
+
+  // Its retries cost it no round trips.
+  prompt = simulate_searches(sources(lists), setup(top))[0]
+  expect run.outcome().took / 2s == prompt.outcome().took / 20ms
+}
+
+test "a list that's empty makes it certain that there's no trip, even with a silent node" {
+  nodes = [
+    Source { feed: Feed(list_of("")) },
+    Source { feed: Feed(list_of("Baku 1")), is_silent: true },
+  ]
+  outcome = simulate_searches(nodes, setup(1))[0].outcome()
+  expect outcome.ranking.is_certain and outcome.ranking.settled.is_empty()
+}
+
 fn long_lists(price: fn(Int, Int) -> Int) -> List<Prices> {
   List.filled_by(3, node => {
     var prices = Prices()

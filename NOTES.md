@@ -23,6 +23,7 @@
 - Names match exactly, apart from spaces at either end, so "Paris" and "paris" are two destinations.
 - A list is refused if it has a negative price, a fraction of a cent, or two prices for one
   destination at one time. Columns that the program doesn't know are ignored.
+- A file that's given twice is refused, however its path is spelled.
 - A node is named after its file, without the folder or `.csv`, unless two would then share a name.
 - A node keeps its current version and the last one that it served before that. So a search can
   finish on prices that changed after it started. If it hears of a newer version, it drops all that

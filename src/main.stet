@@ -62,6 +62,13 @@ fn node_names(paths: [Text]) -> List<Text> {
   })
 }
 
+// Two spellings of a path, or a link, can name one file.
+fn is_among(file: cli.File, others: [cli.File]) -> Bool {
+  others.any(other => io.is_same_file(file.path(), other.path())) catch e {
+    fail BadInput { message: e.unquoted() }
+  }
+}
+
 fn read_sources(options: Options, names: [Text]) -> List<Source> {
   for name in options.silent {
     if not names.has(name) {
@@ -74,7 +81,7 @@ fn read_sources(options: Options, names: [Text]) -> List<Source> {
     text = io.read_text(file.path()) catch e { fail BadInput { message: e.unquoted() } }
 
     // Its prices would be added twice.
-    if names[..node].has(names[node]) { fail BadInput { message: "{file} is given twice" } }
+    if is_among(file, options.lists[..node]) { fail BadInput { message: "{file} is given twice" } }
     feed = list_file.parse(text) catch e { fail BadInput { message: "{file}: {e}" } }
     sources.push(Source { feed, is_silent: options.silent.has(names[node]) })
   }

@@ -85,6 +85,7 @@ test "bad input is refused" with scenarios {
   with_lists(() => {
     expect trips("cars.csv") == refusal("cars.csv: no such file or folder")
     expect trips("hotels.csv") == refusal("hotels.csv is given twice")
+    expect trips("./hotels.csv") == refusal("./hotels.csv is given twice")
     expect trips("--silent cars") == refusal("--silent cars: the nodes are flights, hotels")
     for options in ["--top 0", "--loss 101", "--retry 0s", "--deadline=-1s", "--min-delay 11ms"] {
       expect trips(options).exit_code == 2

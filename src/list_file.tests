@@ -10,6 +10,19 @@ test "a spreadsheet's headings, spaces and quotes are understood" {
   expect parse("Price, Destination\r\n 1.50 ,\"Paris, TX \"\r\n").prices.get("Paris, TX") == 150
 }
 
+test "names match exactly, apart from spaces at either end" {
+  expect parse("destination,price\nParis,1\n\u{a0}paris\u{a0},2\n").prices
+    == list_of("Paris 100, paris 200")
+}
+
+test "unknown columns are ignored, and both known ones are needed" {
+  expect parse("id,destination,note,price\n7,Baku,sunny,1\n").prices == list_of("Baku 100")
+  expect parse(each("destination,cost\nBaku,1\n", "city,price\nBaku,1\n")) fails BadRow {
+    line: 1,
+    mistake: :bad_header,
+  }
+}
+
 fn mistake_in(rows: Str) -> BadRow? {
   _ = parse("destination,price\nBaku,1\n{rows}\n") catch BadRow(bad) { return bad }
   none

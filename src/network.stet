@@ -38,3 +38,11 @@ test "messages are lost, repeated and delayed as the conditions say" {
   expect 350 < fates.count(copies => copies.size == 2) < 450
   expect Set.of(fates.flat_map(copies => copies)) == Set.of([5ms, 6ms, 7ms])
 }
+
+test "0% is never, 100% is always, and each copy has its own delay" {
+  var calm = Network(Conditions {}), cut = Network(Conditions { loss: 100 })
+  var echoing = Network(Conditions { repeat: 100, max_delay: 1s })
+  expect List.filled_by(1000, _ => calm.delays()).all(copies => copies == [10ms])
+  expect List.filled_by(1000, _ => cut.delays()).all(copies => copies.is_empty())
+  expect List.filled_by(1000, _ => echoing.delays()).count(copies => copies[0] != copies[1]) > 990
+}

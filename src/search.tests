@@ -130,6 +130,20 @@ test "an overdue lookup is dropped when another node's new version makes it usel
   expect search.wakes_at() == 900ms
 }
 
+test "an overdue page is dropped once another list has ended, and its trips are looked up" {
+  var search = new_search()
+  sources = [Node(list_of("Baku 100")), Node(list_of("Oslo 10, Lima 15, Baku 50"))]
+  opening = search.step(0s)
+  answer_all(edit search, sources, opening[..1])
+  lookups = search.step(100ms)
+  expect lookups.map(request => request.question)
+    == [Question { lookups: [Lookup { destination: "Baku" }] }]
+
+  // The page doesn't pass for their answer.
+  answer_all(edit search, sources, opening[1..])
+  expect search.step(110ms).is_empty()
+}
+
 // The total and name of the last place, among the trips whose every price has been heard.
 fn plain_cutoff(search: Search) -> (i128, Text)? {
   heard = search.views.map(view => {

@@ -28,6 +28,12 @@ test "the traffic of a small search can be counted by hand" {
   expect run.listed == 6 and run.outcome().took == 40ms
 }
 
+test "events at the same time keep the order in which they were scheduled" {
+  first = Scheduled { at: 1s, order: 0, event: :wake(0) }
+  expect is_earlier(first, Scheduled { ..first, order: 1 })
+  expect is_earlier(Scheduled { ..first, at: 0s, order: 1 }, first)
+}
+
 // One node is asked once for its two entries, and each message takes 10ms.
 fn ask_once(conditions: Conditions, deadline: Duration = 30ms) -> Run {
   simulate_searches(sources([list_of("Baku 1, Oslo 2")]), setup(2, conditions, deadline))[0]
@@ -186,6 +192,13 @@ test "unrelated lists are read little further than they have to be" {
   expect entries_for(lists) < needed * 2
 }
 
+test "pages grow, so that long lists take few round trips" {
+  opposed = long_lists((node, place) => if node == 0 { place * 2 } else { 5000 - place })
+
+  // Nine doublings take a page of ten past 5,000 entries. Each takes a round of lookups too.
+  expect simulate_searches(sources(opposed), setup(10))[0].outcome().took <= 2 * 10 * 20ms
+}
+
 test "a search is exact when the cheapest flights have the dearest hotels" {
   _ = entries_for(long_lists((node, place) => if node == 0 { place * 2 } else { 5000 - place }))
 }
@@ -216,6 +229,14 @@ fn changing_sources(worlds: [List<Prices>], period: Duration) -> List<Source> {
 
     Source { feed: Feed(worlds[node][0], changes) }
   })
+}
+
+test "a node answers with the prices that it has when the first request arrives" {
+  // That's 10ms after the search starts.
+  for (at, cents) in [(10ms, 2), (11ms, 1)] {
+    feed = Feed(list_of("Baku 1"), [Change { at, destination: "Baku", price: 2 }])
+    expect_exact(simulate_searches([Source { feed }], setup(1))[0], [list_of("Baku {cents}")])
+  }
 }
 
 type Period = Int where 1 <= it <= 200

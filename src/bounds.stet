@@ -82,8 +82,6 @@ pub fn estimate(views: [View], destination: Destination) -> Trip? {
       }
     }
 
-    invariant least == least_total(views[..at], destination)
-
     match view.quote(destination) {
       :exactly(price) => least += price
       :at_least(price) => {

@@ -88,10 +88,6 @@ proof fn splits_at(history: History, count: Size, time: Duration, prices: Prices
   require every index, change in history.changes { (index < count) == (change.at > time) }
 
   claim history.lists(time, prices) == history.lists_before(count, prices)
-
-  prove every destination: Destination {
-    history.price_at(time, destination) == history.price_before(count, destination)
-  }
 }
 
 test "changes take effect at their times, whatever their order" {

@@ -100,12 +100,7 @@ fn ask_for_prices(views: [View], trips: [Trip], cutoff: Trip?) -> List<Question>
     every node, question in result { is_useful(question, views[node], views, last) }
   }
 
-  claim if not trips.is_empty() { asks_something(result) } by {
-    prove any view in views { view.quote(trips[0].destination) is :at_least(_) }
-    prove every node, view in views {
-      if view.quote(trips[0].destination) is :at_least(_) { not result[node].lookups.is_empty() }
-    }
-  }
+  claim if not trips.is_empty() { asks_something(result) }
 
   views.map(view => Question { lookups: trips.filter_map(trip => lookup(view, trip, cutoff)) })
 }
@@ -158,6 +153,5 @@ proof fn cutoff_follows_open_place(known: Standings, top: Top) {
     }
   } by {
     filter_join(known.trips[..place], known.trips[place..], trip => trip.is_priced)
-    prove known.trips[..place] + known.trips[place..] == known.trips
   }
 }

@@ -152,6 +152,13 @@ pub fn Search.step(edit self, now: Duration) -> List<Request> {
   for node, question in take questions {
     invariant if asks_something(planned[..node]) { not @unanswered.is_empty() }
 
+    // The proof is much quicker if it's told that only the plan's questions are sent.
+    invariant every asked, request in @unanswered {
+      asked < planned.size
+        and request.id.node == asked
+        and identical(request.question, planned[asked])
+    }
+
     if question == Question {} { continue }
     id = overdue.get(node)?.id else @new_request_id(node)
     @unanswered[node] = Request { id, version: @views[node].version, question }

@@ -200,11 +200,7 @@ fn World.send(edit self, search: Size, message: Event) {
   claim keeps_alarms(old @queue.items(), @queue.items())
 
   @runs[search].traffic.messages += 1
-  for delay in @network.delays() {
-    invariant keeps_alarms(old @queue.items(), @queue.items())
-
-    @schedule(@now + delay, message)
-  }
+  for delay in @network.delays() { @schedule(@now + delay, message) }
 }
 
 fn World.schedule(edit self, at: Duration, take event: Event) {

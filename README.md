@@ -34,6 +34,7 @@ ranking is certain, 1 if one isn't, 2 for bad input and 3 if the output couldn't
    the tenth is the *cutoff*, and each lookup has a ceiling above which the node keeps its price.
 3. While the thresholds add up to no more than the cutoff, a trip that nobody has mentioned might
    still win. So each node sends another page, up to its share of the gap, and step 2 is repeated.
+4. If a reply is overdue, the asker asks again for whatever still matters.
 
 The rules are in src/node.stet and src/search.stet, which use no clock or network.
 src/simulation.stet drives them. With three lists of a million unrelated prices, about 1.5% of the
@@ -41,19 +42,35 @@ entries travel, and the run takes two seconds. If cheap flights go with dear hot
 dozens of nodes, thresholds rule out little, and the traffic can exceed that of sending the lists.
 
 ## What's proved
-These hold for any lists, and whichever replies arrive, in any order and however often.
-- All that a node's reply says is true of the version that it names.
-- A search's knowledge of a node comes from one version, and never from a reply to another search.
+These hold for any lists, any price changes and whatever the network does. They cover the nodes, the
+searches and the simulation that runs them, from the lists as they were read to the rankings before
+they're printed. They say nothing of a run that crashes or never finishes.
+- A search knows one version of each node's prices, which is that node's list with every change up
+  to the version's time. It takes nothing from a reply to another search.
 - Settled places are those that adding up the complete lists of those versions gives, with the same
   totals. A certain ranking has only settled places, and is short only if there are no more trips.
 - Among the guesses, a known total is still exact, and no unknown one is ranked ahead of it.
-- While a node is silent, its prices and all totals are unknown, and no place is settled.
-- A search ends when it's stepped at or after its deadline, and before that only if it's certain.
+- Until a node has been heard from, its prices and all totals are unknown, and no place is settled.
+- Every search ends by its deadline, and before that only if it's certain. Until then, each time
+  that it has all its answers or a retry is due, it asks for something.
+- Once there's a cutoff, every request has ceilings, even a retry or one after a change of version.
+  A lookup's ceiling leaves its trip a chance of beating the cutoff, and a page's ceiling and the
+  other nodes' thresholds add up to no more than the cutoff. This is by what the asker knows as it
+  sends the request.
+- A node's reply answers every lookup, from the version that was asked for if the node still has
+  that. Each price in it is within the ceiling of the page or of a lookup for that destination.
 
 ## What's only tested
-- That a search does become certain, given time, and that it asks for little.
-- Reading the files, applying price changes, the simulation that carries the messages and wakes a
-  search at its deadline, counting the traffic, and printing.
+- That a search does become certain, given time, and how little it fetches.
+- That the version that a search reads hadn't already been replaced when the search started.
+- When retries are sent, that the network's faults are as the options say, and that a `--silent`
+  node never answers.
+- Counting the traffic.
+- Reading the options and the files, printing, and the exit code.
 
 The tests compare whole searches with adding up the lists, including searches that overlap while
-prices change and messages are lost.
+prices change and messages are lost. One does that from the CSV files to each printed price.
+
+## What's checked at run time
+A node's versions only go up, a reply is from a node that the search knows, and no index or number
+goes out of range. A failure of any of these stops the program.

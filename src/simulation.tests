@@ -269,3 +269,20 @@ test "overlapping searches each add up one version of each list, while the price
     expect_exact(run, lists)
   }
 }
+
+test "a node doesn't drop the version that's being read for one that nobody has read" {
+  hotels = list_of("a 90, b 80, c 70, d 10, e 5")
+  flights = list_of("a 1, b 2, c 3, d 40, e 90")
+
+  // A price that's far too high to matter changes between any two requests.
+  changes = List.filled_by(50, turn => Change {
+    at: (turn + 1) * 20ms,
+    destination: "e",
+    price: 100 + turn,
+  })
+
+  nodes = [Source { feed: Feed(flights, changes) }, Source { feed: Feed(hotels) }]
+  run = simulate_searches(nodes, setup(1))[0]
+  expect_exact(run, [flights, hotels])
+  expect run.search.views[0].version == 0s
+}

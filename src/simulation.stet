@@ -45,6 +45,15 @@ fn Host.answer(edit self, request: Request, now: Duration) -> Reply {
   claim identical(@source.feed.history, old @source.feed.history)
   claim result.id == request.id and is_honest(result, @source.feed.history)
 
+  // A search is given the version that it's reading, if the node had that when the request came.
+  claim if request.version is some(asked)
+      and (asked == old @node.current.version or asked == (old @node).previous?.version) {
+    result.version == asked
+  }
+
+  // An edition is only dropped to make room for one that's served.
+  claim identical(@node, old @node) or result.version > old @node.current.version
+
   edit feed = @source.feed
   feed.advance(now)
   if feed.version > @node.current.version { @node.publish(feed.version, feed.prices) }

@@ -286,3 +286,24 @@ test "a node doesn't drop the version that's being read for one that nobody has 
   expect_exact(run, [flights, hotels])
   expect run.search.views[0].version == 0s
 }
+
+type BriefDelay = Int where 1 <= it <= 100
+
+test "once every node has answered, no change of prices makes a lone search start again" (
+  histories: [SmallWorld; 3],
+  top: FewPlaces,
+  delay: BriefDelay,
+  seed: Int,
+) {
+  // The lists change twice in the time that a message may take, and go on until long after the end.
+  period = delay * 1ms / 2
+  worlds = histories.map(small_lists).map(lists => List.filled_by(60, at => lists[at % lists.size]))
+  conditions = Conditions { repeat: 30, min_delay: 0s, max_delay: delay * 1ms, seed }
+  run = simulate_searches(changing_sources(worlds, period), setup(top, conditions))[0]
+  versions = run.search.views.map(view => view.version else 0s)
+  expect_exact(run, List.filled_by(3, node => worlds[node][versions[node] / period]))
+
+  // Nothing is lost, so each node is heard from within two delays. What was sent to it until then
+  // takes one more.
+  expect versions.all(version => version <= conditions.max_delay * 3)
+}

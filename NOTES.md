@@ -25,9 +25,11 @@
   destination at one time. Columns that the program doesn't know are ignored.
 - A file that's given twice is refused, however its path is spelled.
 - A node is named after its file, without the folder or `.csv`, unless two would then share a name.
-- A node keeps its current version and the last one that it served before that. So a search can
-  finish on prices that changed after it started. If it hears of a newer version, it drops all that
-  it had from that node, and reads the new one. The output names the versions that were used.
+- A node gives its latest prices to a search that hasn't heard from it yet, and keeps the two newest
+  versions that it has served. So a search can finish on prices that changed after it started,
+  however often they change. If other searches or its own opening requests push its version out, or
+  it hears of a newer one, it drops all that it had from that node, and reads the newer one. The
+  output names the versions that were used.
 - If the lists that were heard show that there's no trip at all, that's certain even with a silent
   node.
 - A reply has to arrive before the deadline. One that arrives at that very moment may be too late.

@@ -23,6 +23,12 @@ pub fn Node.publish(edit self, version: Version, take prices: Prices) {
   @previous = replace(edit @current, Edition { version, list: PriceList(prices) })
 }
 
+// A search needs the latest prices until it has heard a version. After that, any that's no older
+// will do.
+pub fn Node.is_new_enough_for(self, request: Request) -> Bool {
+  request.version is some(heard) and heard <= @current.version
+}
+
 spec fn allows(ceiling: Total?, price: Cents) -> Bool {
   not (ceiling is some(most) and price > most)
 }

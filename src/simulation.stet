@@ -40,7 +40,8 @@ spec fn is_from(edition: Edition, history: History) -> Bool {
   history.lists(edition.version, edition.list.prices)
 }
 
-// A node takes up its new prices when it's next asked, so a version that nobody reads isn't sorted.
+// A node only takes up its new prices for a search that needs them. So a version that nobody reads
+// isn't sorted, and doesn't push out one that's being read.
 fn Host.answer(edit self, request: Request, now: Duration) -> Reply {
   claim identical(@source.feed.history, old @source.feed.history)
   claim result.id == request.id and is_honest(result, @source.feed.history)
@@ -56,7 +57,10 @@ fn Host.answer(edit self, request: Request, now: Duration) -> Reply {
 
   edit feed = @source.feed
   feed.advance(now)
-  if feed.version > @node.current.version { @node.publish(feed.version, feed.prices) }
+  if feed.version > @node.current.version and not @node.is_new_enough_for(request) {
+    @node.publish(feed.version, feed.prices)
+  }
+
   @node.answer(request)
 }
 

@@ -307,3 +307,16 @@ test "once every node has answered, no change of prices makes a lone search star
   // takes one more.
   expect versions.all(version => version <= conditions.max_delay * 3)
 }
+
+test "replies that arrive just at the deadline count, whatever the retry" {
+  lists = List.filled(each(1, 2), list_of("Baku 1"))
+  terms = Terms { top: 1, deadline: 20ms, retry: each(15ms, 150ms) }
+  expect_exact(simulate_searches(sources(lists), Setup { ..setup(1), terms })[0], lists)
+}
+
+test "replies that arrive just as a retry is due aren't asked for again" {
+  lists = List.filled(2, list_of("Baku 1"))
+  just_in_time = Conditions { min_delay: 25ms, max_delay: 25ms }
+  expect simulate_searches(sources(lists), setup(1, just_in_time))[0].traffic
+    == Traffic { entries: 2, messages: 4 }
+}

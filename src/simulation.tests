@@ -320,3 +320,22 @@ test "replies that arrive just as a retry is due aren't asked for again" {
   expect simulate_searches(sources(lists), setup(1, just_in_time))[0].traffic
     == Traffic { entries: 2, messages: 4 }
 }
+
+test "a deadline or a retry that leaves no time to spare changes nothing" (
+  world: SmallWorld,
+  top: FewPlaces,
+  spread: FewPlaces,
+  seed: Int,
+) {
+  nodes = sources(small_lists(world))
+  conditions = Conditions { min_delay: 1ms, max_delay: spread * 1ms, seed }
+  patient = Terms { top, deadline: 1h, retry: 1h }
+  unhurried = simulate_searches(nodes, Setup { starts: [0s], terms: patient, conditions })[0]
+  terms = each(
+    Terms { ..patient, deadline: unhurried.outcome().took },
+    Terms { ..patient, retry: conditions.max_delay * 2 },
+  )
+
+  hurried = simulate_searches(nodes, Setup { starts: [0s], terms, conditions })[0]
+  expect hurried.outcome() == unhurried.outcome() and hurried.traffic == unhurried.traffic
+}

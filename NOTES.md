@@ -32,7 +32,8 @@
   output names the versions that were used.
 - If the lists that were heard show that there's no trip at all, that's certain even with a silent
   node.
-- A reply has to arrive before the deadline. One that arrives at that very moment may be too late.
+- A reply that arrives just at the deadline, or just as a retry is due, is in time. Nothing is asked
+  at the deadline.
 - Guesses with unknown totals are ordered by the least that they could cost.
 - A request is sent again after `--retry`, or after a quarter of the time that its round has waited,
   if that's longer. It then asks for what still matters, by the cutoff and versions of that moment.

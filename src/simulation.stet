@@ -26,10 +26,13 @@ pub fn Run.outcome(self) -> Outcome {
 
 type Event = start(Size) | wake(Size) | request(Request) | reply(Reply)
 
-// Events at the same time happen in the order in which they were scheduled.
+// Events at the same time happen in the order in which they were scheduled, except that searches
+// are woken last. So a reply that arrives just as a deadline or a retry is due is in time.
 type Scheduled { at: Duration, order: Size, event: Event }
 
-fn is_earlier(a: Scheduled, b: Scheduled) -> Bool { (a.at, a.order) < (b.at, b.order) }
+fn is_earlier(a: Scheduled, b: Scheduled) -> Bool {
+  (a.at, a.event is :wake(_), a.order) < (b.at, b.event is :wake(_), b.order)
+}
 
 // Each edition that the node serves is the source's complete list at that version's time.
 type Host { source: Source, node: Node }
@@ -167,7 +170,9 @@ fn World.handle(edit self, event: Event) {
     :request(request) => @serve(request)
     :reply(reply) => {
       @runs[reply.id.search].search.receive(reply)
-      @step(reply.id.search)
+
+      // If its alarm is due, the search waits for that, since more replies may arrive at this time.
+      if @now < @runs[reply.id.search].search.wakes_at() { @step(reply.id.search) }
     }
   }
 }

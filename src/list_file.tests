@@ -61,3 +61,8 @@ test "a change needs a time, and one of its own" {
     mistake: :repeated,
   }
 }
+
+test "a heading is trimmed as a cell is, so a later price isn't taken for today's" {
+  expect parse("destination,price,as_of\u{a0}\nBaku,1,1h\nOslo,5,\n").prices == list_of("Oslo 500")
+  expect parse("\u{a0}destination,price\u{3000}\nBaku,1\n").prices == list_of("Baku 100")
+}

@@ -27,7 +27,7 @@ type Rows { opening: Prices = Prices(), changes: Map<(Duration, Destination), Ce
 
 pub fn parse(text: Str) -> Feed {
   var reader = csv.named_reader(text, ','), rows = Rows {}
-  reader.rename_columns(name => name.trim().lower_ascii())
+  reader.rename_columns(name => unicode.trim(name).lower_ascii())
   if not (reader.names.has("destination") and reader.names.has("price")) {
     fail BadRow { line: 1, mistake: :bad_header }
   }
@@ -43,11 +43,8 @@ pub fn parse(text: Str) -> Feed {
 fn Rows.add(edit self, row: csv.Reader) {
   destination = Destination.of(cell(row, "destination")) else fail Mistake.no_destination
   price = cell(row, "price")
-  at = if row.get("as_of") is some(text) and not text.is_blank() {
-    parse_time(text.trim())
-  } else {
-    0s
-  }
+  as_of = unicode.trim(row.get("as_of") else "")
+  at = if as_of.is_empty() { 0s } else { parse_time(as_of) }
 
   if at == 0s {
     if @opening.has(destination) { fail Mistake.repeated }

@@ -66,3 +66,8 @@ test "a heading is trimmed as a cell is, so a later price isn't taken for today'
   expect parse("destination,price,as_of\u{a0}\nBaku,1,1h\nOslo,5,\n").prices == list_of("Oslo 500")
   expect parse("\u{a0}destination,price\u{3000}\nBaku,1\n").prices == list_of("Baku 100")
 }
+
+test "a time is trimmed as any other cell is" {
+  expect parse("destination,price,as_of\nBaku,1,1h\u{a0}\nOslo,5,\u{a0}\n").prices
+    == list_of("Oslo 500")
+}

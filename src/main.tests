@@ -100,6 +100,9 @@ test "bad input is refused" with scenarios {
 expect node_names(["a/cars.csv", "b/cars.csv", "b/hotels.csv", "boats"])
   == ["a/cars.csv", "b/cars.csv", "hotels", "boats"]
 
+expect node_names(["cars.csv", "old/cars.csv", "cars.csv.csv"])
+  == ["cars.csv", "old/cars.csv", "cars.csv.csv"]
+
 expect node_names(["ca\nrs.csv"]) == ["ca\u{fffd}rs"]
 
 test "a search keeps its prices when they change, and the next one gets the new ones"

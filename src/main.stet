@@ -57,7 +57,7 @@ fn stem(path: Str) -> Str {
 // A node is named after its file, or after the whole path if that's needed to tell two apart.
 fn node_names(paths: [Text]) -> List<Text> {
   paths.map(path => {
-    is_unique = paths.count(other => stem(other) == stem(path)) == 1
+    is_unique = paths.count(other => stem(other) == stem(path) or other == stem(path)) == 1
     printf.replace_control_chars(if is_unique { stem(path) } else { path })
   })
 }

@@ -97,6 +97,13 @@ test "bad input is refused" with scenarios {
   })
 }
 
+test "a search that would outlast the simulated clock is refused" with scenarios {
+  with_lists(() => {
+    expect trips("--at 0s --at 320255973h --deadline 2h --loss 100").exit_code == 2
+    expect trips("--at 320255973h --deadline 30m --loss 100").stdout.contains("the 1800s deadline")
+  })
+}
+
 expect node_names(["a/cars.csv", "b/cars.csv", "b/hotels.csv", "boats"])
   == ["a/cars.csv", "b/cars.csv", "hotels", "boats"]
 

@@ -33,6 +33,11 @@ pub type Search {
     }
   }
 
+  // It only settles for an uncertain ranking once it has had all its time.
+  claim if @outcome is some(outcome) {
+    outcome.ranking.is_certain or outcome.took >= @terms.deadline
+  }
+
   claim every node, request in @unanswered { request.id.search == @id and request.id.node == node }
 
 // Each view is true of one list: what its node's history lists at the version that the view names.

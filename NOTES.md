@@ -34,6 +34,8 @@
   node.
 - A reply that arrives just at the deadline, or just as a retry is due, is in time. Nothing is asked
   at the deadline.
+- Times are rounded down to a microsecond. A search that would end after about 36,000 years is
+  refused.
 - Guesses with unknown totals are ordered by the least that they could cost.
 - A request is sent again after `--retry`, or after a quarter of the time that its round has waited,
   if that's longer. It then asks for what still matters, by the cutoff and versions of that moment.

@@ -7,7 +7,7 @@ import ./list_file
 import ./network { Conditions, Elapsed, Percent }
 import ./plan { Top }
 import ./report { report }
-import ./search { Patience, Terms }
+import ./search { Patience, Terms, fits_the_clock }
 import ./simulation { Setup, Source, simulate_searches }
 
 type Files = List<cli.File> where it.size > 0
@@ -27,7 +27,9 @@ data Options {
   min_delay: Elapsed = 10ms,  // the least time that a message takes
   max_delay: Elapsed = 50ms,  // the most time that a message takes
   seed: Int = 0,              // picks which messages are late, repeated or lost
-} where min_delay <= max_delay, "--min-delay is above --max-delay"
+}
+  where min_delay <= max_delay, "--min-delay is above --max-delay",
+    at.all(start => fits_the_clock(start, deadline)), "--at plus --deadline is too far off"
 
 Options is cli.Cli {
   lists as "LIST", silent as "--silent NODE", loss as "--loss PERCENT", repeat as "--repeat PERCENT"

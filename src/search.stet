@@ -13,6 +13,11 @@ pub type Patience = Duration where it > 0s, "must be more than 0s"
 // `retry` is how long to wait for a reply before asking again.
 pub data Terms { top: Top, deadline: Duration, retry: Patience } where deadline >= 0s
 
+// A sum of times is clamped at about 36,000 years, which would bring the deadline forward.
+pub fn fits_the_clock(start: Duration, deadline: Duration) -> Bool {
+  start + deadline - start == deadline
+}
+
 pub data Outcome { ranking: Ranking, took: Duration }
 
 pub type Search {
@@ -34,6 +39,7 @@ pub type Search {
   }
 
   // It only settles for an uncertain ranking once it has had all its time.
+  claim fits_the_clock(@started, @terms.deadline)
   claim if @outcome is some(outcome) {
     outcome.ranking.is_certain or outcome.took >= @terms.deadline
   }
@@ -60,6 +66,8 @@ pub spec fn is_honest(reply: Reply, history: History) -> Bool {
 }
 
 pub fn Search.new(id: Size, node_count: Size, terms: Terms, now: Duration) -> Search {
+  require fits_the_clock(now, terms.deadline)
+
   claim result.views.size == node_count and every view in result.views { view.is_silent() }
   claim result.id == id and result.terms == terms and result.started == now
   claim result.outcome is none and result.wakes_at() == now

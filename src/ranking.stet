@@ -95,6 +95,21 @@ pub spec fn has_priced_first(trips: [Trip]) -> Bool {
   every i in 0..trips.size, j in i + 1..trips.size { trips[i].is_priced or not trips[j].is_priced }
 }
 
+// A known total comes before an unknown one, and otherwise the lower total or bound does.
+pub spec fn is_better_guess(a: Trip, b: Trip) -> Bool {
+  if a.is_priced == b.is_priced { a.precedes(b) } else { a.is_priced }
+}
+
+pub spec fn are_in_order(guesses: [Trip]) -> Bool {
+  every i in 0..guesses.size, j in i + 1..guesses.size { is_better_guess(guesses[i], guesses[j]) }
+}
+
+// The trip is among the guesses, unless all `count` places went to better ones.
+pub spec fn is_guessed_or_beaten(trip: Trip, guesses: [Trip], count: Int) -> Bool {
+  guesses.has(trip)
+    or (guesses.size == count and every guess in guesses { is_better_guess(guess, trip) })
+}
+
 // The places before this one are priced, and this one is unpriced or open to an unseen trip.
 pub spec fn Standings.is_open_at(self, place: Size) -> Bool {
   place <= @trips.size
@@ -130,6 +145,14 @@ pub fn rank(views: [View], top: Count) -> Ranking {
 
   claim has_priced_first(result.provisional)
 
+  // The guesses are the best of the trips that aren't settled, in order.
+  claim are_in_order(result.provisional)
+  claim every trip in result.settled { not result.provisional.has(trip) }
+  claim every trip in standings(views).trips {
+    result.settled.has(trip)
+      or is_guessed_or_beaten(trip, result.provisional, top - result.settled.size)
+  }
+
   // While a node is silent, no place is settled and no total is taken as known.
   claim if views.any(view => view.is_silent()) {
     result.settled.is_empty() and every trip in result.provisional { not trip.is_priced }
@@ -158,9 +181,12 @@ pub fn rank(views: [View], top: Count) -> Ranking {
 
 // A bound can be far below the real total, so it never puts a trip ahead of one that's priced.
 fn best_guess(trips: [Trip], count: Count) -> List<Trip> {
+  proved require every i in 0..trips.size, j in i + 1..trips.size { trips[i].precedes(trips[j]) }
+
   claim result.size == min(count, trips.size)
   claim every trip in result { trips.has(trip) }
-  claim has_priced_first(result)
+  claim has_priced_first(result) and are_in_order(result)
+  claim every trip in trips { is_guessed_or_beaten(trip, result, count) }
 
   var guess = trips.sorted_by(trip => not trip.is_priced)
   guess.truncate(count)

@@ -21,6 +21,15 @@ test "a place isn't settled while an unpriced trip might take it" {
   expect totals(ranking.provisional) == [(170, "Lima"), (140, "Oslo")]
 }
 
+test "a known total isn't crowded out of the guesses by an unknown one" {
+  expect totals(rank([flights(3), hotels(2)], 2).provisional) == [(170, "Lima")]
+}
+
+test "unknown totals are guessed in the order of their bounds, and not of their names" {
+  ranking = rank([flights(4), View()], 3)
+  expect ranking.provisional.map(trip => trip.destination) == ["Baku", "Oslo", "Lima"]
+}
+
 test "a run of equal prices needn't be read to its end" {
   flat = view_of(list_of("a 5, b 5, c 5, d 5"), 2)
   expect rank([flat, flat], 2).is_certain

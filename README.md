@@ -47,9 +47,11 @@ searches and the simulation that runs them, from the lists as they were read to 
 they're printed. They say nothing of a run that crashes or never finishes.
 - A search knows one version of each node's prices, which is that node's list with every change up
   to the version's time. It takes nothing from a reply to another search.
+- Each of those versions was its node's latest at some moment between the search's start and end.
 - Settled places are those that adding up the complete lists of those versions gives, with the same
   totals. A certain ranking has only settled places, and is short only if there are no more trips.
-- Among the guesses, a known total is still exact, and no unknown one is ranked ahead of it.
+- Among the guesses, a known total is still exact. No unknown one is ranked ahead of it or takes its
+  place. The guesses are the best of the other trips that were mentioned, in order.
 - Until a node has been heard from, its prices and all totals are unknown, and no place is settled.
 - Every search ends by its deadline, and before that only if it's certain. Until then, each time
   that it has all its answers or a retry is due, it asks for something.
@@ -62,7 +64,6 @@ they're printed. They say nothing of a run that crashes or never finishes.
 
 ## What's only tested
 - That a search does become certain, given time, and how little it fetches.
-- That the version that a search reads hadn't already been replaced when the search started.
 - When retries are sent, that the network's faults are as the options say, and that a `--silent`
   node never answers.
 - Counting the traffic.

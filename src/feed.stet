@@ -23,6 +23,11 @@ pub spec fn History.lists(self, time: Duration, prices: Prices) -> Bool {
   every destination: Destination { prices.get(destination) == @price_at(time, destination) }
 }
 
+// Nothing changes after `from`, up to and including `to`.
+pub spec fn History.is_unchanged_between(self, from: Duration, to: Duration) -> Bool {
+  every change in @changes { not (from < change.at <= to) }
+}
+
 // All the changes at one time make one version. `pending` has the earliest of them last.
 pub type Feed {
   pub readonly prices: Prices,
@@ -49,6 +54,8 @@ pub fn Feed.advance(edit self, now: Duration) {
   claim if old @version <= now {
     old @version <= @version <= now and @history.lists(now, @prices)
   }
+
+  claim @version >= old @version and @history.is_unchanged_between(@version, now)
 
   proof splits_at(@history, @pending.size, @version, @prices)
   while @pending.last() is some(next) and next.at <= now {

@@ -20,6 +20,8 @@ pub fn Network.new(conditions: Conditions) -> Network {
 
 // Decides the fate of one message: how long each copy of it takes, with no copies if it's lost.
 pub fn Network.delays(edit self) -> List<Duration> {
+  claim every delay in result { delay >= 0s }
+
   if @happens(@conditions.loss) { return [] }
   if @happens(@conditions.repeat) { [@delay(), @delay()] } else { [@delay()] }
 }

@@ -91,6 +91,12 @@ pub fn Search.receive(edit self, reply: Reply) {
     @views[reply.id.node].version is some(version) and version >= reply.version
   }
 
+  // A view's version only changes to that of a reply from its node.
+  claim @views.size == old @views.size and every node, view in @views {
+    view.version == (old @views)[node].version
+      or (node == reply.id.node and view.version == reply.version)
+  }
+
   // A reply to another search may hold prices that were replaced long ago.
   claim if reply.id.search != @id or old @outcome is not none { identical(self, old self) }
 
@@ -118,7 +124,7 @@ pub fn Search.step(edit self, now: Duration) -> List<Request> {
   claim if old @outcome is none and @outcome is some(outcome) { outcome.took == now - @started }
 
   // Once it has been woken, it either ends or sets a later alarm.
-  claim if @outcome is none { @wakes_at() > now }
+  claim if @outcome is none { @wakes_at() > now } else { @wakes_at() == (old self).wakes_at() }
 
   // It's never idle: when it's woken, or has had all its answers, it either ends or asks for more.
   claim if @views.size > 0

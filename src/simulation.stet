@@ -1,9 +1,9 @@
 // Runs the nodes and the searches against each other, over a simulated network and clock.
-part proofs/alarms
+part proofs/alarms, proofs/freshness
 
 import ./feed { Feed, History }
-import ./messages { Reply, Request, Version }
-import ./network { Conditions, Network }
+import ./messages { Reply, Request, RequestId, Version }
+import ./network { Conditions, Elapsed, Network }
 import ./node { Edition, Node }
 import ./price_list { Prices }
 import ./search { Outcome, Search, Terms, is_honest, outcome_is_right }
@@ -12,7 +12,7 @@ import ./search { Outcome, Search, Terms, is_honest, outcome_is_right }
 pub data Source { feed: Feed, is_silent: Bool = false }
 
 // There's a search for each of `starts`, and they may overlap.
-pub data Setup { starts: List<Duration>, terms: Terms, conditions: Conditions }
+pub data Setup { starts: List<Elapsed>, terms: Terms, conditions: Conditions }
 
 // What was sent for one search, including what was lost, sent again or came too late.
 pub data Traffic { entries: Size = 0, lookups: Size = 0, messages: Size = 0 }
@@ -37,6 +37,7 @@ fn is_earlier(a: Scheduled, b: Scheduled) -> Bool {
 // Each edition that the node serves is the source's complete list at that version's time.
 type Host { source: Source, node: Node }
   claim is_from(@node.current, @source.feed.history)
+  claim @node.current.version <= @source.feed.version
   claim if @node.previous is some(previous) { is_from(previous, @source.feed.history) }
 
 spec fn is_from(edition: Edition, history: History) -> Bool {
@@ -54,6 +55,15 @@ fn Host.answer(edit self, request: Request, now: Duration) -> Reply {
       and (asked == old @node.current.version or asked == (old @node).previous?.version) {
     result.version == asked
   }
+
+  // The first version that a search is given is the latest, and it's never given an older one.
+  claim if request.version is some(heard) and heard <= old @node.current.version {
+    result.version >= heard
+  } else {
+    @source.feed.history.is_unchanged_between(result.version, now)
+  }
+
+  claim result.version <= @source.feed.version <= max(now, old @source.feed.version)
 
   // An edition is only dropped to make room for one that's served.
   claim identical(@node, old @node) or result.version > old @node.current.version
@@ -75,11 +85,25 @@ type World {
   queue: Heap<Scheduled> = Heap(),
   scheduled: Size = 0,
   histories: ProofOnly<List<History>>,
+  starts: ProofOnly<List<Duration>>,
 }
   claim identical(@hosts.map(host => host.source.feed.history), @histories)
   claim every run in @runs { run.search.is_true_of(@histories) }
   claim is_heap(@queue.items(), is_earlier)
   claim every queued in @queue.items() { is_truthful(queued.event, @histories) }
+  claim every id, run in @runs {
+    run.search.id == id and @starts.get(id) == run.search.started and run.search.started >= 0s
+  }
+
+  // Nothing runs ahead of the clock, and no search holds or is sent prices from before its start.
+  claim every host in @hosts { host.source.feed.version <= @now }
+  claim every run in @runs {
+    has_fresh_prices(run.search, @histories, end_of(run.search) else @now)
+  }
+
+  claim every queued in @queue.items() {
+    @now <= queued.at and is_timely(queued.event, queued.at, @starts, @histories)
+  }
 
 spec fn is_truthful(event: Event, histories: [History]) -> Bool {
   :reply(reply) = event else return true
@@ -92,6 +116,8 @@ pub spec fn histories_of(sources: [Source]) -> [History] {
 
 // Returns a run for each start, in the same order. Every search in them has ended.
 pub fn simulate_searches(take sources: List<Source>, setup: Setup) -> List<Run> {
+  require sources.all(source => source.feed.version == 0s)
+
   // Whatever the network does and however the prices change, each search's ranking is right for one
   // version of each source's list: the one that it names.
   claim every run in result, lists: List<Prices> {
@@ -102,6 +128,11 @@ pub fn simulate_searches(take sources: List<Source>, setup: Setup) -> List<Run> 
   }
 
   claim every run in result { run.search.is_true_of(histories_of(old sources)) }
+
+  // Those versions hadn't been replaced when the search started, and had come in by its end.
+  claim every run in result {
+    end_of(run.search) is some(end) and has_fresh_prices(run.search, histories_of(old sources), end)
+  }
 
   // Every search that was asked for is run, and ends by its deadline.
   claim result.map(run => run.search.started) == setup.starts
@@ -115,6 +146,7 @@ pub fn simulate_searches(take sources: List<Source>, setup: Setup) -> List<Run> 
   var hosts = List<Host>()
   for at, source in take sources {
     invariant identical(hosts.map(host => host.source.feed.history), histories[..at])
+    invariant every host in hosts { host.source.feed.version == 0s }
 
     hosts.push(Host { node: Node(source.feed.prices, source.feed.version), source })
   }
@@ -124,10 +156,12 @@ pub fn simulate_searches(take sources: List<Source>, setup: Setup) -> List<Run> 
     runs: [],
     network: Network(setup.conditions),
     histories: proof_only(histories),
+    starts: proof_only(setup.starts),
   }
 
   for id, start in setup.starts {
     invariant orders(world.runs) == ordered[..id] and world.is_on_time()
+    invariant world.now == 0s and identical(world.starts, setup.starts)
     invariant identical(world.histories, histories)
 
     world.runs.push(Run { search: Search(id, world.hosts.size, setup.terms, start) })
@@ -154,7 +188,7 @@ pub fn simulate_searches(take sources: List<Source>, setup: Setup) -> List<Run> 
 }
 
 fn World.handle(edit self, event: Event) {
-  proved require is_truthful(event, @histories)
+  proved require is_truthful(event, @histories) and is_timely(event, @now, @starts, @histories)
   proved require @is_on_time_given(event)
 
   claim identical(@histories, old @histories) and orders(@runs) == orders(old @runs)
@@ -178,7 +212,7 @@ fn World.handle(edit self, event: Event) {
 }
 
 fn World.step(edit self, id: Size) {
-  proved require @is_on_time_given(:wake(id))
+  proved require @is_on_time_given(:wake(id)) and has_started(@starts, id, @now)
 
   claim identical(@histories, old @histories) and orders(@runs) == orders(old @runs)
   claim @is_on_time()
@@ -201,6 +235,8 @@ fn World.step(edit self, id: Size) {
 }
 
 fn World.serve(edit self, request: Request) {
+  proved require is_timely(:request(request), @now, @starts, @histories)
+
   claim identical(@histories, old @histories) and identical(searches(@runs), searches(old @runs))
   claim keeps_alarms(old @queue.items(), @queue.items())
 
@@ -212,7 +248,7 @@ fn World.serve(edit self, request: Request) {
 }
 
 fn World.send(edit self, search: Size, message: Event) {
-  proved require is_truthful(message, @histories)
+  proved require is_truthful(message, @histories) and is_timely(message, @now, @starts, @histories)
 
   claim identical(@histories, old @histories) and identical(searches(@runs), searches(old @runs))
   claim keeps_alarms(old @queue.items(), @queue.items())
@@ -223,6 +259,7 @@ fn World.send(edit self, search: Size, message: Event) {
 
 fn World.schedule(edit self, at: Duration, take event: Event) {
   proved require is_truthful(event, @histories)
+  proved require at >= @now and is_timely(event, at, @starts, @histories)
 
   claim identical(@histories, old @histories) and identical(@runs, old @runs)
   claim keeps_alarms(old @queue.items(), @queue.items())

@@ -8,6 +8,17 @@
   the sum of one price from every node.
 - **Who wins a tie?** Here the name that sorts first, byte by byte, so that exactly one ranking is
   right.
+- **How strict is "only the entries that could still change the winners"?** Here a page is limited
+  by thresholds alone, since a node doesn't know what the asker has. So it can include an entry that
+  was already looked up, or one whose trip another node's price has ruled out. With unrelated
+  prices, about 5% of the entries are repeats for 3 nodes, and 19% for 30, where more travel than
+  are listed. The asker could name the entries to skip, but those names would travel in their place.
+- **Should the wait between retries have a limit?** Here it keeps growing, so that a silent node
+  costs few messages, but an hour then holds only about 45 tries. With `--loss 70 --deadline 1h`,
+  one search in five of the sample lists isn't certain. A limit would trade messages for certainty.
+- **Should a column that the program doesn't know be refused?** Here it's ignored, so that an export
+  can have other columns. But under a misspelled heading such as `as of`, a later price counts from
+  the start, unless that gives its destination two prices.
 
 ## Rules that must always hold
 1. A ranking marked certain is what I'd get by adding up the complete lists, to the cent.
@@ -15,16 +26,20 @@
 3. A silent node's price is shown as unknown. It never counts as zero, and never makes a trip look
    cheaper than one whose total is known.
 4. A late, repeated or lost reply can cost me time or certainty, but never gives me a wrong price.
-5. I get an answer by the deadline. It's certain if the nodes could be reached in time, and their
-   prices held still for long enough to be read.
+5. I get an answer by the deadline. It's certain if the nodes could be reached in time, and kept
+   the versions that it was reading.
 6. Once enough trips are priced to give a cutoff, no price is fetched that's too high to beat it.
+   A lookup is judged by all that's known of its trip, and a page by the other nodes' thresholds.
+7. A search uses no prices that were replaced before it started, or that come in after it ends.
 
 ## Other rules
 - Names match exactly, apart from spaces at either end, so "Paris" and "paris" are two destinations.
 - A list is refused if it has a negative price, a fraction of a cent, or two prices for one
-  destination at one time. Columns that the program doesn't know are ignored.
+  destination at one time, or two columns with the same heading, even one that isn't used.
+- A price's only separator is the decimal point, so 1.500 is 1.50. An exponent, as in 1e3, is read.
 - A file that's given twice is refused, however its path is spelled.
 - A node is named after its file, without the folder or `.csv`, unless two would then share a name.
+  Characters that can't be printed all count as the same one.
 - A node gives its latest prices to a search that hasn't heard from it yet, and keeps the two newest
   versions that it has served. So a search can finish on prices that changed after it started,
   however often they change. If other searches or its own opening requests push its version out, or
@@ -45,5 +60,3 @@
 - An entry counts as traveled each time that a node sends it with its price, even if it's lost or
   late. Thresholds and the network's own copies don't count. Names that the asker sends are counted
   separately, as lookups.
-- A node doesn't know what the asker has, so a page can include an entry that was already looked
-  up, or one whose trip another node's price has ruled out.

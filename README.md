@@ -54,16 +54,20 @@ they're printed. They say nothing of a run that crashes or never finishes.
   place. The guesses are the best of the other trips that were mentioned, in order.
 - Until a node has been heard from, its prices and all totals are unknown, and no place is settled.
 - Every search ends by its deadline, and before that only if it's certain. Until then, each time
-  that it has all its answers or a retry is due, it asks for something.
+  that it has all its answers or a retry is due, it makes a request.
 - Once there's a cutoff, every request has ceilings, even a retry or one after a change of version.
   A lookup's ceiling leaves its trip a chance of beating the cutoff, and a page's ceiling and the
   other nodes' thresholds add up to no more than the cutoff. This is by what the asker knows as it
   sends the request.
-- A node's reply answers every lookup, from the version that was asked for if the node still has
-  that. Each price in it is within the ceiling of the page or of a lookup for that destination.
+- A node's reply answers every lookup, from the version that was asked for if the node had that when
+  the request came. Each price in it is within the ceiling of the page or of a lookup for that
+  destination.
 
 ## What's only tested
 - That a search does become certain, given time, and how little it fetches.
+- That a search which runs alone doesn't lose its versions once every node has answered it.
+- That the simulation passes on each request and reply as it was made, and that a reply counts if it
+  arrives just at the deadline.
 - When retries are sent, that the network's faults are as the options say, and that a `--silent`
   node never answers.
 - Counting the traffic.
@@ -73,5 +77,6 @@ The tests compare whole searches with adding up the lists, including searches th
 prices change and messages are lost. One does that from the CSV files to each printed price.
 
 ## What's checked at run time
-A node's versions only go up, a reply is from a node that the search knows, and no index or number
-goes out of range. A failure of any of these stops the program.
+A node's versions only go up, a reply is from a node that the search knows, the simulation starts
+from each list's opening prices, each deadline fits the clock, and no index or number goes out of
+range. A failure of any of these stops the program.

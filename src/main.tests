@@ -329,3 +329,81 @@ test "from files to output, each price shown is the one listed at the version th
     }
   })
 }
+
+// Runs a search at each of these times on one list.
+fn search_one_list(text: Str, starts: Str) -> CommandResult {
+  write_file("flights.csv", text)
+  run_command("flights.csv --min-delay 10ms --max-delay 10ms {starts}")
+}
+
+test "a price under the heading \"as of\" isn't ranked before its time" with scenarios {
+  with_lists(() => {
+    expect search_one_list("destination,price,as of\nOslo,50,\nRiga,20,10s\n", "--at 0s --at 20s")
+      == CommandResult {
+        stdout: """
+          Search at 0s: certain, after 20ms
+              destination  flights  total
+          1.  Oslo           50.00  50.00
+          Prices: flights as of 0s
+          Traveled: 1 entry of 1 listed, and 0 lookups, in 2 messages
+
+          Search at 20s: certain, after 20ms
+              destination  flights  total
+          1.  Riga           20.00  20.00
+          2.  Oslo           50.00  50.00
+          Prices: flights as of 10s
+          Traveled: 2 entries of 2 listed, and 0 lookups, in 2 messages
+
+          """,
+      }
+  })
+}
+
+test "a price under the heading As-Of replaces the earlier one" with scenarios {
+  with_lists(() => {
+    list = "Airline,Destination,Price,As-Of\nSK,Oslo,50,\nSK,Oslo,45,10s\nBT,Riga,48,\n"
+    expect search_one_list(list, "--at 0s --at 20s") == CommandResult {
+      stdout: """
+        Search at 0s: certain, after 20ms
+            destination  flights  total
+        1.  Riga           48.00  48.00
+        2.  Oslo           50.00  50.00
+        Prices: flights as of 0s
+        Traveled: 2 entries of 2 listed, and 0 lookups, in 2 messages
+
+        Search at 20s: certain, after 20ms
+            destination  flights  total
+        1.  Oslo           45.00  45.00
+        2.  Riga           48.00  48.00
+        Prices: flights as of 10s
+        Traveled: 2 entries of 2 listed, and 0 lookups, in 2 messages
+
+        """,
+    }
+  })
+}
+
+test "a heading that only begins with \"as of\" is ignored" with scenarios {
+  with_lists(() => {
+    list = "destination,price,AsOf,as of late\nOslo,50,,dear\nRiga,20,10s,cheap\n"
+    expect search_one_list(list, "--at 0s") == CommandResult {
+      stdout: """
+        Search at 0s: certain, after 20ms
+            destination  flights  total
+        1.  Oslo           50.00  50.00
+        Prices: flights as of 0s
+        Traveled: 1 entry of 1 listed, and 0 lookups, in 2 messages
+
+        """,
+    }
+  })
+}
+
+test "two spellings of as_of are refused, as a repeated heading is" with scenarios {
+  with_lists(() => {
+    repeated = search_one_list("destination,price,as_of,AS_OF\nOslo,50,,\n", "")
+    expect repeated.exit_code == 2 and repeated.stdout == ""
+    expect repeated.stderr.starts_with("trips: flights.csv: ")
+    expect search_one_list("destination,price,as_of,as of\nOslo,50,,\n", "") == repeated
+  })
+}

@@ -71,3 +71,38 @@ test "a time is trimmed as any other cell is" {
   expect parse("destination,price,as_of\nBaku,1,1h\u{a0}\nOslo,5,\u{a0}\n").prices
     == list_of("Oslo 500")
 }
+
+type Filler = Int where 0 <= it <= 7
+data Spelling { gaps: [List<Filler>; 5], capitals: [Bool; 4] }
+
+// Writes a word of four letters in any case, with any spaces, hyphens and underscores around them.
+fn Spelling.of(self, word: Str) -> Text {
+  fillers = [" ", "-", "_", "\t", "\u{a0}", "\u{3000}", "\u{2010}", "\u{2011}"]
+  var heading = ""
+  for at, gap in @gaps {
+    for filler in gap { heading.add(fillers[filler]) }
+    if at == 4 { break }
+    letter = word[at..at + 1]
+    heading.add(if @capitals[at] { letter.upper_ascii() } else { letter })
+  }
+
+  heading
+}
+
+test "however as_of is spelled, a price counts from its time, and not before" (spelling: Spelling) {
+  var feed = parse("destination,{spelling.of("asof")},price\nOslo,,50\nRiga,10s,20\n")
+  expect feed.prices == list_of("Oslo 5000")
+  feed.advance(10s)
+  expect feed.prices == list_of("Oslo 5000, Riga 2000")
+}
+
+test "any two spellings of as_of are one heading twice" (first: Spelling, second: Spelling) {
+  text = "destination,price,{first.of("asof")},{second.of("asof")}\nOslo,50,,\n"
+  expect parse(text) fails csv.ParseError { line: 1, kind: :duplicate_column }
+}
+
+test "any other heading is ignored, and differs by its hyphens" (spelling: Spelling) {
+  other = each(spelling.of("asif"), spelling.of("asof") + "x", "as.of", "pri-ce", "desti nation")
+  expect parse("destination,price,{other},{other}-\nRiga,20,10s,soon\n").prices
+    == list_of("Riga 2000")
+}

@@ -16,9 +16,6 @@
 - **Should the wait between retries have a limit?** Here it keeps growing, so that a silent node
   costs few messages, but an hour then holds only about 45 tries. With `--loss 70 --deadline 1h`,
   one search in five of the sample lists isn't certain. A limit would trade messages for certainty.
-- **Should a column that the program doesn't know be refused?** Here it's ignored, so that an export
-  can have other columns. But under a misspelled heading such as `as of`, a later price counts from
-  the start, unless that gives its destination two prices.
 
 ## Rules that must always hold
 1. A ranking marked certain is what I'd get by adding up the complete lists, to the cent.
@@ -36,6 +33,7 @@
 - Names match exactly, apart from spaces at either end, so "Paris" and "paris" are two destinations.
 - A list is refused if it has a negative price, a fraction of a cent, or two prices for one
   destination at one time, or two columns with the same heading, even one that isn't used.
+- In the heading `as_of`, any Unicode space is a space, and U+2010 and U+2011 are hyphens too.
 - A price's only separator is the decimal point, so 1.500 is 1.50. An exponent, as in 1e3, is read.
 - A file that's given twice is refused, however its path is spelled.
 - A node is named after its file, without the folder or `.csv`, unless two would then share a name.

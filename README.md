@@ -18,7 +18,10 @@ prints
 
 Each file is one node's list, as CSV with the columns `destination` and `price`. A row with a time
 in the optional column `as_of`, such as `10s`, changes the price then, or withdraws it if the price
-is blank. Times are simulated, so a run never waits, and the same `--seed` gives the same run.
+is blank. That heading may be written in any case, with any spaces, hyphens and underscores, such as
+`As of` or `AsOf`, but a list with two such columns is refused. Every other column is ignored.
+
+Times are simulated, so a run never waits, and the same `--seed` gives the same run.
 
     tmp/main examples/*.csv --loss 20 --repeat 20 --max-delay 300ms --seed 7
     tmp/main examples/*.csv --silent hotels --deadline 1s

@@ -27,7 +27,7 @@ type Rows { opening: Prices = Prices(), changes: Map<(Duration, Destination), Ce
 
 pub fn parse(text: Str) -> Feed {
   var reader = csv.named_reader(text, ','), rows = Rows {}
-  reader.rename_columns(name => unicode.trim(name).lower_ascii())
+  reader.rename_columns(column_name)
   if not (reader.names.has("destination") and reader.names.has("price")) {
     fail BadRow { line: 1, mistake: :bad_header }
   }
@@ -39,6 +39,15 @@ pub fn parse(text: Str) -> Feed {
   changes = rows.changes.map((key, price) => Change { at: key.0, destination: key.1, price })
   Feed(take rows.opening, changes)
 }
+
+// An unknown column is ignored, so missing a spelling of as_of would bring its prices forward.
+fn column_name(heading: Str) -> Text {
+  name = unicode.trim(heading).lower_ascii()
+  if unicode.split_where(name, is_separator).join("") == "asof" { "as_of" } else { name }
+}
+
+// Unicode has a hyphen and a no-break hyphen of its own, which look just like ASCII's.
+fn is_separator(c: Char) -> Bool { c.is_space() or c is '_' | '-' | '\u{2010}' | '\u{2011}' }
 
 fn Rows.add(edit self, row: csv.Reader) {
   destination = Destination.of(cell(row, "destination")) else fail Mistake.no_destination

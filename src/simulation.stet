@@ -1,5 +1,5 @@
 // Runs the nodes and the searches against each other, over a simulated network and clock.
-part proofs/alarms, proofs/freshness
+part proofs/alarms, proofs/freshness, proofs/versions
 
 import ./feed { Feed, History }
 import ./messages { Reply, Request, RequestId, Version }
@@ -104,6 +104,9 @@ type World {
   claim every queued in @queue.items() {
     @now <= queued.at and is_timely(queued.event, queued.at, @starts, @histories)
   }
+
+  // No search has to choose between what it has fetched and what it's sent next.
+  claim every queued in @queue.items() { is_of_version_read(queued, @runs) }
 
 spec fn is_truthful(event: Event, histories: [History]) -> Bool {
   :reply(reply) = event else return true

@@ -3,6 +3,7 @@ import ./feed { Change }
 import ./network { Percent }
 import ./samples { SmallWorld, list_of, plain_ranking, small_lists, totals }
 import ./price_list { Prices }
+import ./report { report }
 
 fn sources(lists: [Prices]) -> List<Source> { lists.map(prices => Source { feed: Feed(prices) }) }
 
@@ -338,4 +339,115 @@ test "a deadline or a retry that leaves no time to spare changes nothing" (
 
   hurried = simulate_searches(nodes, Setup { starts: [0s], terms, conditions })[0]
   expect hurried.outcome() == unhurried.outcome() and hurried.traffic == unhurried.traffic
+}
+
+// The lists change every period, over and over, until after any of these tests' deadlines.
+fn restless_worlds(histories: [SmallWorld], period: Duration) -> List<List<Prices>> {
+  histories
+    .map(small_lists)
+    .map(lists => List.filled_by(1500ms / period, turn => lists[turn % lists.size]))
+}
+
+type ShortPeriod = Int where 10 <= it <= 60
+type ShortDelay = Int where 0 <= it <= 60
+type Starts = List<Millis> where 1 <= it.size <= 8
+
+// Several searches while the prices keep changing. Its times are in milliseconds.
+data Rush {
+  histories: [SmallWorld; 3],
+  period: ShortPeriod,
+  starts: Starts,
+  top: FewPlaces,
+  deadline: Millis,
+  retry: ShortPeriod,
+  delay: ShortDelay,
+}
+
+fn Rush.worlds(self) -> List<List<Prices>> { restless_worlds(@histories, @period * 1ms) }
+
+fn Rush.sources(self) -> List<Source> { changing_sources(@worlds(), @period * 1ms) }
+
+fn Rush.setup(self, conditions: Conditions) -> Setup {
+  Setup {
+    starts: @starts.map(start => start / 4 * 1ms),
+    terms: Terms { top: @top, deadline: @deadline * 1ms, retry: @retry * 1ms },
+    conditions,
+  }
+}
+
+fn Rush.faulty_setup(self, seed: Int) -> Setup {
+  @setup(Conditions { loss: 30, repeat: 30, min_delay: 0s, max_delay: @delay * 2ms, seed })
+}
+
+test "with a fixed delay and no faults, a search prints what it would alone" (
+  rush: Rush,
+  has_silent_node: Bool,
+) {
+  var nodes = rush.sources()
+  nodes[0].is_silent = has_silent_node
+  together = rush.setup(Conditions { min_delay: rush.delay * 1ms, max_delay: rush.delay * 1ms })
+  for run in simulate_searches(nodes, together) {
+    alone = simulate_searches(nodes, Setup { ..together, starts: [run.search.started] })[0]
+    expect report(run, ["a", "b", "c"]) == report(alone, ["a", "b", "c"])
+  }
+}
+
+test "a search is as quick and as certain as if the prices that it reads never changed" (
+  rush: Rush,
+  seed: Int,
+) {
+  lone = Setup { ..rush.faulty_setup(seed), starts: [rush.starts[0] * 1ms] }
+  run = simulate_searches(rush.sources(), lone)[0]
+  worlds = rush.worlds()
+  read = List.filled_by(3, node => {
+    worlds[node][(run.search.views[node].version else 0s) / (rush.period * 1ms)]
+  })
+
+  expect run.outcome() == simulate_searches(sources(read), lone)[0].outcome()
+}
+
+// Runs the searches, and shows each event and the world to `watch` just before that's handled.
+fn watch_searches(nodes: [Source], plan: Setup, watch: fn(Event, World)) -> World {
+  var world = World {
+    hosts: nodes.map(source => Host { source, node: Node(source.feed.prices) }),
+    runs: List.filled_by(plan.starts.size, id => Run {
+      search: Search(id, nodes.size, plan.terms, plan.starts[id]),
+    }),
+    network: Network(plan.conditions),
+    histories: proof_only(histories_of(nodes)),
+    starts: proof_only(plan.starts),
+  }
+
+  for id, start in plan.starts { world.schedule(start, :start(id)) }
+  while world.queue.pop(is_earlier) is some(next) {
+    world.now = next.at
+    watch(next.event, world)
+    world.handle(next.event)
+  }
+
+  world
+}
+
+test "whatever is lost or repeated, a search is sent only the version that it first reached" (
+  rush: Rush,
+  seed: Int,
+) {
+  plan = rush.faulty_setup(seed)
+  period = rush.period * 1ms
+  var reached = Map<(Size, Size), Version>()
+  ended = watch_searches(rush.sources(), plan, (event, world) => {
+    if event is :request(request) {
+      _ = reached.get_or_insert((request.id.search, request.id.node), world.now / period * period)
+    }
+
+    if event is :reply(reply) and world.now <= plan.starts[reply.id.search] + plan.terms.deadline {
+      expect reply.version == reached[(reply.id.search, reply.id.node)]
+    }
+  })
+
+  for id, run in ended.runs {
+    for node, view in run.search.views {
+      expect view.is_silent() or view.version == reached[(id, node)]
+    }
+  }
 }

@@ -39,6 +39,11 @@ ranking is certain, 1 if one isn't, 2 for bad input and 3 if the output couldn't
    still win. So each node sends another page, up to its share of the gap, and step 2 is repeated.
 4. If a reply is overdue, the asker asks again for whatever still matters.
 
+When a search's first request reaches a node, the node *holds* its latest version for that search.
+Every request gives the deadline, and the node's own timer ends the hold once that has passed. A
+held version is a whole copy of the list, shared by the searches that read it, so memory grows with
+the number of versions that are first read within one `--deadline`.
+
 The rules are in src/node.stet and src/search.stet, which use no clock or network.
 src/simulation.stet drives them. With three lists of a million unrelated prices, about 1.5% of the
 entries travel, and the run takes two seconds. If cheap flights go with dear hotels, or there are

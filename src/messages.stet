@@ -13,8 +13,8 @@ pub data Question { page: PageQuery? = none, lookups: List<Lookup> = [] }
 // `number` counts a search's requests. An overdue one keeps its number when it's asked again.
 pub data RequestId { search: Size, node: Size, number: Size }
 
-// `version` is the one that the search has been reading, if this node has answered it before.
-pub data Request { id: RequestId, version: Version?, question: Question }
+// `ends_by` is the time of the search's deadline, so that no message has to say that it's over.
+pub data Request { id: RequestId, ends_by: Duration, question: Question }
 
 // What's known of one destination's price at one node. With `at_least`, it may not be listed.
 pub type Quote = exactly(Cents) | at_least(Cents) | unlisted

@@ -1,16 +1,17 @@
-// The rules that a node with prices follows. It keeps nothing for each search, so a request that's
-// repeated or lost does it no harm.
+// The rules that a node with prices follows. It holds one version of them for each search, from the
+// first request until the deadline, so nothing that happens meanwhile affects that search.
 import ./messages { Lookup, Question, Quote, Quotes, Reply, Request, Version }
 import ./price_list { Cents, Destination, PriceList, Prices, Span, Total }
 
 pub data Edition { version: Version, list: PriceList }
 
-// The previous edition is kept so that a search can finish on the prices that it started with.
-pub type Node { pub readonly current: Edition, pub readonly previous: Edition? = none }
-  claim if @previous is some(previous) { previous.version < @current.version }
+pub data Hold { edition: Frozen<Edition>, until: Duration }
+
+// `holds` is keyed by search. Searches share an edition, and an old one goes with its last hold.
+pub type Node { pub readonly current: Frozen<Edition>, pub readonly holds: Map<Size, Hold> = Map() }
 
 pub fn Node.new(take prices: Prices, version: Version = 0s) -> Node {
-  Node { current: Edition { version, list: PriceList(prices) } }
+  Node { current: Frozen.of(Edition { version, list: PriceList(prices) }) }
 }
 
 // Versions only go up, so that no two lists ever have the same one.
@@ -18,15 +19,25 @@ pub fn Node.publish(edit self, version: Version, take prices: Prices) {
   require version > @current.version
 
   claim @current.version == version and identical(@current.list.prices, old prices)
-  claim @previous is some(previous) and identical(previous, old @current)
+  claim identical(@holds, old @holds)
 
-  @previous = replace(edit @current, Edition { version, list: PriceList(prices) })
+  @current = Frozen.of(Edition { version, list: PriceList(prices) })
 }
 
-// A search needs the latest prices until it has heard a version. After that, any that's no older
-// will do.
-pub fn Node.is_new_enough_for(self, request: Request) -> Bool {
-  request.version is some(heard) and heard <= @current.version
+// Holds the current edition for the request's search, unless one is held already or it's too late.
+pub fn Node.hold_for(edit self, request: Request, now: Duration) {
+  if now > request.ends_by or @holds.has(request.id.search) { return }
+  @holds[request.id.search] = Hold { edition: @current, until: request.ends_by }
+}
+
+// A request that arrives just at the deadline can still be answered in time, so the hold stays
+// until that has passed.
+pub fn Node.let_go_if_due(edit self, search: Size, now: Duration) {
+  if @holds.get(search) is some(hold) and now > hold.until { _ = @holds.swap_remove(search) }
+}
+
+pub spec fn Node.edition_for(self, search: Size) -> Edition {
+  if @holds.get(search) is some(hold) { hold.edition.value } else { @current.value }
 }
 
 spec fn allows(ceiling: Total?, price: Cents) -> Bool {
@@ -51,28 +62,17 @@ pub spec fn answers_all_of(reply: Reply, question: Question) -> Bool {
     and every lookup in question.lookups { reply.quotes.has(lookup.destination) }
 }
 
-// Answers from the version that was asked for, or from the current one if that's gone.
+// Answers from the edition that's held for the search, or else from the current one.
 pub fn Node.answer(self, request: Request) -> Reply {
   claim result.id == request.id
   claim keeps_to_ceilings(result.quotes, request.question)
   claim answers_all_of(result, request.question)
-  claim result.version
-    == if request.version is some(asked) and @previous?.version == asked {
-      asked
-    } else {
-      @current.version
-    }
 
   // All that a reply says is true of the version that it names.
-  claim (result.version == @current.version and result.is_true_of(@current.list.prices))
-    or (@previous is some(previous)
-      and result.version == previous.version
-      and result.is_true_of(previous.list.prices))
+  claim result.version == @edition_for(request.id.search).version
+  claim result.is_true_of(@edition_for(request.id.search).list.prices)
 
-  if @previous is some(previous) and request.version == previous.version {
-    return previous.answer(request)
-  }
-
+  if @holds.get(request.id.search) is some(hold) { return hold.edition.answer(request) }
   @current.answer(request)
 }
 

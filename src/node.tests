@@ -1,14 +1,14 @@
 import ./messages { Question, RequestId }
 import ./price_list { Mark, PageQuery }
 
-fn request(take question: Question, version: Version? = none) -> Request {
-  Request { id: RequestId { search: 0, node: 0, number: 0 }, version, question }
+fn request(take question: Question, search: Size = 0, ends_by: Duration = 5s) -> Request {
+  Request { id: RequestId { search, node: 0, number: 0 }, ends_by, question }
 }
 
 fn only_rome(price: Cents) -> Prices { Map.of_pairs([("Rome", price)]) }
 
-fn look_up(node: Node, lookup: Lookup, version: Version? = none) -> (Version, Quote?) {
-  reply = node.answer(request(Question { lookups: [lookup] }, version))
+fn look_up(node: Node, lookup: Lookup, search: Size = 0) -> (Version, Quote?) {
+  reply = node.answer(request(Question { lookups: [lookup] }, search))
   (reply.version, reply.quotes.get(lookup.destination))
 }
 
@@ -44,14 +44,29 @@ test "only a price counts as an entry, and not a bound or an unlisted name" {
   expect reply.quotes.size == 4 and reply.entry_count() == 2
 }
 
-test "a search can go on with its version after one change, but not after two" {
-  rome = Lookup { destination: "Rome" }
+test "each search goes on with its version, however many follow it" {
   var node = Node(only_rome(300))
-  node.publish(1s, only_rome(400))
-  expect look_up(node, rome, 0s) == (0s, :exactly(300))
-  expect look_up(node, rome) == (1s, :exactly(400))
+  for search in 0..5 {
+    node.hold_for(request(Question {}, search), search * 1s)
+    node.publish((search + 1) * 1s, only_rome(301 + search))
+    node.hold_for(request(Question {}, search), (search + 1) * 1s)
+  }
 
-  node.publish(2s, only_rome(500))
-  expect look_up(node, rome, 1s) == (1s, :exactly(400))
-  expect look_up(node, rome, 0s) == (2s, :exactly(500))
+  // The last of these has no hold, so it gets the latest.
+  for search in 0..=5 {
+    expect look_up(node, Lookup { destination: "Rome" }, search)
+      == (search * 1s, :exactly(300 + search))
+  }
+}
+
+test "a hold lasts until its search's deadline has passed, and a late request doesn't renew it" {
+  var node = Node(only_rome(300))
+  node.hold_for(request(Question {}, search: 0, ends_by: 5s), 5s)
+  node.hold_for(request(Question {}, search: 1, ends_by: 6s), 5s)
+  node.let_go_if_due(0, 5s)
+  expect node.holds.keys() == [0, 1]
+
+  node.let_go_if_due(0, 5s + 1us)
+  node.hold_for(request(Question {}, search: 0, ends_by: 5s), 5s + 1us)
+  expect node.holds.keys() == [1]
 }

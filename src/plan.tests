@@ -31,7 +31,7 @@ test "a cutoff puts a ceiling on all that's asked" {
 
 fn answered(take view: View, node: Node, take question: Question) -> View {
   id = RequestId { search: 0, node: 0, number: 0 }
-  view.learn(node.answer(Request { id, version: view.version, question }))
+  view.learn(node.answer(Request { id, ends_by: 1s, question }))
   view
 }
 

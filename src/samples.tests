@@ -22,7 +22,7 @@ pub fn view_of(take prices: Prices, count: Size) -> View {
   question = Question { page: PageQuery { from: Mark {}, count } }
   id = RequestId { search: 0, node: 0, number: 0 }
   var view = View()
-  view.learn(Node(prices).answer(Request { id, version: none, question }))
+  view.learn(Node(prices).answer(Request { id, ends_by: 1s, question }))
   view
 }
 

@@ -138,12 +138,12 @@ pub fn Search.step(edit self, now: Duration) -> List<Request> {
     outcome.ranking.is_certain or now >= @started + @terms.deadline
   }
 
-  // Each request, new or repeated, asks for the version that's being read, and for no price that's
-  // too high to beat the cutoff.
+  // Each request, new or repeated, gives the deadline, and asks for no price that's too high to
+  // beat the cutoff.
   claim every request in result {
     request.id.search == @id
       and request.id.node < @views.size
-      and request.version == @views[request.id.node].version
+      and request.ends_by == @started + @terms.deadline
   }
 
   claim if cutoff_among(standings(@views).trips, @terms.top) is some(cutoff) {
@@ -160,8 +160,8 @@ pub fn Search.step(edit self, now: Duration) -> List<Request> {
     return []
   }
 
-  // An overdue request isn't sent again as it was, since the cutoff may have fallen or a version
-  // may have changed. If it still has a purpose, it keeps its number, so that a slow reply counts.
+  // An overdue request isn't sent again as it was, since the cutoff may have fallen. If it still
+  // has a purpose, it keeps its number, so that a slow reply counts.
   var overdue = replace(edit @unanswered, Map())
   unsent_pages = overdue.filter_map((node, sent) => sent.question.page.map(_ => node))
   questions = plan(@views, @terms.top, unsent_pages)
@@ -180,7 +180,7 @@ pub fn Search.step(edit self, now: Duration) -> List<Request> {
 
     if question == Question {} { continue }
     id = overdue.get(node)?.id else @new_request_id(node)
-    @unanswered[node] = Request { id, version: @views[node].version, question }
+    @unanswered[node] = Request { id, ends_by: @started + @terms.deadline, question }
   }
 
   // The longer a round has been waiting, the less often it asks again.

@@ -83,6 +83,7 @@ test "a reply to another search is ignored" {
 fn search_across(changes: Int) -> (Version?, List<(i128, Text)>) {
   var search = new_search(), sources = nodes()
   opening = search.step(0s)
+  for request in opening { sources[request.id.node].hold_for(request, 0s) }
   answer_all(edit search, sources, opening)
   for change in 1..=changes {
     sources[1].publish(change * 1ms, list_of("Oslo 99, Baku 60"))
@@ -92,9 +93,8 @@ fn search_across(changes: Int) -> (Version?, List<(i128, Text)>) {
   (search.views[1].version, winners)
 }
 
-test "a search keeps to the version that it started on, or starts again if that's gone" {
-  expect search_across(1) == (0s, [(120, "Oslo")])
-  expect search_across(2) == (2ms, [(160, "Baku")])
+test "a search keeps to the version that it started on" {
+  expect search_across(each(1, 2, 9)) == (0s, [(120, "Oslo")])
 }
 
 test "a lookup that's sent again gets the ceiling of a cutoff that was found meanwhile" {
@@ -111,20 +111,26 @@ test "a lookup that's sent again gets the ceiling of a cutoff that was found mea
   expect search.step(100ms) == [Request { ..lookups[1], question: narrower }]
 }
 
-test "an overdue lookup is dropped when another node's new version makes it useless" {
-  var search = new_search()
-  var sources = [Node(list_of("Baku 100, Oslo 110")), Node(list_of("Oslo 10, Lima 15, Baku 50"))]
+test "an overdue lookup is dropped when another node's answer makes it useless" {
+  var search = Search(0, 3, Terms { top: 1, deadline: 1s, retry: 100ms }, 0s)
+  sources = [
+    Node(list_of("Baku 100, Lima 101, Oslo 120")),
+    Node(list_of("Oslo 10, Lima 15, Baku 50")),
+    Node(list_of("Oslo 1, Lima 2, Baku 90")),
+  ]
+
   opening = search.step(0s)
   answer_all(edit search, sources, opening)
   lookups = search.step(0s)
-  for version in [1ms, 2ms] { sources[0].publish(version, list_of("Baku 100, Oslo 20")) }
-  answer_all(edit search, sources, lookups[..1])
+  expect lookups[1].question.lookups == [Lookup { destination: "Baku" }]
+  answer_all(edit search, sources, [lookups[0], lookups[2]])
 
-  // Oslo now costs 30, and the flights are read from the top again. That's a new round, which waits
-  // no longer than the first did.
-  expect search.step(800ms).map(request => (request.version, request.question)) == [
-    (2ms, Question { page: PageQuery { from: Mark {}, count: 1, ceiling: 7 } }),
-    (0s, Question { page: PageQuery { from: Mark { price: 15 }, count: 1, ceiling: 22 } }),
+  // Oslo costs 131 and Baku at least 205, so the lists are read further. That's a new round, which
+  // waits no longer than the first did.
+  expect search.step(800ms).map(request => request.question) == [
+    Question { page: PageQuery { from: Mark { price: 101 }, count: 2, ceiling: 105 } },
+    Question { page: PageQuery { from: Mark { price: 15 }, count: 1, ceiling: 19 } },
+    Question { page: PageQuery { from: Mark { price: 2 }, count: 2, ceiling: 6 } },
   ]
 
   expect search.wakes_at() == 900ms
@@ -219,6 +225,7 @@ test "whatever is lost, late or changed, a search asks for nothing that's too de
         node.publish(node.current.version + 1ms, random_list(edit rng, dearest))
       }
       2..=5 => if rng.choice(requests.last_items(4)) is some(request) {
+        sources[request.id.node].hold_for(request, now)
         replies.push(sources[request.id.node].answer(request))
       }
       else => if rng.choice(replies.last_items(4)) is some(reply) { search.receive(reply) }

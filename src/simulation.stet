@@ -24,7 +24,8 @@ pub fn Run.outcome(self) -> Outcome {
   @search.outcome else panic("a run lasts until its search ends")
 }
 
-type Event = start(Size) | wake(Size) | request(Request) | reply(Reply)
+// `expire` is a node's own timer for the hold that this request began. It isn't a message.
+type Event = start(Size) | wake(Size) | request(Request) | reply(Reply) | expire(RequestId)
 
 // Events at the same time happen in the order in which they were scheduled, except that searches
 // are woken last. So a reply that arrives just as a deadline or a retry is due is in time.
@@ -38,42 +39,39 @@ fn is_earlier(a: Scheduled, b: Scheduled) -> Bool {
 type Host { source: Source, node: Node }
   claim is_from(@node.current, @source.feed.history)
   claim @node.current.version <= @source.feed.version
-  claim if @node.previous is some(previous) { is_from(previous, @source.feed.history) }
+  claim every _, hold in @node.holds {
+    is_from(hold.edition, @source.feed.history) and hold.edition.version <= @source.feed.version
+  }
 
 spec fn is_from(edition: Edition, history: History) -> Bool {
   history.lists(edition.version, edition.list.prices)
 }
 
-// A node only takes up its new prices for a search that needs them. So a version that nobody reads
-// isn't sorted, and doesn't push out one that's being read.
+// A node only takes up its new prices for a search that needs them, so a version that nobody reads
+// isn't sorted.
 fn Host.answer(edit self, request: Request, now: Duration) -> Reply {
   claim identical(@source.feed.history, old @source.feed.history)
   claim result.id == request.id and is_honest(result, @source.feed.history)
 
-  // A search is given the version that it's reading, if the node had that when the request came.
-  claim if request.version is some(asked)
-      and (asked == old @node.current.version or asked == (old @node).previous?.version) {
-    result.version == asked
-  }
-
-  // The first version that a search is given is the latest, and it's never given an older one.
-  claim if request.version is some(heard) and heard <= old @node.current.version {
-    result.version >= heard
+  // A search is given the version that's held for it, and otherwise the latest.
+  claim if (old @node.holds).get(request.id.search) is some(hold) and now <= hold.until {
+    result.version == hold.edition.version
   } else {
     @source.feed.history.is_unchanged_between(result.version, now)
   }
 
   claim result.version <= @source.feed.version <= max(now, old @source.feed.version)
 
-  // An edition is only dropped to make room for one that's served.
-  claim identical(@node, old @node) or result.version > old @node.current.version
+  // The hold's timer may be due at this same moment.
+  @node.let_go_if_due(request.id.search, now)
 
   edit feed = @source.feed
   feed.advance(now)
-  if feed.version > @node.current.version and not @node.is_new_enough_for(request) {
-    @node.publish(feed.version, feed.prices)
+  if feed.version > @node.current.version and not @node.holds.has(request.id.search) {
+    @node.publish(feed.version, copy feed.prices)
   }
 
+  @node.hold_for(request, now)
   @node.answer(request)
 }
 
@@ -151,7 +149,7 @@ pub fn simulate_searches(take sources: List<Source>, setup: Setup) -> List<Run> 
     invariant identical(hosts.map(host => host.source.feed.history), histories[..at])
     invariant every host in hosts { host.source.feed.version == 0s }
 
-    hosts.push(Host { node: Node(source.feed.prices, source.feed.version), source })
+    hosts.push(Host { node: Node(copy source.feed.prices, source.feed.version), source })
   }
 
   var world = World {
@@ -205,6 +203,7 @@ fn World.handle(edit self, event: Event) {
     }
     :wake(id) => @step(id)
     :request(request) => @serve(request)
+    :expire(id) => @hosts[id.node].node.let_go_if_due(id.search, @now)
     :reply(reply) => {
       @runs[reply.id.search].search.receive(reply)
 
@@ -245,7 +244,12 @@ fn World.serve(edit self, request: Request) {
 
   edit host = @hosts[request.id.node]
   if host.source.is_silent { return }
+  was_held = host.node.holds.has(request.id.search)
   reply = host.answer(request, @now)
+  if not was_held and host.node.holds.has(request.id.search) {
+    @schedule(request.ends_by + 1us, :expire(request.id))
+  }
+
   @runs[request.id.search].traffic.entries += reply.entry_count()
   @send(request.id.search, :reply(reply))
 }

@@ -290,7 +290,7 @@ test "a node doesn't drop the version that's being read for one that nobody has 
 
 type BriefDelay = Int where 1 <= it <= 100
 
-test "once every node has answered, no change of prices makes a lone search start again" (
+test "no change of prices makes a lone search start again" (
   histories: [SmallWorld; 3],
   top: FewPlaces,
   delay: BriefDelay,
@@ -304,9 +304,8 @@ test "once every node has answered, no change of prices makes a lone search star
   versions = run.search.views.map(view => view.version else 0s)
   expect_exact(run, List.filled_by(3, node => worlds[node][versions[node] / period]))
 
-  // Nothing is lost, so each node is heard from within two delays. What was sent to it until then
-  // takes one more.
-  expect versions.all(version => version <= conditions.max_delay * 3)
+  // Nothing is lost, so the first request reaches each node within one delay.
+  expect versions.all(version => version <= conditions.max_delay)
 }
 
 test "replies that arrive just at the deadline count, whatever the retry" {
@@ -449,5 +448,33 @@ test "whatever is lost or repeated, a search is sent only the version that it fi
     for node, view in run.search.views {
       expect view.is_silent() or view.version == reached[(id, node)]
     }
+  }
+}
+
+test "a node holds a version for a search only until its deadline, though it hears no more" (
+  rush: Rush,
+  seed: Int,
+) {
+  plan = rush.faulty_setup(seed)
+  ended = watch_searches(rush.sources(), plan, (_, world) => {
+    for host in world.hosts {
+      for id, _ in host.node.holds {
+        expect world.now <= plan.starts[id] + plan.terms.deadline + 1us
+      }
+    }
+  })
+
+  expect ended.hosts.all(host => host.node.holds.is_empty())
+}
+
+test "a request that arrives after the deadline is answered from the latest prices" {
+  // The first request arrives at 10ms. Retries arrive at 18ms and 26ms, when there's a second
+  // entry.
+  nodes = [
+    Source { feed: Feed(list_of("Baku 1"), [Change { at: 11ms, destination: "Oslo", price: 2 }]) },
+  ]
+  for (deadline, entries) in [(18ms, 1 + 1 + 2), (18ms - 1us, 1 + 2 + 2), (15ms, 1 + 2)] {
+    hurried = Setup { ..setup(2), terms: Terms { top: 2, deadline, retry: 8ms } }
+    expect simulate_searches(nodes, hurried)[0].traffic.entries == entries
   }
 }

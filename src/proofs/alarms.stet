@@ -5,7 +5,7 @@ part of simulation
 spec fn is_alarm_for(event: Event, id: Int) -> Bool {
   match event {
     :start(search) | :wake(search) => search == id
-    :request(_) | :reply(_) => false
+    :request(_) | :reply(_) | :expire(_) => false
   }
 }
 

@@ -28,8 +28,9 @@ spec fn has_started(starts: [Duration], id: Size, at: Duration) -> Bool {
 spec fn is_timely(event: Event, at: Duration, starts: [Duration], histories: [History]) -> Bool {
   match event {
     :start(id) | :wake(id) => has_started(starts, id, at)
-    :request(request) => is_timely_message(request.id, request.version, at, starts, histories)
+    :request(request) => is_timely_message(request.id, none, at, starts, histories)
     :reply(reply) => is_timely_message(reply.id, reply.version, at, starts, histories)
+    :expire(_) => true
   }
 }
 

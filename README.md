@@ -63,7 +63,7 @@ they're printed. They say nothing of a run that crashes or never finishes.
 - Until a node has been heard from, its prices and all totals are unknown, and no place is settled.
 - Every search ends by its deadline, and before that only if it's certain. Until then, each time
   that it has all its answers or a retry is due, it makes a request.
-- Once there's a cutoff, every request has ceilings, even a retry or one after a change of version.
+- Once there's a cutoff, every request has ceilings, even a retry.
   A lookup's ceiling leaves its trip a chance of beating the cutoff, and a page's ceiling and the
   other nodes' thresholds add up to no more than the cutoff. This is by what the asker knows as it
   sends the request.

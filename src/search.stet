@@ -88,13 +88,15 @@ pub fn Search.receive(edit self, reply: Reply) {
 
   // It takes in its own replies until it ends.
   claim if reply.id.search == @id and @outcome is none {
-    @views[reply.id.node].version is some(version) and version >= reply.version
+    @views[reply.id.node].version == ((old @views)[reply.id.node].version else reply.version)
   }
 
-  // A view's version only changes to that of a reply from its node.
+  // A view's version is set by its node's first reply, and never changes.
   claim @views.size == old @views.size and every node, view in @views {
     view.version == (old @views)[node].version
-      or (node == reply.id.node and view.version == reply.version)
+      or ((old @views)[node].is_silent()
+        and node == reply.id.node
+        and view.version == reply.version)
   }
 
   // A reply to another search may hold prices that were replaced long ago.

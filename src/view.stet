@@ -38,9 +38,14 @@ pub fn View.quote(self, destination: Destination) -> Quote {
   if @frontier is some(mark) { :at_least(mark.price) } else { :unlisted }
 }
 
-// A reply from an older version is ignored. One from a newer version replaces all that was known.
+// The first reply sets the version, and one from any other version is ignored.
 pub fn View.learn(edit self, reply: Reply) {
-  claim @version == max((old @version) else reply.version, reply.version)
+  claim @version == ((old @version) else reply.version)
+
+  // Nothing that was fetched is thrown away.
+  claim every destination, quote in old @quotes {
+    if quote is :exactly(_) { @quotes.get(destination) == quote } else { @quotes.has(destination) }
+  }
 
   // Versions are never mixed. To be true of its version's prices, the view only relies on what was
   // said about that version.
@@ -51,8 +56,8 @@ pub fn View.learn(edit self, reply: Reply) {
     }
   }
 
-  if @version is some(held) and held > reply.version { return }
-  if @version != reply.version { self = View { version: reply.version } }
+  if @version is some(held) and held != reply.version { return }
+  @version = reply.version
 
   for destination, quote in reply.quotes {
     edit known = @quotes.get_or_insert(destination, quote)

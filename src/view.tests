@@ -37,12 +37,6 @@ test "a late bound doesn't replace a price or a higher bound" {
   expect after([reply(0s, [("Rome", :at_least(280))]), late]).quote("Rome") == :at_least(280)
 }
 
-test "a reply from an older version is ignored" {
-  expect after([first_page(1s), last_page(0s)]) == after([first_page(1s)])
-}
-
-test "a newer version starts again from the top of the list" {
-  view = after([first_page(0s), last_page(1s)])
-  expect view.version == 1s and view.frontier == Mark {}
-  expect view.quote("Baku") == :at_least(0) and view.quote("Oslo") == :exactly(200)
+test "a reply from an older or a newer version is ignored" {
+  expect after([first_page(1s), last_page(each(0s, 2s))]) == after([first_page(1s)])
 }

@@ -55,6 +55,9 @@ searches and the simulation that runs them, from the lists as they were read to 
 they're printed. They say nothing of a run that crashes or never finishes.
 - A search knows one version of each node's prices, which is that node's list with every change up
   to the version's time. It takes nothing from a reply to another search.
+- A node that holds no version for a search answers it from its latest prices, and holds those until
+  the search's deadline. Nothing changes that hold, and every reply that arrives in time is from it.
+  So a search never changes version, and never drops a price that it has fetched.
 - Each of those versions was its node's latest at some moment between the search's start and end.
 - Settled places are those that adding up the complete lists of those versions gives, with the same
   totals. A certain ranking has only settled places, and is short only if there are no more trips.
@@ -67,13 +70,15 @@ they're printed. They say nothing of a run that crashes or never finishes.
   A lookup's ceiling leaves its trip a chance of beating the cutoff, and a page's ceiling and the
   other nodes' thresholds add up to no more than the cutoff. This is by what the asker knows as it
   sends the request.
-- A node's reply answers every lookup, from the version that was asked for if the node had that when
-  the request came. Each price in it is within the ceiling of the page or of a lookup for that
-  destination.
+- A node's reply answers every lookup. Each price in it is within the ceiling of the page or of a
+  lookup for that destination.
 
 ## What's only tested
-- That a search does become certain, given time, and how little it fetches.
-- That a search which runs alone doesn't lose its versions once every node has answered it.
+- That a search does become certain, given time, however often prices change, and how little it
+  fetches.
+- That with a fixed delay and no loss or repeats, a search prints what it would if it ran alone.
+- That a hold begins just when a search's first request arrives, and ends once its deadline has
+  passed.
 - That the simulation passes on each request and reply as it was made, and that a reply counts if it
   arrives just at the deadline.
 - When retries are sent, that the network's faults are as the options say, and that a `--silent`

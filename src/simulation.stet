@@ -53,11 +53,23 @@ fn Host.answer(edit self, request: Request, now: Duration) -> Reply {
   claim identical(@source.feed.history, old @source.feed.history)
   claim result.id == request.id and is_honest(result, @source.feed.history)
 
-  // A search is given the version that's held for it, and otherwise the latest.
+  // A search is given the version that's held for it. If there's none, it's given the latest, which
+  // is then held until its deadline. No other search's hold changes.
   claim if (old @node.holds).get(request.id.search) is some(hold) and now <= hold.until {
-    result.version == hold.edition.version
+    result.version == hold.edition.version and identical(@node.holds, old @node.holds)
   } else {
     @source.feed.history.is_unchanged_between(result.version, now)
+      and if @node.holds.get(request.id.search) is some(begun) {
+        now <= request.ends_by
+          and begun.until == request.ends_by
+          and begun.edition.version == result.version
+      } else {
+        now > request.ends_by
+      }
+  }
+
+  claim every other: Size {
+    other == request.id.search or identical(@node.holds.get(other), (old @node.holds).get(other))
   }
 
   claim result.version <= @source.feed.version <= max(now, old @source.feed.version)
@@ -84,6 +96,7 @@ type World {
   scheduled: Size = 0,
   histories: ProofOnly<List<History>>,
   starts: ProofOnly<List<Duration>>,
+  deadline: ProofOnly<Duration>,
 }
   claim identical(@hosts.map(host => host.source.feed.history), @histories)
   claim every run in @runs { run.search.is_true_of(@histories) }
@@ -103,8 +116,14 @@ type World {
     @now <= queued.at and is_timely(queued.event, queued.at, @starts, @histories)
   }
 
-  // No search has to choose between what it has fetched and what it's sent next.
-  claim every queued in @queue.items() { is_of_version_read(queued, @runs) }
+  // Until its deadline, all that a search knows or is sent is of the versions that are held for it.
+  claim every run in @runs {
+    run.search.terms.deadline == @deadline and reads_held_versions(run.search, @hosts, @now)
+  }
+  claim every queued in @queue.items() {
+    keeps_to_holds(queued.event, queued.at, @hosts, @starts, @deadline)
+  }
+  claim every host in @hosts { has_timely_holds(host, @starts, @deadline, @now) }
 
 spec fn is_truthful(event: Event, histories: [History]) -> Bool {
   :reply(reply) = event else return true
@@ -147,7 +166,9 @@ pub fn simulate_searches(take sources: List<Source>, setup: Setup) -> List<Run> 
   var hosts = List<Host>()
   for at, source in take sources {
     invariant identical(hosts.map(host => host.source.feed.history), histories[..at])
-    invariant every host in hosts { host.source.feed.version == 0s }
+    invariant every host in hosts {
+      host.source.feed.version == 0s and host.node.holds.is_empty()
+    }
 
     hosts.push(Host { node: Node(copy source.feed.prices, source.feed.version), source })
   }
@@ -158,11 +179,13 @@ pub fn simulate_searches(take sources: List<Source>, setup: Setup) -> List<Run> 
     network: Network(setup.conditions),
     histories: proof_only(histories),
     starts: proof_only(setup.starts),
+    deadline: proof_only(setup.terms.deadline),
   }
 
   for id, start in setup.starts {
     invariant orders(world.runs) == ordered[..id] and world.is_on_time()
     invariant world.now == 0s and identical(world.starts, setup.starts)
+    invariant world.deadline == setup.terms.deadline
     invariant identical(world.histories, histories)
 
     world.runs.push(Run { search: Search(id, world.hosts.size, setup.terms, start) })
@@ -191,9 +214,10 @@ pub fn simulate_searches(take sources: List<Source>, setup: Setup) -> List<Run> 
 fn World.handle(edit self, event: Event) {
   proved require is_truthful(event, @histories) and is_timely(event, @now, @starts, @histories)
   proved require @is_on_time_given(event)
+    and keeps_to_holds(event, @now, @hosts, @starts, @deadline)
 
   claim identical(@histories, old @histories) and orders(@runs) == orders(old @runs)
-  claim @is_on_time()
+  claim @is_on_time() and keeps_holds(old @hosts, @hosts, @now)
 
   match event {
     :start(id) => {
@@ -238,9 +262,10 @@ fn World.step(edit self, id: Size) {
 
 fn World.serve(edit self, request: Request) {
   proved require is_timely(:request(request), @now, @starts, @histories)
+  proved require keeps_to_holds(:request(request), @now, @hosts, @starts, @deadline)
 
   claim identical(@histories, old @histories) and identical(searches(@runs), searches(old @runs))
-  claim keeps_alarms(old @queue.items(), @queue.items())
+  claim keeps_alarms(old @queue.items(), @queue.items()) and keeps_holds(old @hosts, @hosts, @now)
 
   edit host = @hosts[request.id.node]
   if host.source.is_silent { return }
@@ -256,6 +281,7 @@ fn World.serve(edit self, request: Request) {
 
 fn World.send(edit self, search: Size, message: Event) {
   proved require is_truthful(message, @histories) and is_timely(message, @now, @starts, @histories)
+  proved require keeps_to_holds(message, @now, @hosts, @starts, @deadline)
 
   claim identical(@histories, old @histories) and identical(searches(@runs), searches(old @runs))
   claim keeps_alarms(old @queue.items(), @queue.items())
@@ -267,6 +293,7 @@ fn World.send(edit self, search: Size, message: Event) {
 fn World.schedule(edit self, at: Duration, take event: Event) {
   proved require is_truthful(event, @histories)
   proved require at >= @now and is_timely(event, at, @starts, @histories)
+  proved require keeps_to_holds(event, at, @hosts, @starts, @deadline)
 
   claim identical(@histories, old @histories) and identical(@runs, old @runs)
   claim keeps_alarms(old @queue.items(), @queue.items())

@@ -415,6 +415,7 @@ fn watch_searches(nodes: [Source], plan: Setup, watch: fn(Event, World)) -> Worl
     network: Network(plan.conditions),
     histories: proof_only(histories_of(nodes)),
     starts: proof_only(plan.starts),
+    deadline: proof_only(plan.terms.deadline),
   }
 
   for id, start in plan.starts { world.schedule(start, :start(id)) }

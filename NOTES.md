@@ -1,21 +1,7 @@
 # Notes
 
 ## Open questions about the spec
-- **What does it mean when a node's list lacks a destination?** Here the trip can't be booked, so it
-  isn't ranked. The other reading, that this part costs nothing, would put incomplete trips first.
-  To say that a transfer is free, list it at 0.
-- **Can two nodes sell the same thing,** such as two sources of flights? Here they can't: a total is
-  the sum of one price from every node.
-- **Who wins a tie?** Here the name that sorts first, byte by byte, so that exactly one ranking is
-  right.
-- **How strict is "only the entries that could still change the winners"?** Here a page is limited
-  by thresholds alone, since a node doesn't know what the asker has. So it can include an entry that
-  was already looked up, or one whose trip another node's price has ruled out. With unrelated
-  prices, about 5% of the entries are repeats for 3 nodes, and 19% for 30, where more travel than
-  are listed. The asker could name the entries to skip, but those names would travel in their place.
-- **Should the wait between retries have a limit?** Here it keeps growing, so that a silent node
-  costs few messages, but an hour then holds only about 45 tries. With `--loss 70 --deadline 1h`,
-  one search in five of the sample lists isn't certain. A limit would trade messages for certainty.
+None.
 
 ## Rules that must always hold
 1. A ranking marked certain is what I'd get by adding up the complete lists, to the cent.
@@ -35,6 +21,12 @@
    if it never hears from them again. This takes no messages.
 
 ## Other rules
+- A destination that a list lacks is no trip. To say that a transfer is free, list it at 0.
+- A total is one price from every node, so two nodes can't sell the same thing.
+- A tie goes to the name that sorts first, byte by byte.
+- A page is limited by thresholds alone, so it may repeat an entry that was looked up, or carry one
+  whose trip another node's price has ruled out.
+- The wait between retries has no limit, so an hour holds only about 45 tries.
 - Names match exactly, apart from spaces at either end, so "Paris" and "paris" are two destinations.
 - A list is refused if it has a negative price, a fraction of a cent, or two prices for one
   destination at one time, or two columns with the same heading, even one that isn't used.

@@ -169,6 +169,8 @@ pub fn Search.step(edit self, now: Duration) -> List<Request> {
   questions = plan(@views, @terms.top, unsent_pages)
   overdue.retain((node, sent) => is_followed_up(sent.question, questions[node]))
   spec planned = questions
+
+  // The ranking is uncertain, so the plan has something to ask.
   prove if @views.size > 0 { asks_something(planned) }
   for node, question in take questions {
     invariant if asks_something(planned[..node]) { not @unanswered.is_empty() }

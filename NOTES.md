@@ -4,26 +4,41 @@
 None.
 
 ## Rules that must always hold
-1. A ranking marked certain is what I'd get by adding up the complete lists, to the cent.
+1. A ranking marked certain is what I'd get from the complete lists, taking each part's cheapest
+   offer, to the cent and to the seller. A tie goes to the seller named first in `--part`.
 2. A search reads one version of each node's prices from start to end, whatever else happens. It's
    the one that was latest when the first of the search's requests reached that node, whether or not
    the reply got back.
-3. A silent node's price is shown as unknown. It never counts as zero, and never makes a trip look
-   cheaper than one whose total is known.
+3. A silent node's price never counts as zero, and never makes a trip look cheaper than one whose
+   total is known. Its part is shown as unknown, or as another seller's offer marked `<=`, and no
+   place is settled.
 4. A late, repeated or lost reply can cost me time or certainty, but never gives me a wrong price.
 5. I get an answer by the deadline. It's certain if the nodes could be reached in time, however
    often prices change.
-6. Once enough trips are priced to give a cutoff, no price is fetched that's too high to beat it.
-   A lookup is judged by all that's known of its trip, and a page by the other nodes' thresholds.
+6. Once enough trips have an offer for every part to give a cutoff, no price is fetched that's too
+   high to beat it. A lookup is judged by all that's known of its trip's other parts, and a page by
+   the other parts' thresholds. Nor does a lookup fetch an offer that would lose to one already heard.
 7. A search uses no prices that were replaced before it started, or that come in after it ends.
 8. With a fixed delay and no loss or repeats, a search prints just what it would if it ran alone.
 9. A node lets an old version go once the deadlines of the searches that read it have passed, even
    if it never hears from them again. This takes no messages.
+10. Every price shown is one that its seller really lists in the version named. A total marked `<=`
+    can be bought for just that sum.
+11. Given time, and a seller that answers for each part, the guesses begin with the ranking that I'd
+    get by leaving the silent sellers out. If one answers late, its offers count.
 
 ## Other rules
-- A destination that a list lacks is no trip. To say that a transfer is free, list it at 0.
-- A total is one price from every node, so two nodes can't sell the same thing.
-- A tie goes to the name that sorts first, byte by byte.
+- A destination that no seller of some part lists is no trip. To say that a transfer is free, list
+  it at 0.
+- A tie between trips goes to the name that sorts first, byte by byte.
+- An offer is marked `<=` even if another seller could only take its place by a tie. While a seller
+  is silent, even an offer of 0 for its part is marked.
+- The trip that sets the cutoff may fetch an offer that only ties with it, to settle the seller.
+- `--part` may name just one node, and may take the name of a node that's in some `--part`. A name
+  that's only spaces is no name. A node with a comma in its name can't be put in a part.
+- The first round waits for every node, until `--retry`. After that, a silent seller is asked again
+  with each round, but isn't waited for if another seller of its part has answered. Once there's a
+  cutoff, it's only asked for its threshold.
 - A page is limited by thresholds alone, so it may repeat an entry that was looked up, or carry one
   whose trip another node's price has ruled out.
 - The wait between retries has no limit, so an hour holds only about 45 tries.
@@ -47,7 +62,8 @@ None.
   at the deadline.
 - Times are rounded down to a microsecond. A search that would end after about 36,000 years is
   refused.
-- Guesses with unknown totals are ordered by the least that they could cost.
+- Guesses with an offer for every part come first, by the total shown and then by name. Those with
+  unknown totals are ordered by the least that they could cost.
 - A request is sent again after `--retry`, or after a quarter of the time that its round has waited,
   if that's longer. It then asks for what still matters, by the cutoff of that moment.
   Requests are delayed, repeated and lost as replies are.

@@ -1,9 +1,12 @@
 // The least that a trip can cost, given what's been heard from each node.
-import ./price_list { Destination, Prices, Total }
+import ./offers { are_true_of, bidding, cheapest_price, has_silent_seller, least_price }
+import ./parts { Part }
+import ./price_list { Cents, Destination, Mark, Prices, Total }
 import ./view { View }
 
-// Until every node's price is known, `least` is only a lower bound on the total.
-pub data Trip { destination: Destination, least: Total, is_priced: Bool }
+// Until every part's price and seller are sure, `least` is only a lower bound on the total. Once
+// each part has an offer, `offered` is the sum of the best ones.
+pub data Trip { destination: Destination, least: Total, offered: Total?, is_priced: Bool }
 
 // Every destination that no node has mentioned comes after this total and name.
 pub data Horizon { total: Total, name: Text }
@@ -18,81 +21,74 @@ pub fn Trip.beats_unseen(self, unseen: Horizon?) -> Bool {
   @least < limit.total or (@least == limit.total and @destination <= limit.name)
 }
 
-pub spec fn are_true_of(views: [View], lists: [Prices]) -> Bool {
-  views.size == lists.size and every i in 0..views.size { views[i].is_true_of(lists[i]) }
-}
-
-pub spec fn is_offered(lists: [Prices], destination: Destination) -> Bool {
-  every prices in lists { prices.has(destination) }
+pub spec fn is_offered(lists: [Prices], parts: [Part], destination: Destination) -> Bool {
+  every part in parts { cheapest_price(part, lists, destination) is not none }
 }
 
 // This is only meaningful for a destination that's offered.
-pub spec fn full_total(lists: [Prices], destination: Destination) -> Int {
-  lists.sum(prices => prices.get(destination) else 0)
+pub spec fn full_total(lists: [Prices], parts: [Part], destination: Destination) -> Int {
+  parts.sum(part => cheapest_price(part, lists, destination) else 0)
 }
 
-pub spec fn Trip.is_true_of(self, lists: [Prices]) -> Bool {
-  if @is_priced {
-    is_offered(lists, @destination) and @least == full_total(lists, @destination)
+pub spec fn Trip.is_true_of(self, lists: [Prices], parts: [Part]) -> Bool {
+  total = full_total(lists, parts, @destination)
+  if @offered is some(sum) {
+    is_offered(lists, parts, @destination)
+      and @least <= total <= sum
+      and (@least == sum or not @is_priced)
   } else {
-    not is_offered(lists, @destination) or @least <= full_total(lists, @destination)
+    not @is_priced and (not is_offered(lists, parts, @destination) or @least <= total)
   }
 }
 
-// The least that this node could charge, if it lists the destination at all.
-pub spec fn least_price(view: View, destination: Destination) -> Int {
-  match view.quote(destination) {
-    :exactly(price) | :at_least(price) => price
-    :unlisted => 0
-  }
+pub spec fn least_total(views: [View], parts: [Part], destination: Destination) -> Int {
+  parts.sum(part => least_price(views, part, destination) else 0)
 }
 
-pub spec fn least_total(views: [View], destination: Destination) -> Int {
-  views.sum(view => least_price(view, destination))
+pub spec fn is_ruled_out(views: [View], parts: [Part], destination: Destination) -> Bool {
+  any part in parts { least_price(views, part, destination) is none }
 }
 
-pub spec fn is_ruled_out(views: [View], destination: Destination) -> Bool {
-  any view in views { view.quote(destination) is :unlisted }
-}
-
-// Returns none if some node is known not to list the destination.
-pub fn estimate(views: [View], destination: Destination) -> Trip? {
+// Returns none if some part is known to have no seller that lists the destination.
+pub fn estimate(views: [View], parts: [Part], destination: Destination) -> Trip? {
   claim if result is some(trip) { trip.destination == destination }
   claim every lists: List<Prices> {
     if are_true_of(views, lists) {
-      if result is some(trip) { trip.is_true_of(lists) } else { not is_offered(lists, destination) }
+      if result is some(trip) {
+        trip.is_true_of(lists, parts)
+      } else {
+        not is_offered(lists, parts, destination)
+      }
     }
   }
 
   // It uses all that has been heard.
-  claim (result is none) == is_ruled_out(views, destination)
+  claim (result is none) == is_ruled_out(views, parts, destination)
   claim if result is some(trip) {
-    trip.least == least_total(views, destination)
-      and trip.is_priced == every view in views { view.quote(destination) is :exactly(_) }
+    trip.least == least_total(views, parts, destination)
+      and trip.is_priced
+        == every part in parts { bidding(views, part, destination)?.is_sure == true }
   }
 
   // No total is taken as known while a node is silent.
-  claim if views.any(view => view.is_silent()) and result is some(trip) { not trip.is_priced }
-
-  var least: Total = 0, is_priced = true
-  for at, view in views {
-    invariant every lists: List<Prices> {
-      if are_true_of(views, lists) {
-        Trip { destination, least, is_priced }.is_true_of(lists[..at])
-      }
-    }
-
-    match view.quote(destination) {
-      :exactly(price) => least += price
-      :at_least(price) => {
-        least += price
-        is_priced = false
-      }
-      :unlisted => return none
-    }
+  claim if (any part in parts { has_silent_seller(views, part) }) and result is some(trip) {
+    not trip.is_priced
   }
 
-  Trip { destination, least, is_priced }
+  var least: Total = 0, offered: Total? = 0, is_priced = true
+  for part in parts {
+    known = try bidding(views, part, destination)
+    least += known.least
+    offered = if offered is some(sum) and known.best is some(offer) {
+      sum + offer.price
+    } else {
+      none
+    }
+
+    if not known.is_sure { is_priced = false }
+  }
+
+  Trip { destination, least, offered, is_priced }
 }
 
 pub spec fn is_unseen(views: [View], destination: Destination) -> Bool {
@@ -103,37 +99,56 @@ pub spec fn Horizon.is_before(self, total: Int, destination: Destination) -> Boo
   @total < total or (@total == total and @name < destination)
 }
 
-pub spec fn threshold(view: View) -> Int { view.frontier?.price else 0 }
+// The lowest threshold among the part's sellers, or none if all their lists have ended.
+pub spec fn threshold(views: [View], part: Part) -> Cents? {
+  part.sellers.filter_map(seller => views.get(seller)?.frontier?.price).min()
+}
 
-// Returns none if some list has been read to its end, since every trip has then been mentioned.
+// Returns the earliest of its sellers' frontiers.
+pub fn frontier(views: [View], part: Part) -> Mark? {
+  claim result?.price == threshold(views, part)
+
+  var earliest: Mark? = none
+  for seller in part.sellers {
+    mark = views[seller].frontier else continue
+    if not (earliest is some(found) and found.is_before(mark.price, mark.name)) { earliest = mark }
+  }
+
+  earliest
+}
+
+// Returns none if all of some part's lists have been read to their ends, since every trip has then
+// been mentioned.
 //
-// An unseen trip costs at least the sum of the frontiers. To cost just that, it has to tie with
-// every frontier, and so its name comes after all of theirs. That settles a ranking without reading
+// An unseen trip costs at least the sum of the parts' frontiers. To cost just that, it has to tie
+// with every one, and so its name comes after all of theirs. That settles a ranking without reading
 // a long run of equal prices to its end.
-pub fn horizon(views: [View]) -> Horizon? {
+pub fn horizon(views: [View], parts: [Part]) -> Horizon? {
   claim every lists: List<Prices>, destination: Destination {
     if are_true_of(views, lists)
         and is_unseen(views, destination)
-        and is_offered(lists, destination) {
-      result is some(found) and found.is_before(full_total(lists, destination), destination)
+        and is_offered(lists, parts, destination) {
+      result is some(found) and found.is_before(full_total(lists, parts, destination), destination)
     }
   }
 
-  claim (result is none) == any view in views { view.frontier is none }
-  claim if result is some(found) { found.total == views.sum(view => threshold(view)) }
+  claim (result is none) == any part in parts { threshold(views, part) is none }
+  claim if result is some(found) {
+    found.total == parts.sum(part => threshold(views, part) else 0)
+  }
 
   var total: Total = 0, name = ""
-  for at, view in views {
-    invariant total == views[..at].sum(earlier => threshold(earlier))
+  for at, part in parts {
+    invariant total == parts[..at].sum(earlier => threshold(views, earlier) else 0)
     invariant every lists: List<Prices>, destination: Destination {
       if are_true_of(views, lists)
           and is_unseen(views, destination)
-          and is_offered(lists, destination) {
-        Horizon { total, name }.is_before(full_total(lists[..at], destination), destination)
+          and is_offered(lists, parts, destination) {
+        Horizon { total, name }.is_before(full_total(lists, parts[..at], destination), destination)
       }
     }
 
-    mark = try view.frontier
+    mark = try frontier(views, part)
     total += mark.price
     if mark.name > name { name = mark.name }
   }

@@ -1,4 +1,4 @@
-import ./samples { list_of, view_of }
+import ./samples { apart, list_of, view_of }
 
 fn flights(count: Size) -> View { view_of(list_of("Baku 100, Oslo 200, Rome 300"), count) }
 
@@ -8,22 +8,53 @@ fn hotels(count: Size) -> View {
 
 test "a price that hasn't been sent counts as its node's threshold" {
   views: List<View> = [flights(2), hotels(2)]
-  expect estimate(views, "Baku") == Trip { destination: "Baku", least: 110, is_priced: true }
-  expect estimate(views, "Oslo") == Trip { destination: "Oslo", least: 220, is_priced: false }
-  expect horizon(views) == Horizon { total: 320, name: "Lima" }
+  expect estimate(views, apart(2), "Baku")
+    == Trip { destination: "Baku", least: 110, offered: 110, is_priced: true }
+  expect estimate(views, apart(2), "Oslo")
+    == Trip { destination: "Oslo", least: 220, offered: none, is_priced: false }
+  expect horizon(views, apart(2)) == Horizon { total: 320, name: "Lima" }
 }
 
 test "a destination that a whole list lacks is no trip" {
   views: List<View> = [flights(3), hotels(2)]
-  expect estimate(views, "Lima") is none
-  expect horizon(views) is none
+  expect estimate(views, apart(2), "Lima") is none
+  expect horizon(views, apart(2)) is none
 }
 
 test "a silent node leaves the total unknown" {
-  expect estimate([flights(3), View()], "Baku")?.is_priced == false
+  expect estimate([flights(3), View()], apart(2), "Baku")?.is_priced == false
 }
 
 test "a total can be larger than any price" {
   dearest = view_of(list_of("Baku {Int.max_value()}"), 1)
-  expect estimate([dearest, dearest], "Baku")?.least == i128(Int.max_value()) * 2
+  expect estimate([dearest, dearest], apart(2), "Baku")?.least == i128(Int.max_value()) * 2
+}
+
+// The first two nodes sell flights, and the third sells hotels.
+fn with_rival(rival: Str, count: Size) -> (List<View>, List<Part>) {
+  (
+    [flights(2), view_of(list_of(rival), count), hotels(4)],
+    [Part { sellers: [0, 1] }, Part { sellers: [2] }],
+  )
+}
+
+test "a total has one price from each part, and is only an offer while a rival might be cheaper" {
+  (views, parts) = with_rival("Baku 90, Lima 150, Oslo 160", 1)
+  expect estimate(views, parts, "Baku")
+    == Trip { destination: "Baku", least: 100, offered: 100, is_priced: true }
+  expect estimate(views, parts, "Oslo")
+    == Trip { destination: "Oslo", least: 220, offered: 270, is_priced: false }
+}
+
+test "a part's threshold is the lowest among the sellers whose lists haven't ended" {
+  for (count, least) in [(1, 150), (2, 300), (3, 300)] {
+    (views, parts) = with_rival("Baku 90, Lima 150, Oslo 400", count)
+    expect horizon(views, parts[..1]) == Horizon { total: least, name: "" }
+  }
+}
+
+test "of two sellers in a run of equal prices, the one that has sent less sets the horizon" {
+  flat = list_of("a 5, b 5, c 5, d 5")
+  expect horizon([view_of(flat, 3), view_of(flat, 1)], [Part { sellers: each([0, 1], [1, 0]) }])
+    == Horizon { total: 5, name: "a" }
 }

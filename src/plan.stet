@@ -1,7 +1,9 @@
 // Decides what to ask each node next. A mistake here costs traffic or time, but can't make a wrong
 // ranking certain, since that's for the ranking module to decide.
-import ./bounds { Horizon, Trip, estimate, is_ruled_out, least_price, least_total, threshold }
+import ./bounds { Horizon, Trip, estimate, is_ruled_out, least_total, threshold }
 import ./messages { Lookup, Question }
+import ./offers { bound_from, least_price }
+import ./parts { Part }
 import ./price_list { PageQuery, Total }
 import ./ranking { Standings, standings }
 import ./view { View }
@@ -14,25 +16,50 @@ pub spec fn cutoff_among(trips: [Trip], top: Top) -> Trip? {
 }
 
 // Even at its ceiling, the price would leave its trip a chance of beating the cutoff.
-pub spec fn is_useful_lookup(asked: Lookup, view: View, views: [View], cutoff: Trip) -> Bool {
+pub spec fn is_useful_lookup(
+  asked: Lookup,
+  part: Part,
+  views: [View],
+  parts: [Part],
+  cutoff: Trip,
+) -> Bool {
   ceiling = asked.ceiling else return false
-  dearest = least_total(views, asked.destination) - least_price(view, asked.destination) + ceiling
-  not is_ruled_out(views, asked.destination)
+  dearest = least_total(views, parts, asked.destination)
+    - (least_price(views, part, asked.destination) else 0)
+    + ceiling
+  not is_ruled_out(views, parts, asked.destination)
     and (dearest < cutoff.least
       or (dearest == cutoff.least and asked.destination < cutoff.destination))
 }
 
-// Even at its ceiling, a price and the other nodes' thresholds add up to no more than the cutoff.
-pub spec fn is_useful_page(asked: PageQuery, view: View, views: [View], cutoff: Trip) -> Bool {
+// Even at its ceiling, a price and the other parts' thresholds add up to no more than the cutoff.
+pub spec fn is_useful_page(
+  asked: PageQuery,
+  part: Part,
+  views: [View],
+  parts: [Part],
+  cutoff: Trip,
+) -> Bool {
   ceiling = asked.ceiling else return false
-  (every each in views { each.frontier is not none })
-    and views.sum(each => threshold(each)) - threshold(view) + ceiling <= cutoff.least
+  (every each in parts { threshold(views, each) is not none })
+    and parts.sum(each => threshold(views, each) else 0) - (threshold(views, part) else 0) + ceiling
+      <= cutoff.least
 }
 
-// A question to the node of this view asks for no price that's too high to beat the cutoff.
-pub spec fn is_useful(question: Question, view: View, views: [View], cutoff: Trip) -> Bool {
-  (every asked in question.lookups { is_useful_lookup(asked, view, views, cutoff) })
-    and if question.page is some(asked) { is_useful_page(asked, view, views, cutoff) } else { true }
+// A question to a seller of this part asks for no price that's too high to beat the cutoff.
+pub spec fn is_useful(
+  question: Question,
+  part: Part,
+  views: [View],
+  parts: [Part],
+  cutoff: Trip,
+) -> Bool {
+  (every asked in question.lookups { is_useful_lookup(asked, part, views, parts, cutoff) })
+    and if question.page is some(asked) {
+      is_useful_page(asked, part, views, parts, cutoff)
+    } else {
+      true
+    }
 }
 
 pub spec fn asks_something(questions: [Question]) -> Bool {
@@ -41,26 +68,26 @@ pub spec fn asks_something(questions: [Question]) -> Bool {
 
 // Returns a question for each node, which may be empty. `overdue` has the nodes that were asked for
 // a page, and haven't sent it.
-pub fn plan(views: [View], top: Top, overdue: [Size] = []) -> List<Question> {
+pub fn plan(views: [View], parts: [Part], top: Top, overdue: [Size] = []) -> List<Question> {
   claim result.size == views.size
-  claim if cutoff_among(standings(views).trips, top) is some(last) {
-    every node, question in result { is_useful(question, views[node], views, last) }
+  claim if cutoff_among(standings(views, parts).trips, top) is some(last) {
+    every node, question in result { is_useful(question, parts[node], views, parts, last) }
   }
 
   // While one of the places is open, there's always something to ask.
   claim every place: Size {
-    if views.size > 0 and place < top and standings(views).is_open_at(place) {
+    if views.size > 0 and place < top and standings(views, parts).is_open_at(place) {
       asks_something(result)
     }
   }
 
-  known = standings(views)
+  known = standings(views, parts)
 
   // No trip can win unless it beats this one. There's none until enough trips are priced.
   cutoff = known.trips.filter(trip => trip.is_priced).get(top - 1)
   contenders = known.trips.filter(trip => not trip.is_priced and could_win(trip, cutoff))
   proof cutoff_follows_open_place(known, top)
-  var questions = ask_for_prices(views, contenders, cutoff)
+  var questions = ask_for_prices(views, parts, contenders, cutoff)
 
   if known.horizon is some(horizon) and not (cutoff is some(last) and last.beats_unseen(horizon)) {
     // Pricing the contenders may lower the cutoff, so that comes before reading further. Nor do the
@@ -75,7 +102,7 @@ pub fn plan(views: [View], top: Top, overdue: [Size] = []) -> List<Question> {
     for at, node in readers {
       invariant questions.size == views.size
       invariant if cutoff is some(last) {
-        every index, question in questions { is_useful(question, views[index], views, last) }
+        every index, question in questions { is_useful(question, parts[index], views, parts, last) }
       }
 
       invariant if at > 0 or not contenders.is_empty() { asks_something(questions) }
@@ -90,14 +117,14 @@ pub fn plan(views: [View], top: Top, overdue: [Size] = []) -> List<Question> {
 }
 
 // Asks each node for the prices that these trips lack.
-fn ask_for_prices(views: [View], trips: [Trip], cutoff: Trip?) -> List<Question> {
+fn ask_for_prices(views: [View], parts: [Part], trips: [Trip], cutoff: Trip?) -> List<Question> {
   proved require every trip in trips {
-    estimate(views, trip.destination) == trip and not trip.is_priced
+    estimate(views, parts, trip.destination) == trip and not trip.is_priced
   }
 
   claim result.size == views.size
   claim if cutoff is some(last) {
-    every node, question in result { is_useful(question, views[node], views, last) }
+    every node, question in result { is_useful(question, parts[node], views, parts, last) }
   }
 
   claim if not trips.is_empty() { asks_something(result) }
@@ -111,12 +138,13 @@ fn could_win(trip: Trip, cutoff: Trip?) -> Bool {
 
 // Asks for a missing price, but only if it's low enough for the trip to beat the cutoff.
 fn lookup(view: View, trip: Trip, cutoff: Trip?) -> Lookup? {
-  claim every views: List<View> {
+  claim every views: List<View>, parts: List<Part>, part: Part {
     if result is some(asked)
+        and least_price(views, part, trip.destination) == bound_from([view], 0, trip.destination)
         and cutoff is some(last)
-        and trip.least == least_total(views, trip.destination)
-        and not is_ruled_out(views, trip.destination) {
-      is_useful_lookup(asked, view, views, last)
+        and trip.least == least_total(views, parts, trip.destination)
+        and not is_ruled_out(views, parts, trip.destination) {
+      is_useful_lookup(asked, part, views, parts, last)
     }
   }
 

@@ -2,17 +2,17 @@ import ./messages { Request, RequestId }
 import ./node { Node }
 import ./price_list { Mark }
 import ./ranking { rank }
-import ./samples { SmallWorld, list_of, plain_ranking, small_lists, totals, view_of }
+import ./samples { SmallWorld, apart, list_of, plain_ranking, small_lists, totals, view_of }
 
 test "each node is first asked for its best few" {
   opening = Question { page: PageQuery { from: Mark {}, count: 3 } }
-  expect plan([View(), View()], 3) == [opening, opening]
+  expect plan([View(), View()], apart(2), 3) == [opening, opening]
 }
 
 test "the trips that were mentioned are priced before more is read" {
   flights = view_of(list_of("Baku 100, Oslo 110"), 1)
   hotels = view_of(list_of("Oslo 10, Baku 50"), 1)
-  expect plan([flights, hotels], 1) == [
+  expect plan([flights, hotels], apart(2), 1) == [
     Question { lookups: [Lookup { destination: "Oslo" }] },
     Question { lookups: [Lookup { destination: "Baku" }] },
   ]
@@ -23,7 +23,7 @@ test "a cutoff puts a ceiling on all that's asked" {
   hotels = view_of(list_of("Baku 10, Oslo 40, Lima 45, Rome 50"), 2)
 
   // Oslo costs 150, and the thresholds add up to 165, so only Baku and Lima can beat it.
-  expect plan([flights, hotels], 1) == [
+  expect plan([flights, hotels], apart(2), 1) == [
     Question { lookups: [Lookup { destination: "Baku", ceiling: 140 }] },
     Question { lookups: [Lookup { destination: "Lima", ceiling: 50 }] },
   ]
@@ -48,11 +48,12 @@ test "the nodes share the gap between their thresholds and the cutoff" {
   ]
 
   // Baku costs 190, and the thresholds add up to 130.
-  expect plan(views, 1).map(question => question.page?.ceiling) == [140, 50]
+  expect plan(views, apart(2), 1).map(question => question.page?.ceiling) == [140, 50]
 
   // While a page is overdue, only its node reads on, so it has the whole gap.
-  expect plan(views, 1, overdue: [1]).map(question => question.page?.ceiling) == [none, 80]
-  expect plan(views, 1, overdue: [1])[0] == Question {}
+  expect plan(views, apart(2), 1, overdue: [1]).map(question => question.page?.ceiling)
+    == [none, 80]
+  expect plan(views, apart(2), 1, overdue: [1])[0] == Question {}
 }
 
 // The least that a trip could cost, if this node's price for it were `price`.
@@ -76,13 +77,14 @@ test "following the plan ends in certainty, and asks for nothing that's too dear
   top: FewPlaces,
 ) {
   lists = small_lists(world)
+  parts = apart(lists.size)
   var views = lists.map(_ => View()), rounds = 0
-  while not rank(views, top).is_certain {
+  while not rank(views, parts, top).is_certain {
     rounds += 1
     expect rounds <= 12
 
-    questions = plan(views, top)
-    if standings(views).trips.filter(trip => trip.is_priced).get(top - 1) is some(last) {
+    questions = plan(views, parts, top)
+    if standings(views, parts).trips.filter(trip => trip.is_priced).get(top - 1) is some(last) {
       for node, question in questions {
         for asked in question.lookups {
           ceiling = asked.ceiling else panic("a lookup has no ceiling")
@@ -102,5 +104,5 @@ test "following the plan ends in certainty, and asks for nothing that's too dear
     }
   }
 
-  expect totals(rank(views, top).settled) == plain_ranking(lists, top)
+  expect totals(rank(views, parts, top).settled) == plain_ranking(lists, top)
 }

@@ -1,5 +1,7 @@
 // Ranks the trips, and decides how much of the ranking is certain.
-import ./bounds { Horizon, Trip, are_true_of, estimate, full_total, horizon, is_offered, is_unseen }
+import ./bounds { Horizon, Trip, estimate, full_total, horizon, is_offered, is_unseen }
+import ./offers { are_true_of, has_silent_seller }
+import ./parts { Part }
 import ./price_list { Count, Destination, Prices }
 import ./view { View }
 
@@ -21,11 +23,11 @@ fn mentioned(views: [View]) -> Set<Destination> {
   destinations
 }
 
-pub fn standings(views: [View]) -> Standings {
-  claim result.horizon == horizon(views)
-  claim every trip in result.trips { estimate(views, trip.destination) == trip }
+pub fn standings(views: [View], parts: [Part]) -> Standings {
+  claim result.horizon == horizon(views, parts)
+  claim every trip in result.trips { estimate(views, parts, trip.destination) == trip }
   claim every destination: Destination {
-    if not is_unseen(views, destination) and estimate(views, destination) is some(trip) {
+    if not is_unseen(views, destination) and estimate(views, parts, destination) is some(trip) {
       result.trips.has(trip)
     }
   }
@@ -42,62 +44,74 @@ pub fn standings(views: [View]) -> Standings {
       trips[i].destination != trips[j].destination
     }
 
-    if estimate(views, destination) is some(trip) { trips.push(trip) }
+    if estimate(views, parts, destination) is some(trip) { trips.push(trip) }
   }
 
   trips.sort_with((a, b) => a.precedes(b))
-  Standings { trips, horizon: horizon(views) }
+  Standings { trips, horizon: horizon(views, parts) }
 }
 
 // Whether `a` is the better buy by the complete lists.
-pub spec fn is_cheaper(lists: [Prices], a: Destination, b: Destination) -> Bool {
-  full_total(lists, a) < full_total(lists, b)
-    or (full_total(lists, a) == full_total(lists, b) and a < b)
+pub spec fn is_cheaper(lists: [Prices], parts: [Part], a: Destination, b: Destination) -> Bool {
+  full_total(lists, parts, a) < full_total(lists, parts, b)
+    or (full_total(lists, parts, a) == full_total(lists, parts, b) and a < b)
 }
 
 // These trips lead the ranking that adding up the complete lists gives, with the same totals.
-pub spec fn lead_the_ranking(trips: [Trip], lists: [Prices]) -> Bool {
+pub spec fn lead_the_ranking(trips: [Trip], lists: [Prices], parts: [Part]) -> Bool {
   (every trip in trips {
     trip.is_priced
-      and is_offered(lists, trip.destination)
-      and trip.least == full_total(lists, trip.destination)
+      and is_offered(lists, parts, trip.destination)
+      and trip.least == full_total(lists, parts, trip.destination)
   })
     and (every i in 0..trips.size, j in i + 1..trips.size {
-      is_cheaper(lists, trips[i].destination, trips[j].destination)
+      is_cheaper(lists, parts, trips[i].destination, trips[j].destination)
     })
     and (every other: Destination {
-      if is_left_out(trips, lists, other) {
-        every trip in trips { is_cheaper(lists, trip.destination, other) }
+      if is_left_out(trips, lists, parts, other) {
+        every trip in trips { is_cheaper(lists, parts, trip.destination, other) }
       }
     })
 }
 
-pub spec fn is_left_out(trips: [Trip], lists: [Prices], destination: Destination) -> Bool {
-  is_offered(lists, destination) and every trip in trips { trip.destination != destination }
+pub spec fn is_left_out(
+  trips: [Trip],
+  lists: [Prices],
+  parts: [Part],
+  destination: Destination,
+) -> Bool {
+  is_offered(lists, parts, destination) and every trip in trips { trip.destination != destination }
 }
 
 // The settled places and every known total are what adding up the complete lists gives. If the
 // ranking is certain, it has all the places that were asked for, or else all the trips.
-pub spec fn Ranking.is_right(self, lists: [Prices], top: Int) -> Bool {
-  lead_the_ranking(@settled, lists)
-    and (every trip in @provisional { trip.is_true_of(lists) })
+pub spec fn Ranking.is_right(self, lists: [Prices], parts: [Part], top: Int) -> Bool {
+  lead_the_ranking(@settled, lists, parts)
+    and (every trip in @provisional { trip.is_true_of(lists, parts) })
     and @settled.size + @provisional.size <= top
     and if @is_certain {
       @provisional.is_empty()
         and (@settled.size == top
-          or every other: Destination { not is_left_out(@settled, lists, other) })
+          or every other: Destination { not is_left_out(@settled, lists, parts, other) })
     } else {
       true
     }
 }
 
-pub spec fn has_priced_first(trips: [Trip]) -> Bool {
-  every i in 0..trips.size, j in i + 1..trips.size { trips[i].is_priced or not trips[j].is_priced }
+pub spec fn has_offered_first(trips: [Trip]) -> Bool {
+  every i in 0..trips.size, j in i + 1..trips.size {
+    trips[i].offered is not none or trips[j].offered is none
+  }
 }
 
-// A known total comes before an unknown one, and otherwise the lower total or bound does.
+// A total that's shown comes before an unknown one, and otherwise the lower total or bound does.
 pub spec fn is_better_guess(a: Trip, b: Trip) -> Bool {
-  if a.is_priced == b.is_priced { a.precedes(b) } else { a.is_priced }
+  match (a.offered, b.offered) {
+    (some(x), some(y)) => x < y or (x == y and a.destination < b.destination)
+    (some(_), none) => true
+    (none, some(_)) => false
+    (none, none) => a.precedes(b)
+  }
 }
 
 pub spec fn are_in_order(guesses: [Trip]) -> Bool {
@@ -121,17 +135,17 @@ pub spec fn Standings.is_open_at(self, place: Size) -> Bool {
     }
 }
 
-pub fn rank(views: [View], top: Count) -> Ranking {
+pub fn rank(views: [View], parts: [Part], top: Count) -> Ranking {
   claim result.settled.size + result.provisional.size <= top
   claim every lists: List<Prices> {
-    if are_true_of(views, lists) { lead_the_ranking(result.settled, lists) }
+    if are_true_of(views, lists) { lead_the_ranking(result.settled, lists, parts) }
   }
 
   // A certain ranking has no guesses, and is only short if there are no more trips.
   claim if result.is_certain { result.provisional.is_empty() }
   claim every lists: List<Prices>, destination: Destination {
     if are_true_of(views, lists) and result.is_certain and result.settled.size < top {
-      not is_left_out(result.settled, lists, destination)
+      not is_left_out(result.settled, lists, parts, destination)
     }
   }
 
@@ -139,31 +153,31 @@ pub fn rank(views: [View], top: Count) -> Ranking {
   // it.
   claim every lists: List<Prices> {
     if are_true_of(views, lists) {
-      every trip in result.provisional { trip.is_true_of(lists) }
+      every trip in result.provisional { trip.is_true_of(lists, parts) }
     }
   }
 
-  claim has_priced_first(result.provisional)
+  claim has_offered_first(result.provisional)
 
   // The guesses are the best of the trips that aren't settled, in order.
   claim are_in_order(result.provisional)
   claim every trip in result.settled { not result.provisional.has(trip) }
-  claim every trip in standings(views).trips {
+  claim every trip in standings(views, parts).trips {
     result.settled.has(trip)
       or is_guessed_or_beaten(trip, result.provisional, top - result.settled.size)
   }
 
   // While a node is silent, no place is settled and no total is taken as known.
-  claim if views.any(view => view.is_silent()) {
+  claim if any part in parts { has_silent_seller(views, part) } {
     result.settled.is_empty() and every trip in result.provisional { not trip.is_priced }
   }
 
   // A ranking is only uncertain for a reason.
   claim if not result.is_certain {
-    result.settled.size < top and standings(views).is_open_at(result.settled.size)
+    result.settled.size < top and standings(views, parts).is_open_at(result.settled.size)
   }
 
-  Standings { trips, horizon: unseen } = standings(views)
+  Standings { trips, horizon: unseen } = standings(views, parts)
   var places = 0
   while places < min(top, trips.size)
       and trips[places].is_priced
@@ -179,16 +193,18 @@ pub fn rank(views: [View], top: Count) -> Ranking {
   }
 }
 
-// A bound can be far below the real total, so it never puts a trip ahead of one that's priced.
+// A bound can be far below the real total, so it never puts a trip ahead of one that can be bought.
 fn best_guess(trips: [Trip], count: Count) -> List<Trip> {
   proved require every i in 0..trips.size, j in i + 1..trips.size { trips[i].precedes(trips[j]) }
 
   claim result.size == min(count, trips.size)
   claim every trip in result { trips.has(trip) }
-  claim has_priced_first(result) and are_in_order(result)
+  claim has_offered_first(result) and are_in_order(result)
   claim every trip in trips { is_guessed_or_beaten(trip, result, count) }
 
-  var guess = trips.sorted_by(trip => not trip.is_priced)
+  var guess = trips.sorted_by(
+    trip => (trip.offered is none, trip.offered else trip.least, trip.destination[..])
+  )
   guess.truncate(count)
   guess
 }

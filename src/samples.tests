@@ -2,6 +2,7 @@
 import ./bounds { Trip }
 import ./messages { Question, Request, RequestId }
 import ./node { Node }
+import ./parts { Part }
 import ./price_list { Cents, Destination, Mark, PageQuery, Prices }
 import ./view { View }
 
@@ -24,6 +25,11 @@ pub fn view_of(take prices: Prices, count: Size) -> View {
   var view = View()
   view.learn(Node(prices).answer(Request { id, ends_by: 1s, question }))
   view
+}
+
+// This many nodes, each of which is a part of its own.
+pub fn apart(node_count: Size) -> List<Part> {
+  List.filled_by(node_count, node => Part { sellers: [node] })
 }
 
 // Up to three nodes and six destinations, with so few prices that ties are common.

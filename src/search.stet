@@ -1,8 +1,9 @@
 // The rules that the asker follows during one search. It uses no clock and no network: its driver
 // passes it each reply, calls `step` after that and at `wakes_at`, and sends what `step` returns.
-import ./bounds { are_true_of }
 import ./feed { History }
 import ./messages { Question, Reply, Request, RequestId }
+import ./offers { are_true_of }
+import ./parts { Part, all_parts }
 import ./plan { Top, asks_something, cutoff_among, is_useful, plan }
 import ./price_list { Prices }
 import ./ranking { Ranking, rank, standings }
@@ -25,16 +26,17 @@ pub type Search {
   pub readonly terms: Terms,
   pub readonly started: Duration,
   pub readonly views: List<View>,
+  pub readonly parts: List<Part>,
   pub readonly outcome: Outcome? = none,
   unanswered: Map<Size, Request> = Map(),  // There's at most one for each node.
   requests_made: Size = 0,
   round_started: Duration,
   retry_at: Duration,
 }
-  claim if @outcome is some(outcome) { outcome.ranking == rank(@views, @terms.top) }
+  claim if @outcome is some(outcome) { outcome.ranking == rank(@views, @parts, @terms.top) }
   claim every lists: List<Prices> {
     if @outcome is some(outcome) and are_true_of(@views, lists) {
-      outcome.ranking.is_right(lists, @terms.top)
+      outcome.ranking.is_right(lists, @parts, @terms.top)
     }
   }
 
@@ -73,7 +75,15 @@ pub fn Search.new(id: Size, node_count: Size, terms: Terms, now: Duration) -> Se
   claim result.outcome is none and result.wakes_at() == now
 
   views = List.filled(node_count, View())
-  Search { id, terms, started: now, views, round_started: now, retry_at: now }
+  Search {
+    id,
+    terms,
+    started: now,
+    views,
+    parts: all_parts(node_count),
+    round_started: now,
+    retry_at: now,
+  }
 }
 
 pub fn Search.receive(edit self, reply: Reply) {
@@ -148,15 +158,15 @@ pub fn Search.step(edit self, now: Duration) -> List<Request> {
       and request.ends_by == @started + @terms.deadline
   }
 
-  claim if cutoff_among(standings(@views).trips, @terms.top) is some(cutoff) {
+  claim if cutoff_among(standings(@views, @parts).trips, @terms.top) is some(cutoff) {
     every request in result {
-      is_useful(request.question, @views[request.id.node], @views, cutoff)
+      is_useful(request.question, @parts[request.id.node], @views, @parts, cutoff)
     }
   }
 
   if @outcome is not none or not (@unanswered.is_empty() or now >= @wakes_at()) { return [] }
 
-  ranking = rank(@views, @terms.top)
+  ranking = rank(@views, @parts, @terms.top)
   if ranking.is_certain or now >= @started + @terms.deadline {
     @outcome = Outcome { ranking, took: now - @started }
     return []
@@ -166,7 +176,7 @@ pub fn Search.step(edit self, now: Duration) -> List<Request> {
   // has a purpose, it keeps its number, so that a slow reply counts.
   var overdue = replace(edit @unanswered, Map())
   unsent_pages = overdue.filter_map((node, sent) => sent.question.page.map(_ => node))
-  questions = plan(@views, @terms.top, unsent_pages)
+  questions = plan(@views, @parts, @terms.top, unsent_pages)
   overdue.retain((node, sent) => is_followed_up(sent.question, questions[node]))
   spec planned = questions
 
@@ -216,5 +226,7 @@ pub proof fn outcome_is_right(search: Search, histories: [History], lists: [Pric
   require search.is_true_of(histories), search.names_versions_of(histories, lists)
 
   claim are_true_of(search.views, lists)
-  claim if search.outcome is some(outcome) { outcome.ranking.is_right(lists, search.terms.top) }
+  claim if search.outcome is some(outcome) {
+    outcome.ranking.is_right(lists, search.parts, search.terms.top)
+  }
 }

@@ -143,7 +143,7 @@ pub fn simulate_searches(take sources: List<Source>, setup: Setup) -> List<Run> 
   claim every run in result, lists: List<Prices> {
     if run.search.names_versions_of(histories_of(old sources), lists)
         and run.search.outcome is some(outcome) {
-      outcome.ranking.is_right(lists, run.search.terms.top)
+      outcome.ranking.is_right(lists, run.search.parts, run.search.terms.top)
     }
   }
 
@@ -202,7 +202,7 @@ pub fn simulate_searches(take sources: List<Source>, setup: Setup) -> List<Run> 
 
   prove every run in world.runs, lists: List<Prices> {
     if run.search.names_versions_of(histories, lists) and run.search.outcome is some(outcome) {
-      outcome.ranking.is_right(lists, run.search.terms.top)
+      outcome.ranking.is_right(lists, run.search.parts, run.search.terms.top)
     }
   } by {
     outcome_is_right(run.search, histories, lists)

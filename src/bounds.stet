@@ -15,6 +15,11 @@ pub fn Trip.precedes(self, other: Trip) -> Bool {
   @least < other.least or (@least == other.least and @destination < other.destination)
 }
 
+// The trip as it would be priced if no other seller did better, or none if a part has no offer yet.
+pub fn Trip.as_offered(self) -> Trip? {
+  Trip { destination: @destination, least: try @offered, offered: @offered, is_priced: true }
+}
+
 // Whether the trip comes before every destination that no node has mentioned.
 pub fn Trip.beats_unseen(self, unseen: Horizon?) -> Bool {
   limit = unseen else return true

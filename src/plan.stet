@@ -1,21 +1,25 @@
 // Decides what to ask each node next. A mistake here costs traffic or time, but can't make a wrong
 // ranking certain, since that's for the ranking module to decide.
-import ./bounds { Horizon, Trip, estimate, is_ruled_out, least_total, threshold }
+import ./bounds { Horizon, Trip, estimate, frontier, is_ruled_out, least_total, threshold }
 import ./messages { Lookup, Question }
-import ./offers { bound_from, least_price }
+import ./offers { Offer, bidding, least_price, quote_from }
 import ./parts { Part }
-import ./price_list { PageQuery, Total }
+import ./price_list { Destination, PageQuery, Total, is_within }
 import ./ranking { Standings, standings }
 import ./view { View }
 
 pub type Top = Int where it >= 1
 
-// The last place among the priced trips, if there are enough of them. `trips` is in order.
+// The last place among the trips that have an offer for every part, if there are enough of them.
 pub spec fn cutoff_among(trips: [Trip], top: Top) -> Trip? {
-  trips.filter(trip => trip.is_priced).get(top - 1)
+  trips
+    .filter_map(trip => trip.as_offered())
+    .sorted_by(trip => (trip.least, trip.destination[..]))
+    .get(top - 1)
 }
 
-// Even at its ceiling, the price would leave its trip a chance of beating the cutoff.
+// Even at its ceiling, the price would leave its trip a chance of beating the cutoff, or of being
+// it.
 pub spec fn is_useful_lookup(
   asked: Lookup,
   part: Part,
@@ -24,12 +28,22 @@ pub spec fn is_useful_lookup(
   cutoff: Trip,
 ) -> Bool {
   ceiling = asked.ceiling else return false
-  dearest = least_total(views, parts, asked.destination)
+  others = least_total(views, parts, asked.destination)
     - (least_price(views, part, asked.destination) else 0)
-    + ceiling
   not is_ruled_out(views, parts, asked.destination)
-    and (dearest < cutoff.least
-      or (dearest == cutoff.least and asked.destination < cutoff.destination))
+    and (others + ceiling < cutoff.least
+      or (others + ceiling == cutoff.least and asked.destination <= cutoff.destination))
+}
+
+// Even at its ceiling, an offer from the seller with this turn would beat each that has been heard.
+pub spec fn would_outbid(asked: Lookup, turn: Int, part: Part, views: [View]) -> Bool {
+  every rival, seller in part.sellers {
+    if quote_from(views, seller, asked.destination) is :exactly(price) {
+      asked.ceiling is some(most) and (most < price or (most == price and turn < rival))
+    } else {
+      true
+    }
+  }
 }
 
 // Even at its ceiling, a price and the other parts' thresholds add up to no more than the cutoff.
@@ -41,22 +55,33 @@ pub spec fn is_useful_page(
   cutoff: Trip,
 ) -> Bool {
   ceiling = asked.ceiling else return false
-  (every each in parts { threshold(views, each) is not none })
-    and parts.sum(each => threshold(views, each) else 0) - (threshold(views, part) else 0) + ceiling
-      <= cutoff.least
+  others = parts.sum(each => threshold(views, each) else 0) - (threshold(views, part) else 0)
+  (every each in parts { threshold(views, each) is not none }) and others + ceiling <= cutoff.least
 }
 
-// A question to a seller of this part asks for no price that's too high to beat the cutoff.
+// A question to this node asks for no price that's too high to beat the cutoff, and looks up none
+// that would lose to a rival's.
 pub spec fn is_useful(
   question: Question,
-  part: Part,
+  node: Int,
   views: [View],
   parts: [Part],
-  cutoff: Trip,
+  cutoff: Trip?,
 ) -> Bool {
-  (every asked in question.lookups { is_useful_lookup(asked, part, views, parts, cutoff) })
-    and if question.page is some(asked) {
-      is_useful_page(asked, part, views, parts, cutoff)
+  (every asked in question.lookups {
+    any part in parts {
+      any turn, seller in part.sellers {
+        seller == node
+          and would_outbid(asked, turn, part, views)
+          and not (cutoff is some(last) and not is_useful_lookup(asked, part, views, parts, last))
+      }
+    }
+  })
+    and if question.page is some(asked) and cutoff is some(last) {
+      any part in parts {
+        (any seller in part.sellers { seller == node })
+          and is_useful_page(asked, part, views, parts, last)
+      }
     } else {
       true
     }
@@ -70,21 +95,19 @@ pub spec fn asks_something(questions: [Question]) -> Bool {
 // a page, and haven't sent it.
 pub fn plan(views: [View], parts: [Part], top: Top, overdue: [Size] = []) -> List<Question> {
   claim result.size == views.size
-  claim if cutoff_among(standings(views, parts).trips, top) is some(last) {
-    every node, question in result { is_useful(question, parts[node], views, parts, last) }
+  claim every node, question in result {
+    is_useful(question, node, views, parts, cutoff_among(standings(views, parts).trips, top))
   }
 
   // While one of the places is open, there's always something to ask.
   claim every place: Size {
-    if views.size > 0 and place < top and standings(views, parts).is_open_at(place) {
+    if parts.size > 0 and place < top and standings(views, parts).is_open_at(place) {
       asks_something(result)
     }
   }
 
   known = standings(views, parts)
-
-  // No trip can win unless it beats this one. There's none until enough trips are priced.
-  cutoff = known.trips.filter(trip => trip.is_priced).get(top - 1)
+  cutoff = find_cutoff(known.trips, top)
   contenders = known.trips.filter(trip => not trip.is_priced and could_win(trip, cutoff))
   proof cutoff_follows_open_place(known, top)
   var questions = ask_for_prices(views, parts, contenders, cutoff)
@@ -93,81 +116,111 @@ pub fn plan(views: [View], parts: [Part], top: Top, overdue: [Size] = []) -> Lis
     // Pricing the contenders may lower the cutoff, so that comes before reading further. Nor do the
     // others read on while a page is overdue, or they'd send their whole lists if its node is
     // silent.
-    readers: List<Size> = if contenders.is_empty() and overdue.is_empty() {
-      List.filled_by(views.size, node => node)
-    } else {
-      copy overdue
+    gap = cutoff.map(last => Total(last.least - horizon.total))
+    var pages = next_pages(views, parts, overdue, top, gap)
+    if pages.is_empty() and contenders.is_empty() {
+      pages = next_pages(views, parts, List.filled_by(views.size, node => node), top, gap)
     }
 
-    for at, node in readers {
-      invariant questions.size == views.size
-      invariant if cutoff is some(last) {
-        every index, question in questions { is_useful(question, parts[index], views, parts, last) }
-      }
+    for (node, page) in pages { questions[node] = Question { page } }
+  }
 
-      invariant if at > 0 or not contenders.is_empty() { asks_something(questions) }
+  questions
+}
 
-      share = cutoff.map(last => share_of_gap(last, horizon, readers.size))
-      questions[node] = Question { page: next_page(views[node], top, share) }
-      prove questions[node].page is not none
+// No trip can win unless it beats this one, or is it. There's none until enough can be bought.
+fn find_cutoff(trips: [Trip], top: Top) -> Trip? {
+  var offered = trips.filter_map(trip => trip.as_offered())
+  offered.sort_with((a, b) => a.precedes(b))
+  offered.get(top - 1)
+}
+
+fn could_win(trip: Trip, cutoff: Trip?) -> Bool {
+  if cutoff is some(last) { not last.precedes(trip) } else { true }
+}
+
+// Asks each seller for the offers that could change these trips.
+fn ask_for_prices(views: [View], parts: [Part], trips: [Trip], cutoff: Trip?) -> List<Question> {
+  proved require every trip in trips {
+    estimate(views, parts, trip.destination) == trip
+      and not trip.is_priced
+      and could_win(trip, cutoff)
+  }
+
+  claim result.size == views.size
+  claim every node, question in result { is_useful(question, node, views, parts, cutoff) }
+  claim if not trips.is_empty() { asks_something(result) }
+
+  var questions = List.filled(views.size, Question {})
+  for part in parts {
+    needs = trips.filter_map(trip => need(views, part, trip, cutoff))
+    for turn, seller in part.sellers {
+      questions[seller].lookups.append(needs.filter_map(each => lookup(views[seller], turn, each)))
     }
   }
 
   questions
 }
 
-// Asks each node for the prices that these trips lack.
-fn ask_for_prices(views: [View], parts: [Part], trips: [Trip], cutoff: Trip?) -> List<Question> {
-  proved require every trip in trips {
-    estimate(views, parts, trip.destination) == trip and not trip.is_priced
-  }
+// A part of a trip that isn't sure yet. An offer for it only matters if it's within the ceiling,
+// and beats the best so far.
+data Need { destination: Destination, ceiling: Total?, best: Offer? }
 
-  claim result.size == views.size
-  claim if cutoff is some(last) {
-    every node, question in result { is_useful(question, parts[node], views, parts, last) }
-  }
+// The ceiling is as much as the part can cost, if the trip is to beat the cutoff.
+fn need(views: [View], part: Part, trip: Trip, cutoff: Trip?) -> Need? {
+  known = try bidding(views, part, trip.destination)
+  if known.is_sure { return none }
+  ceiling = cutoff.map(last => {
+    most = if trip.destination <= last.destination { last.least } else { last.least - 1 }
+    Total(known.least + (most - trip.least))
+  })
 
-  claim if not trips.is_empty() { asks_something(result) }
-
-  views.map(view => Question { lookups: trips.filter_map(trip => lookup(view, trip, cutoff)) })
+  Need { destination: trip.destination, ceiling, best: known.best }
 }
 
-fn could_win(trip: Trip, cutoff: Trip?) -> Bool {
-  if cutoff is some(last) { trip.precedes(last) } else { true }
+// Asks the seller with this turn for its price, unless that's known, or too high to matter.
+fn lookup(view: View, turn: Size, wanted: Need) -> Lookup? {
+  :at_least(least) = view.quote(wanted.destination) else return none
+  var ceiling = wanted.ceiling
+  if wanted.best is some(rival) {
+    most = try Total.of(if turn < rival.turn { rival.price } else { rival.price - 1 })
+    ceiling = min(ceiling else most, most)
+  }
+
+  if is_within(least, ceiling) { Lookup { destination: wanted.destination, ceiling } } else { none }
 }
 
-// Asks for a missing price, but only if it's low enough for the trip to beat the cutoff.
-fn lookup(view: View, trip: Trip, cutoff: Trip?) -> Lookup? {
-  claim every views: List<View>, parts: List<Part>, part: Part {
-    if result is some(asked)
-        and least_price(views, part, trip.destination) == bound_from([view], 0, trip.destination)
-        and cutoff is some(last)
-        and trip.least == least_total(views, parts, trip.destination)
-        and not is_ruled_out(views, parts, trip.destination) {
-      is_useful_lookup(asked, part, views, parts, last)
+// Unseen trips are ruled out once the parts' thresholds have risen by more than `gap` in all. That
+// happens if the sellers of each part that reads on send what's within its share of that.
+fn next_pages(
+  views: [View],
+  parts: [Part],
+  readers: [Size],
+  top: Top,
+  gap: Total?,
+) -> List<(Size, PageQuery)> {
+  reading = parts.filter(part => part.sellers.any(seller => readers.has(seller)))
+  var pages = List<(Size, PageQuery)>()
+  for part in reading {
+    lowest = frontier(views, part) else continue
+    ceiling = gap.map(amount => Total(lowest.price + amount / reading.size))
+    for seller in part.sellers {
+      if readers.has(seller) and next_page(views[seller], top, ceiling) is some(page) {
+        pages.push((seller, page))
+      }
     }
   }
 
-  :at_least(least) = view.quote(trip.destination) else return none
-  last = cutoff else return Lookup { destination: trip.destination }
-  most = if trip.destination < last.destination { last.least } else { last.least - 1 }
-  Lookup { destination: trip.destination, ceiling: least + (most - trip.least) }
-}
-
-// Unseen trips are ruled out once the thresholds add up to more than the cutoff. That happens if
-// every node that's asked sends what's within this amount of its threshold.
-fn share_of_gap(cutoff: Trip, horizon: Horizon, node_count: Size) -> Total {
-  claim if cutoff.least >= horizon.total { result <= cutoff.least - horizon.total }
-
-  (cutoff.least - horizon.total) / node_count
+  pages
 }
 
 // An early cutoff is often far too high. So a page at most doubles what the node has sent, which
 // lets the cutoff fall before the rest is asked for.
-fn next_page(view: View, top: Top, share: Total?) -> PageQuery? {
+fn next_page(view: View, top: Top, ceiling: Total?) -> PageQuery? {
   from = try view.frontier
+  if not is_within(from.price, ceiling) { return none }
   count = max(top, view.quotes.count((_, quote) => quote is :exactly(_)))
-  PageQuery { from, count, ceiling: share.map(amount => from.price + amount) }
+  PageQuery { from, count, ceiling }
 }
 
 proof fn cutoff_follows_open_place(known: Standings, top: Top) {
@@ -177,9 +230,7 @@ proof fn cutoff_follows_open_place(known: Standings, top: Top) {
 
   claim every place: Size {
     if place < top and known.is_open_at(place) and cutoff_among(known.trips, top) is some(last) {
-      place < known.trips.size and (last == known.trips[place] or known.trips[place].precedes(last))
+      place < known.trips.size and not last.precedes(known.trips[place])
     }
-  } by {
-    filter_join(known.trips[..place], known.trips[place..], trip => trip.is_priced)
   }
 }

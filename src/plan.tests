@@ -1,8 +1,12 @@
+import random
 import ./messages { Request, RequestId }
 import ./node { Node }
-import ./price_list { Mark }
+import ./price_list { Mark, Prices }
 import ./ranking { rank }
-import ./samples { SmallWorld, apart, list_of, plain_ranking, small_lists, totals, view_of }
+import ./samples {
+  Market, SmallWorld, apart, list_of, market_lists, market_parts, plain_offer, plain_ranking,
+  plain_trips, small_lists, totals, view_of,
+}
 
 test "each node is first asked for its best few" {
   opening = Question { page: PageQuery { from: Mark {}, count: 3 } }
@@ -105,4 +109,141 @@ test "following the plan ends in certainty, and asks for nothing that's too dear
   }
 
   expect totals(rank(views, parts, top).settled) == plain_ranking(lists, top)
+}
+
+// All but the last of these nodes sell flights.
+fn rivals(views: [View]) -> List<Part> {
+  [
+    Part { sellers: List.filled_by(views.size - 1, node => node) },
+    Part { sellers: [views.size - 1] },
+  ]
+}
+
+test "a lookup only asks for an offer that would beat the best so far" {
+  dear = list_of("Lima 10, Baku 90")
+  views: List<View> = [
+    view_of(dear, 0),
+    view_of(list_of("Baku 30"), 1),
+    view_of(dear, 0),
+    view_of(list_of("Lima 30, Baku 90"), 0),
+    view_of(list_of("Baku 5"), 1),
+  ]
+
+  // Only the first seller would win a tie, and the fourth can do no better than one.
+  ceilings =
+    plan(views, rivals(views), each(1, 2)).map(asked => asked.lookups.map(one => one.ceiling))
+  expect ceilings == [[30], [], [29], [], []]
+}
+
+test "an offer that isn't sure yet can set the cutoff" {
+  views: List<View> = [
+    view_of(list_of("Baku 30"), 1),
+    view_of(list_of("Oslo 10, Baku 20"), 0),
+    view_of(list_of("Baku 5, Oslo 8, Rome 26"), 3),
+  ]
+
+  // Baku can be had for 35, and Rome costs at least 36.
+  expect plan(views, rivals(views), 1)[1].lookups
+    == [Lookup { destination: "Baku", ceiling: 29 }, Lookup { destination: "Oslo", ceiling: 26 }]
+}
+
+// Baku costs 120, and the two parts' thresholds add up to 40.
+fn page_ceilings(overdue: [Size]) -> List<Total?> {
+  lists =
+    [20, 60, 61, 20].map(least => list_of("Oslo {least}, Baku {if least == 20 { 60 } else { 90 }}"))
+  about_baku = Question { lookups: [Lookup { destination: "Baku" }] }
+  views = lists.map(prices => answered(view_of(prices, 0), Node(prices), about_baku))
+  plan(views, rivals(views), 1, overdue).map(question => question.page?.ceiling)
+}
+
+test "the parts share the gap, and a seller that's beyond its part's share isn't asked" {
+  expect page_ceilings([]) == [60, 60, none, 60]
+  expect page_ceilings([0, 2]) == [100, none, 100, none]
+  expect page_ceilings([2, 3]) == [none, none, none, 60]
+}
+
+test "an overdue page that no longer matters doesn't stop the others from reading on" {
+  views: List<View> = [
+    view_of(list_of("Baku 1"), 1),
+    view_of(list_of("Baku 2, Oslo 3"), 1),
+    view_of(list_of("Baku 2, Oslo 3"), 1),
+  ]
+
+  expect plan(views, rivals(views), 2, overdue: [0]).map(asked => asked.page is not none)
+    == [false, true, true]
+}
+
+// The prices that each node has sent.
+fn heard(views: [View]) -> List<Prices> {
+  views.map(view => {
+    var prices = Prices()
+    for destination, quote in view.quotes {
+      if quote is :exactly(price) { prices[destination] = price }
+    }
+
+    prices
+  })
+}
+
+// The least that the parts that this node doesn't sell could add up to.
+fn least_of_others(views: [View], parts: [Part], node: Size, destination: Str) -> Int {
+  parts.filter(part => not part.sellers.has(node)).sum(part => {
+    bounds = part.sellers.filter_map(seller => match views[seller].quote(destination) {
+      :exactly(cents) | :at_least(cents) => cents
+      :unlisted => none
+    })
+
+    bounds.min() else panic("a trip that's ruled out was asked about")
+  })
+}
+
+fn expect_none_wasted(views: [View], parts: [Part], top: Int, node: Size, question: Question) {
+  part = parts.first_where(each => each.sellers.has(node)) else panic("each node has a part")
+  cutoff = plain_trips(heard(views), parts, top).get(top - 1)
+  for asked in question.lookups {
+    // Even the dearest price that could be sent would be the best offer so far.
+    dearest = Int(asked.ceiling else 1000)
+    var lists = heard(views)
+    lists[node][asked.destination] = dearest
+    expect plain_offer(lists, part, asked.destination) == (dearest, node)
+    if cutoff is some(last) {
+      total = i128(dearest + least_of_others(views, parts, node, asked.destination))
+      expect (total, asked.destination) <= last
+    }
+  }
+
+  if question.page is some(page) and page.count > 0 and cutoff is some((total, _)) {
+    expect (page.ceiling else 1000) + least_of_others(views, parts, node, "unseen") <= total
+  }
+}
+
+test "with rivals, the plan ends in certainty, and asks for nothing that's too dear or outbid" (
+  market: Market,
+  top: FewPlaces,
+  seed: Int,
+) {
+  lists = market_lists(market)
+  parts = market_parts(market)
+  var rng = random.new(seed), views = lists.map(_ => View()), overdue = List<Size>(), rounds = 0
+  while not rank(views, parts, top).is_certain {
+    rounds += 1
+    expect rounds <= 30
+
+    questions = plan(views, parts, top, overdue)
+    expect questions.any(question => question != Question {})
+    for node, question in questions { expect_none_wasted(views, parts, top, node, question) }
+
+    // From the second round to the tenth, a third of the questions go unanswered.
+    overdue.clear()
+    for node, question in questions {
+      if question == Question {} { continue }
+      if rounds == 1 or rounds > 10 or rng.below(3) > 0 {
+        views[node] = answered(views[node], Node(lists[node]), question)
+      } else if question.page is not none {
+        overdue.push(node)
+      }
+    }
+  }
+
+  expect totals(rank(views, parts, top).settled) == plain_trips(lists, parts, top)
 }

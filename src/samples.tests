@@ -62,6 +62,51 @@ pub fn plain_ranking(lists: [Prices], top: Size) -> List<(i128, Text)> {
   ranked
 }
 
+// The lowest price for a part, and the first of its sellers that has it.
+pub fn plain_offer(lists: [Prices], part: Part, destination: Str) -> (Int, Size)? {
+  price = try part.sellers.filter_map(seller => lists[seller].get(destination)).min()
+  (price, try part.sellers.first_where(seller => lists[seller].get(destination) == price))
+}
+
+// Merges each part's lists into one, and then ranks as before.
+pub fn plain_trips(lists: [Prices], parts: [Part], top: Size) -> List<(i128, Text)> {
+  merged = parts.map(part => {
+    var cheapest = Prices()
+    for seller in part.sellers {
+      for destination, price in lists[seller] {
+        cheapest[destination] = min(price, cheapest.get(destination) else price)
+      }
+    }
+
+    cheapest
+  })
+
+  plain_ranking(merged, top)
+}
+
+// Up to six nodes, each of which sells one of three parts. A tie goes to the lowest `precedence`.
+type OneOfThree = Int where 0 <= it <= 2
+pub data Stall { prices: [SmallPrice; 6], part: OneOfThree, precedence: OneOfThree }
+pub type Market = List<Stall> where 1 <= it.size <= 6
+
+pub fn market_lists(market: Market) -> List<Prices> {
+  market.map(stall => small_lists([stall.prices])[0])
+}
+
+pub fn market_parts(market: Market) -> List<Part> {
+  nodes: List<Size> = List.filled_by(market.size, node => node)
+  var parts = List<Part>()
+  for part in Set.of(market.map(stall => stall.part)) {
+    sellers = nodes.filter(node => market[node].part == part)
+    parts.push(Part {
+      name: "p{part}",
+      sellers: sellers.sorted_by(node => market[node].precedence),
+    })
+  }
+
+  parts
+}
+
 pub fn totals(trips: [Trip]) -> List<(i128, Text)> {
   var pairs = List<(i128, Text)>()
   for trip in trips { pairs.push((trip.least, trip.destination)) }

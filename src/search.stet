@@ -158,10 +158,9 @@ pub fn Search.step(edit self, now: Duration) -> List<Request> {
       and request.ends_by == @started + @terms.deadline
   }
 
-  claim if cutoff_among(standings(@views, @parts).trips, @terms.top) is some(cutoff) {
-    every request in result {
-      is_useful(request.question, @parts[request.id.node], @views, @parts, cutoff)
-    }
+  spec cutoff = cutoff_among(standings(old @views, old @parts).trips, old @terms.top)
+  claim every request in result {
+    is_useful(request.question, request.id.node, @views, @parts, cutoff)
   }
 
   if @outcome is not none or not (@unanswered.is_empty() or now >= @wakes_at()) { return [] }

@@ -4,13 +4,38 @@
 // `name` here, and goes by its own.
 pub data Part { name: Text? = none, sellers: List<Size> }
 
-pub spec fn is_in_a_part(node: Size, parts: [Part]) -> Bool {
-  any part in parts { part.sellers.has(node) }
+pub spec fn is_in_a_part(node: Int, parts: [Part]) -> Bool {
+  any part in parts {
+    any seller in part.sellers { seller == node }
+  }
 }
 
-// Makes each node a part of its own.
-pub fn all_parts(node_count: Size) -> List<Part> {
-  claim every node in 0..node_count { is_in_a_part(node, result) }
+// These are the named parts, and one of its own for each other node, in any order.
+pub spec fn are_all_parts(parts: [Part], named: [Part], node_count: Size) -> Bool {
+  parts.size == named.size + range_list(0, node_count).count(node => not is_in_a_part(node, named))
+    and (every part in named { parts.has(part) })
+    and every node in 0..node_count {
+      is_in_a_part(node, named)
+        or any part in parts { part.name is none and part.sellers == [node] }
+    }
+}
 
-  List.filled_by(node_count, node => Part { sellers: [node] })
+// Adds a part for each node that none of the named ones has, and puts them all in the order of
+// their first nodes.
+pub fn all_parts(named: [Part], node_count: Size) -> List<Part> {
+  claim are_all_parts(result, named, node_count)
+
+  var parts = copy named
+  for node in 0..node_count {
+    if not named.any(part => part.sellers.has(node)) { parts.push(Part { sellers: [node] }) }
+  }
+
+  parts.sort_by(part => part.sellers.min() else 0)
+  parts
+}
+
+test "parts are in the order of their first nodes, whatever the order of their sellers" {
+  flights = Part { name: "flights", sellers: [4, 1] }
+  rooms = Part { name: "rooms", sellers: [3, 0] }
+  expect all_parts([flights, rooms], 5) == [rooms, flights, Part { sellers: [2] }]
 }

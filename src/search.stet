@@ -3,7 +3,7 @@
 import ./feed { History }
 import ./messages { Question, Reply, Request, RequestId }
 import ./offers { are_true_of }
-import ./parts { Part, all_parts }
+import ./parts { Part, all_parts, are_all_parts }
 import ./plan { Top, asks_something, cutoff_among, is_useful, plan }
 import ./price_list { Prices }
 import ./ranking { Ranking, rank, standings }
@@ -11,8 +11,10 @@ import ./view { View }
 
 pub type Patience = Duration where it > 0s, "must be more than 0s"
 
-// `retry` is how long to wait for a reply before asking again.
-pub data Terms { top: Top, deadline: Duration, retry: Patience } where deadline >= 0s
+// `retry` is how long to wait for a reply before asking again. A node that's in none of
+// `named_parts` is a part of its own.
+pub data Terms { top: Top, deadline: Duration, retry: Patience, named_parts: List<Part> = [] }
+  where deadline >= 0s
 
 // A sum of times is clamped at about 36,000 years, which would bring the deadline forward.
 pub fn fits_the_clock(start: Duration, deadline: Duration) -> Bool {
@@ -33,6 +35,7 @@ pub type Search {
   round_started: Duration,
   retry_at: Duration,
 }
+  claim are_all_parts(@parts, @terms.named_parts, @views.size)
   claim if @outcome is some(outcome) { outcome.ranking == rank(@views, @parts, @terms.top) }
   claim every lists: List<Prices> {
     if @outcome is some(outcome) and are_true_of(@views, lists) {
@@ -80,7 +83,7 @@ pub fn Search.new(id: Size, node_count: Size, terms: Terms, now: Duration) -> Se
     terms,
     started: now,
     views,
-    parts: all_parts(node_count),
+    parts: all_parts(terms.named_parts, node_count),
     round_started: now,
     retry_at: now,
   }

@@ -1,7 +1,13 @@
 import random
+import ./bounds { Trip }
 import ./feed { Change }
 import ./network { Percent }
-import ./samples { SmallWorld, list_of, plain_ranking, small_lists, totals }
+import ./offers { bidding }
+import ./parts { Part }
+import ./samples {
+  Market, SmallWorld, list_of, market_lists, market_parts, plain_offer, plain_ranking, plain_trips,
+  small_lists, totals,
+}
 import ./price_list { Prices }
 import ./report { report }
 
@@ -478,4 +484,85 @@ test "a request that arrives after the deadline is answered from the latest pric
     hurried = Setup { ..setup(2), terms: Terms { top: 2, deadline, retry: 8ms } }
     expect simulate_searches(nodes, hurried)[0].traffic.entries == entries
   }
+}
+
+fn Setup.with_parts(self, named_parts: [Part]) -> Setup {
+  Setup { ..self, terms: Terms { ..@terms, named_parts } }
+}
+
+// The search's best offers for these trips are the cheapest in these parts' complete lists.
+fn expect_cheapest_offers(search: Search, trips: [Trip], lists: [Prices], parts: [Part]) {
+  for trip in trips {
+    for part in parts {
+      offer = bidding(search.views, part, trip.destination)?.best else panic("a part has no offer")
+      expect plain_offer(lists, part, trip.destination) == (offer.price, part.sellers[offer.turn])
+    }
+  }
+}
+
+fn expect_exact_with_rivals(run: Run, lists: [Prices], parts: [Part]) {
+  ranking = run.outcome().ranking
+  expect ranking.is_certain
+  expect totals(ranking.settled) == plain_trips(lists, parts, run.search.terms.top)
+  expect_cheapest_offers(run.search, ranking.settled, lists, parts)
+}
+
+test "given time, overlapping searches find each part's cheapest offer, whatever the network does" (
+  market: Market,
+  top: FewPlaces,
+  loss: Survivable,
+  delay: Millis,
+  seed: Int,
+) {
+  (lists, parts) = (market_lists(market), market_parts(market))
+  conditions = Conditions { loss, repeat: 30, min_delay: 0s, max_delay: delay * 1ms, seed }
+  both = Setup { ..setup(top, conditions).with_parts(parts), starts: [0s, 30ms] }
+  for run in simulate_searches(sources(lists), both) { expect_exact_with_rivals(run, lists, parts) }
+}
+
+test "naming a part that has one seller changes nothing about a search" (
+  world: SmallWorld,
+  top: FewPlaces,
+  deadline: Millis,
+  seed: Int,
+) {
+  nodes = sources(small_lists(world))
+  plain = setup(top, Conditions { loss: 30, max_delay: 60ms, seed }, deadline * 1ms)
+  named = simulate_searches(nodes, plain.with_parts([Part { name: "a", sellers: [0] }]))[0]
+  unnamed = simulate_searches(nodes, plain)[0]
+  expect named.outcome() == unnamed.outcome() and named.traffic == unnamed.traffic
+}
+
+// Three airlines, two hotel sites and transfers, for 5,000 destinations at unrelated prices.
+fn six_lists(seed: Int) -> List<Prices> {
+  var rng = random.new(seed)
+  [60, 60, 60, 80, 80, 100].map(percent => {
+    var prices = Prices()
+    for place in 0..5000 {
+      if rng.below(100) < percent { prices["d{place}"] = rng.below(30_000) }
+    }
+
+    prices
+  })
+}
+
+fn six_parts(take airlines: List<Size> = [0, 1, 2]) -> List<Part> {
+  [Part { sellers: airlines }, Part { sellers: [3, 4] }, Part { sellers: [5] }]
+}
+
+// The command's defaults.
+fn usual_setup(seed: Int) -> Setup {
+  Setup {
+    starts: [0s],
+    terms: Terms { top: 10, deadline: 5s, retry: 150ms, named_parts: six_parts() },
+    conditions: Conditions { min_delay: 10ms, max_delay: 50ms, seed },
+  }
+}
+
+test "six long lists are certain by the usual deadline, and little of them travels" {
+  seed = each(1..=3)
+  lists = six_lists(seed)
+  run = simulate_searches(sources(lists), usual_setup(seed))[0]
+  expect_exact_with_rivals(run, lists, six_parts())
+  expect run.outcome().took < 2s and run.traffic.entries < run.listed / 5
 }

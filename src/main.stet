@@ -5,6 +5,7 @@ import printf
 import system
 import ./list_file
 import ./network { Conditions, Elapsed, Percent }
+import ./parts { Part, all_parts }
 import ./plan { Top }
 import ./report { report }
 import ./search { Patience, Terms, fits_the_clock }
@@ -18,6 +19,7 @@ type Files = List<cli.File> where it.size > 0
 data Options {
   lists: Files,
   top: Top = 10,              // how many destinations to rank
+  part: List<Text>,           // nodes that sell the same part, such as flights=ryanair,wizz
   at: List<Elapsed>,          // start a search at this time, in place of one at 0s
   deadline: Elapsed = 5s,     // how long a search may take, in simulated time
   retry: Patience = 150ms,    // how long to wait for a reply before asking again
@@ -32,15 +34,19 @@ data Options {
     at.all(start => fits_the_clock(start, deadline)), "--at plus --deadline is too far off"
 
 Options is cli.Cli {
-  lists as "LIST", silent as "--silent NODE", loss as "--loss PERCENT", repeat as "--repeat PERCENT"
+  lists as "LIST",
+  part as "--part NAME=NODES",
+  silent as "--silent NODE",
+  loss as "--loss PERCENT",
+  repeat as "--repeat PERCENT"
 }
 
 type BadInput { message: Text }
 
-fn Options.setup(self) -> Setup {
+fn Options.setup(self, named_parts: [Part]) -> Setup {
   Setup {
     starts: if @at.is_empty() { [0s] } else { @at },
-    terms: Terms { top: @top, deadline: @deadline, retry: @retry },
+    terms: Terms { top: @top, deadline: @deadline, retry: @retry, named_parts },
     conditions: Conditions {
       loss: @loss,
       repeat: @repeat,
@@ -71,6 +77,53 @@ fn is_among(file: cli.File, others: [cli.File]) -> Bool {
   }
 }
 
+// Reads one `--part`, such as flights=ryanair,wizz.
+fn read_part(option: Str, names: [Text], earlier: [Part]) -> Part {
+  (name, rest) = option.cut('=')
+  listed = rest else ""
+  if name.is_blank() {
+    fail BadInput { message: "--part {option}: the part has no name" }
+  }
+
+  if listed.is_empty() {
+    fail BadInput { message: "--part {option}: the part has no nodes" }
+  }
+
+  var sellers = List<Size>()
+  for seller in listed.split(',') {
+    if not names.has(seller) {
+      fail BadInput {
+        message: "--part {option}: there's no node \"{seller}\", only {names.join(", ")}",
+      }
+    }
+
+    for node, node_name in names {
+      if node_name != seller { continue }
+      if sellers.has(node) or earlier.any(part => part.sellers.has(node)) {
+        fail BadInput { message: "--part {option}: {seller} is given twice" }
+      }
+
+      sellers.push(node)
+    }
+  }
+
+  Part { name: printf.replace_control_chars(name), sellers }
+}
+
+fn read_named_parts(options: [Text], names: [Text]) -> List<Part> {
+  var named = List<Part>()
+  for option in options { named.push(read_part(option, names, named)) }
+
+  headings = all_parts(named, names.size).map(part => part.heading(names))
+  for name in named.map(part => part.heading(names)) {
+    if headings.count(heading => heading == name) > 1 {
+      fail BadInput { message: "--part: two parts are named {name}" }
+    }
+  }
+
+  named
+}
+
 fn read_sources(options: Options, names: [Text]) -> List<Source> {
   for name in options.silent {
     if not names.has(name) {
@@ -94,11 +147,14 @@ fn read_sources(options: Options, names: [Text]) -> List<Source> {
 fn main() -> u8 {
   options = cli.read<Options>("trips") catch e { return cli.report(e) }
   names = node_names(options.lists.map(file => "{file}"))
-  sources = read_sources(options, names) catch e {
+  (sources, named_parts) = (
+    read_sources(options, names),
+    read_named_parts(options.part, names),
+  ) catch e {
     return io.report(2, "trips: {system.unquoted_line(e.message)}")
   }
 
-  runs = simulate_searches(sources, options.setup())
+  runs = simulate_searches(sources, options.setup(named_parts))
   io.write_stdout(runs.map(run => report(run, names)).join("\n")) catch e {
     return io.report(3, "trips: the output is incomplete: {e}")
   }

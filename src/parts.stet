@@ -4,6 +4,9 @@
 // `name` here, and goes by its own.
 pub data Part { name: Text? = none, sellers: List<Size> }
 
+// `names` has a name for each node.
+pub fn Part.heading(self, names: [Text]) -> Text { @name else names[@sellers[0]] }
+
 pub spec fn is_in_a_part(node: Int, parts: [Part]) -> Bool {
   any part in parts {
     any seller in part.sellers { seller == node }

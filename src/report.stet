@@ -1,8 +1,9 @@
 // Words the result of a search for its reader.
 import unicode { Align }
 import ./bounds { Trip }
+import ./offers { bidding }
 import ./price_list { Total }
-import ./search { Outcome }
+import ./search { Outcome, Search }
 import ./simulation { Run }
 import ./view { View }
 
@@ -13,7 +14,7 @@ pub fn report(run: Run, names: [Text]) -> Text {
   outcome = run.outcome()
   heading = "Search at {run.search.started}: {verdict(outcome)}\n"
   heading
-    + ranking_table(outcome, run.search.views, names)
+    + ranking_table(outcome, run.search, names)
     + versions(run.search.views, names)
     + traffic(run)
 }
@@ -24,36 +25,57 @@ fn verdict(outcome: Outcome) -> Text {
   "NOT CERTAIN at the {outcome.took} deadline, with {settled.with_noun("place", "places")} settled"
 }
 
-fn ranking_table(outcome: Outcome, views: [View], names: [Text]) -> Text {
+fn ranking_table(outcome: Outcome, search: Search, names: [Text]) -> Text {
   var rows = List<List<Text>>()
-  for trip in outcome.ranking.settled { rows.push(row("{rows.size + 1}.", trip, views)) }
-  for trip in outcome.ranking.provisional { rows.push(row("{rows.size + 1}?", trip, views)) }
+  for trip in outcome.ranking.settled { rows.push(row("{rows.size + 1}.", trip, search, names)) }
+  for trip in outcome.ranking.provisional {
+    rows.push(row("{rows.size + 1}?", trip, search, names))
+  }
+
   if rows.is_empty() {
-    return if outcome.ranking.is_certain {
+    return if not outcome.ranking.is_certain {
+      "No trip was found in time.\n"
+    } else if search.terms.named_parts.is_empty() {
       "No destination is in every list.\n"
     } else {
-      "No trip was found in time.\n"
+      "No destination has every part.\n"
     }
   }
 
   var heading: List<Text> = ["", "destination"], alignments: List<Align> = [:right, :left]
-  heading.extend(names)
+  for part in search.parts {
+    heading.push(part.heading(names))
+    alignments.push(:right)
+    if part.name is not none {
+      heading.push("from")
+      alignments.push(:left)
+    }
+  }
+
   heading.push("total")
-  alignments.grow_to(heading.size, :right)
+  alignments.push(:right)
   rows.insert(0, heading)
   unicode.format_table(rows, alignments)
 }
 
-fn row(place: Str, trip: Trip, views: [View]) -> List<Text> {
+fn row(place: Str, trip: Trip, search: Search, names: [Text]) -> List<Text> {
   var cells: List<Text> = [place, trip.destination]
-  for view in views {
-    cells.push(
-      if view.quote(trip.destination) is :exactly(price) { money(price) } else { "unknown" }
-    )
+  for part in search.parts {
+    known =
+      bidding(search.views, part, trip.destination) else panic("a ranked trip isn't ruled out")
+    cells.push(price_cell(known.best.map(offer => Total(offer.price)), known.is_sure))
+    if part.name is not none {
+      cells.push(if known.best is some(offer) { names[part.sellers[offer.turn]] } else { "" })
+    }
   }
 
-  cells.push(if trip.is_priced { money(trip.least) } else { "unknown" })
+  cells.push(price_cell(trip.offered, trip.is_priced))
   cells
+}
+
+fn price_cell(offered: Total?, is_sure: Bool) -> Text {
+  cents = offered else return "unknown"
+  if is_sure { money(cents) } else { "<={money(cents)}" }
 }
 
 fn versions(views: [View], names: [Text]) -> Text {

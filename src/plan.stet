@@ -4,7 +4,7 @@ import ./bounds { Horizon, Trip, estimate, frontier, is_ruled_out, least_total, 
 import ./messages { Lookup, Question }
 import ./offers { Offer, bidding, least_price, quote_from }
 import ./parts { Part }
-import ./price_list { Destination, PageQuery, Total, is_within }
+import ./price_list { Destination, Mark, PageQuery, Total, is_within }
 import ./ranking { Standings, standings }
 import ./view { View }
 
@@ -77,7 +77,7 @@ pub spec fn is_useful(
       }
     }
   })
-    and if question.page is some(asked) and cutoff is some(last) {
+    and if question.page is some(asked) and asked.count > 0 and cutoff is some(last) {
       any part in parts {
         (any seller in part.sellers { seller == node })
           and is_useful_page(asked, part, views, parts, last)
@@ -87,13 +87,74 @@ pub spec fn is_useful(
     }
 }
 
+// The question is useful by all that's known of the sellers that answer.
+pub spec fn is_worth_asking(
+  question: Question,
+  node: Int,
+  views: [View],
+  parts: [Part],
+  top: Top,
+) -> Bool {
+  going_on = answering(views, parts)
+  is_useful(question, node, views, going_on, cutoff_among(standings(views, going_on).trips, top))
+}
+
 pub spec fn asks_something(questions: [Question]) -> Bool {
   any question in questions { question.page is not none or not question.lookups.is_empty() }
+}
+
+// Leaves the silent sellers out of each part that has a seller that answers.
+pub fn answering(views: [View], parts: [Part]) -> List<Part> {
+  parts.map(part => {
+    heard = part.sellers.filter(seller => not views[seller].is_silent())
+    if heard.is_empty() { part } else { Part { ..part, sellers: heard } }
+  })
+}
+
+// The silent sellers that the search goes on without.
+pub fn left_out(views: [View], parts: [Part]) -> List<Size> {
+  parts
+    .filter(part => part.sellers.any(seller => not views[seller].is_silent()))
+    .flat_map(part => part.sellers.filter(seller => views[seller].is_silent()))
 }
 
 // Returns a question for each node, which may be empty. `overdue` has the nodes that were asked for
 // a page, and haven't sent it.
 pub fn plan(views: [View], parts: [Part], top: Top, overdue: [Size] = []) -> List<Question> {
+  claim result.size == views.size
+  claim every node, question in result { is_worth_asking(question, node, views, parts, top) }
+
+  // While one of the places is open, there's always something to ask.
+  claim every place: Size {
+    if parts.size > 0 and place < top and standings(views, parts).is_open_at(place) {
+      asks_something(result)
+    }
+  }
+
+  // A silent seller might offer anything, so no trip could ever be ruled out if it were counted.
+  going_on = answering(views, parts)
+  known = standings(views, going_on)
+  cutoff = find_cutoff(known.trips, top)
+  var questions = plan_round(views, going_on, known, cutoff, top, overdue)
+
+  // Once there's a cutoff, a threshold is enough to bring it back, and no price has to travel.
+  for seller in left_out(views, parts) {
+    questions[seller] = Question {
+      page: PageQuery { from: Mark {}, count: if cutoff is none { top } else { 0 } },
+    }
+  }
+
+  questions
+}
+
+fn plan_round(
+  views: [View],
+  parts: [Part],
+  known: Standings,
+  cutoff: Trip?,
+  top: Top,
+  overdue: [Size],
+) -> List<Question> {
   claim result.size == views.size
   claim every node, question in result {
     is_useful(question, node, views, parts, cutoff_among(standings(views, parts).trips, top))
@@ -106,8 +167,6 @@ pub fn plan(views: [View], parts: [Part], top: Top, overdue: [Size] = []) -> Lis
     }
   }
 
-  known = standings(views, parts)
-  cutoff = find_cutoff(known.trips, top)
   contenders = known.trips.filter(trip => not trip.is_priced and could_win(trip, cutoff))
   proof cutoff_follows_open_place(known, top)
   var questions = ask_for_prices(views, parts, contenders, cutoff)

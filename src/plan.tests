@@ -173,6 +173,16 @@ test "an overdue page that no longer matters doesn't stop the others from readin
     == [false, true, true]
 }
 
+test "a silent seller is still asked when it couldn't beat a free offer" {
+  views: List<View> = [view_of(list_of("Baku 0"), 1), View(), view_of(list_of("Baku 0"), 1)]
+
+  // With one place, there's a cutoff, so its threshold is all that's asked for.
+  for (top, count) in [(1, 0), (2, 2)] {
+    expect plan(views, rivals(views), top)
+      == [Question {}, Question { page: PageQuery { from: Mark {}, count } }, Question {}]
+  }
+}
+
 // The prices that each node has sent.
 fn heard(views: [View]) -> List<Prices> {
   views.map(view => {
@@ -233,11 +243,11 @@ test "with rivals, the plan ends in certainty, and asks for nothing that's too d
     expect questions.any(question => question != Question {})
     for node, question in questions { expect_none_wasted(views, parts, top, node, question) }
 
-    // From the second round to the tenth, a third of the questions go unanswered.
+    // In the first ten rounds, a third of the questions go unanswered.
     overdue.clear()
     for node, question in questions {
       if question == Question {} { continue }
-      if rounds == 1 or rounds > 10 or rng.below(3) > 0 {
+      if rounds > 10 or rng.below(3) > 0 {
         views[node] = answered(views[node], Node(lists[node]), question)
       } else if question.page is not none {
         overdue.push(node)

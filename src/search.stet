@@ -4,9 +4,9 @@ import ./feed { History }
 import ./messages { Question, Reply, Request, RequestId }
 import ./offers { are_true_of }
 import ./parts { Part, all_parts, are_all_parts }
-import ./plan { Top, asks_something, cutoff_among, is_useful, plan }
+import ./plan { Top, asks_something, is_worth_asking, left_out, plan }
 import ./price_list { Prices }
-import ./ranking { Ranking, rank, standings }
+import ./ranking { Ranking, rank }
 import ./view { View }
 
 pub type Patience = Duration where it > 0s, "must be more than 0s"
@@ -31,6 +31,7 @@ pub type Search {
   pub readonly parts: List<Part>,
   pub readonly outcome: Outcome? = none,
   unanswered: Map<Size, Request> = Map(),  // There's at most one for each node.
+  unawaited: List<Size> = [],              // These are asked, but the round doesn't wait for them.
   requests_made: Size = 0,
   round_started: Duration,
   retry_at: Duration,
@@ -144,7 +145,7 @@ pub fn Search.step(edit self, now: Duration) -> List<Request> {
   // It's never idle: when it's woken, or has had all its answers, it either ends or asks for more.
   claim if @views.size > 0
       and @outcome is none
-      and (now >= (old self).wakes_at() or (old @unanswered).is_empty()) {
+      and (now >= (old self).wakes_at() or (old self).has_its_answers()) {
     not result.is_empty()
   }
 
@@ -161,12 +162,11 @@ pub fn Search.step(edit self, now: Duration) -> List<Request> {
       and request.ends_by == @started + @terms.deadline
   }
 
-  spec cutoff = cutoff_among(standings(old @views, old @parts).trips, old @terms.top)
   claim every request in result {
-    is_useful(request.question, request.id.node, @views, @parts, cutoff)
+    is_worth_asking(request.question, request.id.node, @views, @parts, @terms.top)
   }
 
-  if @outcome is not none or not (@unanswered.is_empty() or now >= @wakes_at()) { return [] }
+  if @outcome is not none or not (@has_its_answers() or now >= @wakes_at()) { return [] }
 
   ranking = rank(@views, @parts, @terms.top)
   if ranking.is_certain or now >= @started + @terms.deadline {
@@ -199,11 +199,17 @@ pub fn Search.step(edit self, now: Duration) -> List<Request> {
     @unanswered[node] = Request { id, ends_by: @started + @terms.deadline, question }
   }
 
+  // Silent sellers are only waited for once there's nobody else to ask.
+  @unawaited = left_out(@views, @parts)
+  if @has_its_answers() { @unawaited.clear() }
+
   // The longer a round has been waiting, the less often it asks again.
-  if overdue.is_empty() { @round_started = now }
+  if overdue.all((node, _) => @unawaited.has(node)) { @round_started = now }
   @retry_at = now + max(@terms.retry, (now - @round_started) / 4)
   @unanswered.values()
 }
+
+fn Search.has_its_answers(self) -> Bool { @unanswered.all((node, _) => @unawaited.has(node)) }
 
 // Whether both ask for a page, or both for lookups.
 fn is_followed_up(sent: Question, next: Question) -> Bool {

@@ -232,3 +232,42 @@ test "whatever is lost, late or changed, a search asks for nothing that's too de
     }
   }
 }
+
+// The second airline has the cheapest trip, but doesn't answer the first request.
+fn without_second_airline() -> (Search, List<Node>) {
+  terms = Terms { top: 1, deadline: 1s, retry: 100ms, named_parts: [Part { sellers: [0, 2] }] }
+  var search = Search(0, 3, terms, 0s)
+  sources = nodes() + [Node(list_of("Baku 1"))]
+  opening = search.step(0s)
+  answer_all(edit search, sources, opening[..2])
+  (search, sources)
+}
+
+fn asked(requests: [Request]) -> List<Size> { requests.map(request => request.id.node) }
+
+test "only the first round waits for a silent seller, until there's nobody else to ask" {
+  (begun, sources) = without_second_airline()
+  var search = begun
+  expect search.step(99ms).is_empty()
+
+  lookups = search.step(100ms)
+  expect asked(lookups) == [0, 1, 2]
+  answer_all(edit search, sources, lookups[..2])
+  expect asked(search.step(110ms)) == [2]
+  expect search.step(209ms).is_empty() and asked(search.step(210ms)) == [2]
+
+  _ = search.step(1s)
+  expect search.outcome?.ranking.provisional.map(trip => trip.offered) == [120]
+}
+
+test "a seller that answers late is counted, and the search becomes certain" {
+  (begun, sources) = without_second_airline()
+  var search = begun, requests = List<Request>()
+  for _ in 0..each(1..=5) {
+    answer_all(edit search, sources, requests.filter(request => request.id.node != 2))
+    requests = search.step(search.wakes_at())
+  }
+
+  answer_all(edit search, sources, requests)
+  expect finish(edit search, sources) == [(51, "Baku")]
+}

@@ -566,3 +566,51 @@ test "six long lists are certain by the usual deadline, and little of them trave
   expect_exact_with_rivals(run, lists, six_parts())
   expect run.outcome().took < 2s and run.traffic.entries < run.listed / 5
 }
+
+// The search's guesses begin with the ranking of these parts, and none of its places is settled.
+fn expect_ranking_of_others(run: Run, lists: [Prices], others: [Part]) {
+  expected = plain_trips(lists, others, run.search.terms.top)
+  ranking = run.outcome().ranking
+  offered = ranking.provisional.filter_map(trip => trip.as_offered())
+  expect ranking.settled.is_empty() and ranking.provisional.all(trip => not trip.is_priced)
+  expect totals(offered) == expected
+  expect ranking.provisional[..expected.size].all(trip => trip.offered is not none)
+  expect_cheapest_offers(run.search, offered, lists, others)
+}
+
+test "given time, the guesses begin with the ranking that leaves the silent sellers out" (
+  market: Market,
+  top: FewPlaces,
+  loss: Survivable,
+  delay: Millis,
+  seed: Int,
+) {
+  // Each of these parts gets one more seller, at any turn, which would have been the cheapest.
+  others = market_parts(market)
+  var rng = random.new(seed), nodes = sources(market_lists(market)), parts = copy others
+  for index, edit part in parts {
+    if index > 0 and rng.below(2) == 0 { continue }
+    part.sellers.insert(rng.below(part.sellers.size + 1), nodes.size)
+    nodes.push(Source { feed: Feed(list_of("d0 0, d1 0")), is_silent: true })
+  }
+
+  conditions = Conditions { loss, repeat: 30, min_delay: 0s, max_delay: delay * 1ms, seed }
+  run = simulate_searches(nodes, setup(top, conditions).with_parts(parts))[0]
+  expect_ranking_of_others(run, market_lists(market), others)
+}
+
+test "with one of the airlines silent, the others' ranking is reached within the same limits" {
+  silent = each(0..3)
+  lists = six_lists(silent)
+  var nodes = sources(lists)
+  nodes[silent].is_silent = true
+  usual = usual_setup(silent)
+  run = simulate_searches(nodes, Setup {
+    ..usual,
+    terms: Terms { ..usual.terms, deadline: each(2s, 1h) },
+  })[0]
+
+  airlines: List<Size> = [0, 1, 2]
+  expect_ranking_of_others(run, lists, six_parts(airlines.filter(node => node != silent)))
+  expect run.traffic.entries < run.listed / 5 and run.traffic.messages < 300
+}

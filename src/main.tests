@@ -3,7 +3,7 @@ import random
 import time
 import server/scenarios { CommandResult, read_file, run_command, write_file }
 import ./price_list { Prices }
-import ./samples { plain_ranking }
+import ./samples { plain_offer, plain_ranking, plain_trips }
 
 fn with_lists(scene: fn()) {
   files: [(Str, [u8])] = [
@@ -675,5 +675,80 @@ test "a part may have one seller, and the name of a node that's in a part" with 
         "    destination  hotels  from       wizz  from     total",
         "1.  Gdansk        29.99  wizz     107.50  hotels  137.49",
       ]
+  })
+}
+
+// Checks a report on the nodes n0 to n4 against the files' rows, and returns the trips that have a
+// total.
+fn checked_trips(printed: Str, files: [List<Row>], parts: [Part], top: Int) -> List<(i128, Text)> {
+  lines = printed.lines()
+  versions = printed_versions(lines)
+  lists = List.filled_by(files.size, node => list_at(files[node], versions[node] else 0s))
+  var shown = List<(i128, Text)>(), settled = 0
+  for line in lines.filter(each => each[0].is_digit()) {
+    var cells = line.words().list().reversed()
+    (some(place), some(destination)) = (cells.pop(), cells.pop()) else panic("a row is too short")
+    var total: Int? = 0, mark = ""
+    for part in parts {
+      cell = cells.pop() else panic("a row lacks a price")
+      if cell == "unknown" {
+        total = none
+        continue
+      }
+
+      seller = cells.pop()?.trim_prefix("n").to_int() else panic("a price lacks a seller")
+      price = lists[seller][destination]
+      expect part.sellers.has(seller) and versions[seller] is not none
+      total = total.map(sum => sum + price)
+      if cell == "<={amount(price)}" {
+        mark = "<="
+      } else {
+        expect cell == amount(price) and part.sellers.all(node => versions[node] is not none)
+        expect plain_offer(lists, part, destination) == (price, Size(seller))
+      }
+    }
+
+    expect cells == [total.map(sum => "{mark}{amount(sum)}") else "unknown"]
+    if total is some(sum) { shown.push((sum, destination)) }
+    if place.ends_with(".") {
+      expect total is not none and mark == ""
+      settled += 1
+    }
+  }
+
+  expected = plain_trips(lists, parts, top)
+  expect shown.is_sorted() and shown[..settled] == expected.first_items(settled)
+  if lines[0].contains(": certain") { expect settled == expected.size }
+  shown
+}
+
+test "from files to output, each offer shown is its seller's, and the cheapest unless it's marked" (
+  top: FewPlaces,
+  seed: Int,
+) with scenarios {
+  var rng = random.new(seed)
+  files = List.filled_by(5, _ => random_rows(edit rng))
+  parts = [Part { sellers: [2, 4, 0] }, Part { sellers: [3, 1] }]
+  scenarios.run(main, autostart: false, () => {
+    for node, rows in files { write_file("n{node}.csv", file_of(rows)) }
+    nodes = "n0.csv n1.csv n2.csv n3.csv n4.csv --part rooms=n3,n1 --part flights=n2,n4,n0"
+    searches = "--top {top} --at 0ms --at 50ms --at 120ms --seed={seed}"
+    network = "--loss 20 --repeat 30 --max-delay 80ms --retry 60ms"
+    for limit in ["--deadline 1h", "--deadline 200ms", "--deadline 1h --silent n4"] {
+      result = run_command("{nodes} {searches} {network} {limit}")
+      reports = result.stdout.split_text("\n\n").list()
+      expect reports.size == 3
+      if limit == "--deadline 1h" { expect result.exit_code == 0 }
+      for printed in reports {
+        shown = checked_trips(printed, files, parts, top)
+        if not limit.contains("--silent") { continue }
+        versions = printed_versions(printed.lines())
+        heard = List.filled_by(
+          5,
+          node => versions[node].map(at => list_at(files[node], at)) else Prices(),
+        )
+        expect shown == plain_trips(heard, parts, top)
+      }
+    }
   })
 }

@@ -120,7 +120,15 @@ pub fn left_out(views: [View], parts: [Part]) -> List<Size> {
 
 // Returns a question for each node, which may be empty. `overdue` has the nodes that were asked for
 // a page, and haven't sent it.
-pub fn plan(views: [View], parts: [Part], top: Top, overdue: [Size] = []) -> List<Question> {
+pub fn plan(
+  views: [View],
+  parts: [Part],
+  known: Standings,
+  top: Top,
+  overdue: [Size],
+) -> List<Question> {
+  proved require known == standings(views, parts)
+
   claim result.size == views.size
   claim every node, question in result { is_worth_asking(question, node, views, parts, top) }
 
@@ -131,17 +139,18 @@ pub fn plan(views: [View], parts: [Part], top: Top, overdue: [Size] = []) -> Lis
     }
   }
 
-  // A silent seller might offer anything, so no trip could ever be ruled out if it were counted.
+  silent = left_out(views, parts)
+  if silent.is_empty() { return plan_round(views, parts, known, top, overdue) }
+
+  // A silent seller might offer anything, so little could be ruled out if it were counted.
   going_on = answering(views, parts)
-  known = standings(views, going_on)
-  cutoff = find_cutoff(known.trips, top)
-  var questions = plan_round(views, going_on, known, cutoff, top, overdue)
+  heard = standings(views, going_on)
+  var questions = plan_round(views, going_on, heard, top, overdue)
 
   // Once there's a cutoff, a threshold is enough to bring it back, and no price has to travel.
-  for seller in left_out(views, parts) {
-    questions[seller] = Question {
-      page: PageQuery { from: Mark {}, count: if cutoff is none { top } else { 0 } },
-    }
+  count = if find_cutoff(heard.trips, top) is none { top } else { 0 }
+  for seller in silent {
+    questions[seller] = Question { page: PageQuery { from: Mark {}, count } }
   }
 
   questions
@@ -151,10 +160,11 @@ fn plan_round(
   views: [View],
   parts: [Part],
   known: Standings,
-  cutoff: Trip?,
   top: Top,
   overdue: [Size],
 ) -> List<Question> {
+  proved require known == standings(views, parts)
+
   claim result.size == views.size
   claim every node, question in result {
     is_useful(question, node, views, parts, cutoff_among(standings(views, parts).trips, top))
@@ -167,6 +177,7 @@ fn plan_round(
     }
   }
 
+  cutoff = find_cutoff(known.trips, top)
   contenders = known.trips.filter(trip => not trip.is_priced and could_win(trip, cutoff))
   proof cutoff_follows_open_place(known, top)
   var questions = ask_for_prices(views, parts, contenders, cutoff)

@@ -8,15 +8,19 @@ import ./samples {
   plain_trips, small_lists, totals, view_of,
 }
 
+fn plan_for(views: [View], parts: [Part], top: Top, overdue: [Size] = []) -> List<Question> {
+  plan(views, parts, standings(views, parts), top, overdue)
+}
+
 test "each node is first asked for its best few" {
   opening = Question { page: PageQuery { from: Mark {}, count: 3 } }
-  expect plan([View(), View()], apart(2), 3) == [opening, opening]
+  expect plan_for([View(), View()], apart(2), 3) == [opening, opening]
 }
 
 test "the trips that were mentioned are priced before more is read" {
   flights = view_of(list_of("Baku 100, Oslo 110"), 1)
   hotels = view_of(list_of("Oslo 10, Baku 50"), 1)
-  expect plan([flights, hotels], apart(2), 1) == [
+  expect plan_for([flights, hotels], apart(2), 1) == [
     Question { lookups: [Lookup { destination: "Oslo" }] },
     Question { lookups: [Lookup { destination: "Baku" }] },
   ]
@@ -27,7 +31,7 @@ test "a cutoff puts a ceiling on all that's asked" {
   hotels = view_of(list_of("Baku 10, Oslo 40, Lima 45, Rome 50"), 2)
 
   // Oslo costs 150, and the thresholds add up to 165, so only Baku and Lima can beat it.
-  expect plan([flights, hotels], apart(2), 1) == [
+  expect plan_for([flights, hotels], apart(2), 1) == [
     Question { lookups: [Lookup { destination: "Baku", ceiling: 140 }] },
     Question { lookups: [Lookup { destination: "Lima", ceiling: 50 }] },
   ]
@@ -52,12 +56,12 @@ test "the nodes share the gap between their thresholds and the cutoff" {
   ]
 
   // Baku costs 190, and the thresholds add up to 130.
-  expect plan(views, apart(2), 1).map(question => question.page?.ceiling) == [140, 50]
+  expect plan_for(views, apart(2), 1).map(question => question.page?.ceiling) == [140, 50]
 
   // While a page is overdue, only its node reads on, so it has the whole gap.
-  expect plan(views, apart(2), 1, overdue: [1]).map(question => question.page?.ceiling)
+  expect plan_for(views, apart(2), 1, overdue: [1]).map(question => question.page?.ceiling)
     == [none, 80]
-  expect plan(views, apart(2), 1, overdue: [1])[0] == Question {}
+  expect plan_for(views, apart(2), 1, overdue: [1])[0] == Question {}
 }
 
 // The least that a trip could cost, if this node's price for it were `price`.
@@ -87,7 +91,7 @@ test "following the plan ends in certainty, and asks for nothing that's too dear
     rounds += 1
     expect rounds <= 12
 
-    questions = plan(views, parts, top)
+    questions = plan_for(views, parts, top)
     if standings(views, parts).trips.filter(trip => trip.is_priced).get(top - 1) is some(last) {
       for node, question in questions {
         for asked in question.lookups {
@@ -131,7 +135,7 @@ test "a lookup only asks for an offer that would beat the best so far" {
 
   // Only the first seller would win a tie, and the fourth can do no better than one.
   ceilings =
-    plan(views, rivals(views), each(1, 2)).map(asked => asked.lookups.map(one => one.ceiling))
+    plan_for(views, rivals(views), each(1, 2)).map(asked => asked.lookups.map(one => one.ceiling))
   expect ceilings == [[30], [], [29], [], []]
 }
 
@@ -143,7 +147,7 @@ test "an offer that isn't sure yet can set the cutoff" {
   ]
 
   // Baku can be had for 35, and Rome costs at least 36.
-  expect plan(views, rivals(views), 1)[1].lookups
+  expect plan_for(views, rivals(views), 1)[1].lookups
     == [Lookup { destination: "Baku", ceiling: 29 }, Lookup { destination: "Oslo", ceiling: 26 }]
 }
 
@@ -153,7 +157,7 @@ fn page_ceilings(overdue: [Size]) -> List<Total?> {
     [20, 60, 61, 20].map(least => list_of("Oslo {least}, Baku {if least == 20 { 60 } else { 90 }}"))
   about_baku = Question { lookups: [Lookup { destination: "Baku" }] }
   views = lists.map(prices => answered(view_of(prices, 0), Node(prices), about_baku))
-  plan(views, rivals(views), 1, overdue).map(question => question.page?.ceiling)
+  plan_for(views, rivals(views), 1, overdue).map(question => question.page?.ceiling)
 }
 
 test "the parts share the gap, and a seller that's beyond its part's share isn't asked" {
@@ -169,7 +173,7 @@ test "an overdue page that no longer matters doesn't stop the others from readin
     view_of(list_of("Baku 2, Oslo 3"), 1),
   ]
 
-  expect plan(views, rivals(views), 2, overdue: [0]).map(asked => asked.page is not none)
+  expect plan_for(views, rivals(views), 2, overdue: [0]).map(asked => asked.page is not none)
     == [false, true, true]
 }
 
@@ -178,7 +182,7 @@ test "a silent seller is still asked when it couldn't beat a free offer" {
 
   // With one place, there's a cutoff, so its threshold is all that's asked for.
   for (top, count) in [(1, 0), (2, 2)] {
-    expect plan(views, rivals(views), top)
+    expect plan_for(views, rivals(views), top)
       == [Question {}, Question { page: PageQuery { from: Mark {}, count } }, Question {}]
   }
 }
@@ -239,7 +243,7 @@ test "with rivals, the plan ends in certainty, and asks for nothing that's too d
     rounds += 1
     expect rounds <= 30
 
-    questions = plan(views, parts, top, overdue)
+    questions = plan_for(views, parts, top, overdue)
     expect questions.any(question => question != Question {})
     for node, question in questions { expect_none_wasted(views, parts, top, node, question) }
 

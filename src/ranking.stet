@@ -135,6 +135,30 @@ pub spec fn Standings.is_open_at(self, place: Size) -> Bool {
     }
 }
 
+fn Standings.settled_count(self, top: Count) -> Size {
+  claim result <= min(top, @trips.size)
+  claim every trip in @trips[..result] { trip.is_priced and trip.beats_unseen(@horizon) }
+  claim if result < top and @trips.get(result) is some(next) {
+    not (next.is_priced and next.beats_unseen(@horizon))
+  }
+
+  var places = 0
+  while places < min(top, @trips.size)
+      and @trips[places].is_priced
+      and @trips[places].beats_unseen(@horizon) {
+    places += 1
+  }
+
+  places
+}
+
+pub fn Standings.is_certain(self, top: Count) -> Bool {
+  claim result or (@settled_count(top) < top and @is_open_at(@settled_count(top)))
+
+  places = @settled_count(top)
+  places == top or (places == @trips.size and @horizon is none)
+}
+
 pub fn rank(views: [View], parts: [Part], top: Count) -> Ranking {
   claim result.settled.size + result.provisional.size <= top
   claim every lists: List<Prices> {
@@ -173,23 +197,17 @@ pub fn rank(views: [View], parts: [Part], top: Count) -> Ranking {
   }
 
   // A ranking is only uncertain for a reason.
+  claim result.is_certain == standings(views, parts).is_certain(top)
   claim if not result.is_certain {
     result.settled.size < top and standings(views, parts).is_open_at(result.settled.size)
   }
 
-  Standings { trips, horizon: unseen } = standings(views, parts)
-  var places = 0
-  while places < min(top, trips.size)
-      and trips[places].is_priced
-      and trips[places].beats_unseen(unseen) {
-    places += 1
-  }
-
-  is_certain = places == top or (places == trips.size and unseen is none)
+  known = standings(views, parts)
+  places = known.settled_count(top)
   Ranking {
-    settled: trips[..places],
-    provisional: best_guess(trips[places..], top - places),
-    is_certain,
+    settled: known.trips[..places],
+    provisional: best_guess(known.trips[places..], top - places),
+    is_certain: known.is_certain(top),
   }
 }
 

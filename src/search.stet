@@ -6,7 +6,7 @@ import ./offers { are_true_of }
 import ./parts { Part, all_parts, are_all_parts }
 import ./plan { Top, asks_something, is_worth_asking, left_out, plan }
 import ./price_list { Prices }
-import ./ranking { Ranking, rank }
+import ./ranking { Ranking, rank, standings }
 import ./view { View }
 
 pub type Patience = Duration where it > 0s, "must be more than 0s"
@@ -168,9 +168,9 @@ pub fn Search.step(edit self, now: Duration) -> List<Request> {
 
   if @outcome is not none or not (@has_its_answers() or now >= @wakes_at()) { return [] }
 
-  ranking = rank(@views, @parts, @terms.top)
-  if ranking.is_certain or now >= @started + @terms.deadline {
-    @outcome = Outcome { ranking, took: now - @started }
+  known = standings(@views, @parts)
+  if known.is_certain(@terms.top) or now >= @started + @terms.deadline {
+    @outcome = Outcome { ranking: rank(@views, @parts, @terms.top), took: now - @started }
     return []
   }
 
@@ -178,7 +178,7 @@ pub fn Search.step(edit self, now: Duration) -> List<Request> {
   // has a purpose, it keeps its number, so that a slow reply counts.
   var overdue = replace(edit @unanswered, Map())
   unsent_pages = overdue.filter_map((node, sent) => sent.question.page.map(_ => node))
-  questions = plan(@views, @parts, @terms.top, unsent_pages)
+  questions = plan(@views, @parts, known, @terms.top, unsent_pages)
   overdue.retain((node, sent) => is_followed_up(sent.question, questions[node]))
   spec planned = questions
 

@@ -50,6 +50,29 @@ pub spec fn least_total(views: [View], parts: [Part], destination: Destination) 
   parts.sum(part => least_price(views, part, destination) else 0)
 }
 
+pub spec fn best_price(views: [View], part: Part, destination: Destination) -> Cents? {
+  bidding(views, part, destination)?.best?.price
+}
+
+// What's offered is the sum of the best offers, once each part has one.
+pub spec fn Trip.adds_up(self, views: [View], parts: [Part]) -> Bool {
+  if @offered is some(sum) {
+    (every part in parts { best_price(views, part, @destination) is not none })
+      and sum == parts.sum(part => best_price(views, part, @destination) else 0)
+  } else {
+    any part in parts { best_price(views, part, @destination) is none }
+  }
+}
+
+// The trip can be bought for what's offered. If it's priced, each of those offers is the cheapest.
+pub spec fn Trip.has_true_offers(self, views: [View], parts: [Part], lists: [Prices]) -> Bool {
+  @adds_up(views, parts) and every part in parts {
+    bidding(views, part, @destination) is some(known)
+      and known.is_true_of(part, lists, @destination)
+      and (known.is_sure or not @is_priced)
+  }
+}
+
 pub spec fn is_ruled_out(views: [View], parts: [Part], destination: Destination) -> Bool {
   any part in parts { least_price(views, part, destination) is none }
 }
@@ -73,6 +96,16 @@ pub fn estimate(views: [View], parts: [Part], destination: Destination) -> Trip?
     trip.least == least_total(views, parts, destination)
       and trip.is_priced
         == every part in parts { bidding(views, part, destination)?.is_sure == true }
+  }
+
+  claim if result is some(trip) {
+    trip.adds_up(views, parts) and trip.least <= (trip.offered else trip.least)
+  }
+
+  claim every lists: List<Prices> {
+    if are_true_of(views, lists) and result is some(trip) {
+      trip.has_true_offers(views, parts, lists)
+    }
   }
 
   // No total is taken as known while a node is silent.
@@ -106,15 +139,42 @@ pub spec fn Horizon.is_before(self, total: Int, destination: Destination) -> Boo
 
 // The lowest threshold among the part's sellers, or none if all their lists have ended.
 pub spec fn threshold(views: [View], part: Part) -> Cents? {
+  opaque
+
+  claim if result is some(price) {
+    any seller in part.sellers { views.get(seller)?.frontier?.price == price }
+  }
+
+  claim every seller in part.sellers {
+    if views.get(seller)?.frontier?.price is some(price) {
+      result is some(least) and least <= price
+    }
+  }
+
   part.sellers.filter_map(seller => views.get(seller)?.frontier?.price).min()
 }
 
 // Returns the earliest of its sellers' frontiers.
 pub fn frontier(views: [View], part: Part) -> Mark? {
   claim result?.price == threshold(views, part)
+  claim every lists: List<Prices>, destination: Destination {
+    if are_true_of(views, lists)
+        and is_unseen(views, destination)
+        and cheapest_price(part, lists, destination) is some(price) {
+      result is some(mark) and mark.is_before(price, destination)
+    }
+  }
 
   var earliest: Mark? = none
-  for seller in part.sellers {
+  for at, seller in part.sellers {
+    invariant earliest is none
+      or any earlier in part.sellers[..at] { views.get(earlier)?.frontier == earliest }
+    invariant every earlier in part.sellers[..at] {
+      if views.get(earlier)?.frontier is some(mark) {
+        earliest is some(found) and not mark.is_before(found.price, found.name)
+      }
+    }
+
     mark = views[seller].frontier else continue
     if not (earliest is some(found) and found.is_before(mark.price, mark.name)) { earliest = mark }
   }

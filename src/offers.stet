@@ -21,6 +21,18 @@ pub spec fn listed_price(lists: [Prices], seller: Size, destination: Destination
 
 // The part's price by the complete lists, or none if no seller lists the destination.
 pub spec fn cheapest_price(part: Part, lists: [Prices], destination: Destination) -> Cents? {
+  opaque
+
+  claim if result is some(price) {
+    any seller in part.sellers { listed_price(lists, seller, destination) == price }
+  }
+
+  claim every seller in part.sellers {
+    if listed_price(lists, seller, destination) is some(price) {
+      result is some(least) and least <= price
+    }
+  }
+
   part.sellers.filter_map(seller => listed_price(lists, seller, destination)).min()
 }
 
@@ -67,22 +79,78 @@ pub spec fn bound_from(views: [View], seller: Size, destination: Destination) ->
 }
 
 pub spec fn least_price(views: [View], part: Part, destination: Destination) -> Cents? {
+  opaque
+
+  claim if result is some(price) {
+    any seller in part.sellers { bound_from(views, seller, destination) == price }
+  }
+
+  claim every seller in part.sellers {
+    if bound_from(views, seller, destination) is some(price) {
+      result is some(least) and least <= price
+    }
+  }
+
   part.sellers.filter_map(seller => bound_from(views, seller, destination)).min()
 }
 
-// No offer that has been heard beats this one.
+// This offer has been heard, and none that beats it has. With no offer, none has been heard.
 pub spec fn is_best_heard(
   best: Offer?,
+  views: [View],
+  sellers: [Size],
+  destination: Destination,
+) -> Bool {
+  (if best is some(offer) {
+    sellers.get(offer.turn) is some(seller)
+      and quote_from(views, seller, destination) == :exactly(offer.price)
+  } else {
+    true
+  })
+    and every turn, seller in sellers {
+      if quote_from(views, seller, destination) is :exactly(price) {
+        best is some(offer) and not offer.loses_to(price, turn)
+      } else {
+        true
+      }
+    }
+}
+
+// The same, if each seller that hasn't sent its price were to offer the least that it could.
+pub spec fn is_best_possible(
+  best: Offer?,
+  views: [View],
+  sellers: [Size],
+  destination: Destination,
+) -> Bool {
+  (if best is some(offer) {
+    sellers.get(offer.turn) is some(seller)
+      and bound_from(views, seller, destination) == offer.price
+  } else {
+    true
+  })
+    and every turn, seller in sellers {
+      if bound_from(views, seller, destination) is some(price) {
+        best is some(offer) and not offer.loses_to(price, turn)
+      } else {
+        true
+      }
+    }
+}
+
+// Some seller that hasn't sent its price could charge just `least`, which would beat the best
+// offer.
+pub spec fn could_be_outbid(
+  best: Offer?,
+  least: Int,
   views: [View],
   part: Part,
   destination: Destination,
 ) -> Bool {
-  every turn, seller in part.sellers {
-    if quote_from(views, seller, destination) is :exactly(price) {
-      best is some(offer) and not offer.loses_to(price, turn)
-    } else {
-      true
-    }
+  any turn, seller in part.sellers {
+    quote_from(views, seller, destination) is :at_least(price)
+      and price == least
+      and not (best is some(offer) and not offer.loses_to(least, turn))
   }
 }
 
@@ -104,14 +172,30 @@ pub fn bidding(views: [View], part: Part, destination: Destination) -> Bidding? 
 
   // It uses all that has been heard.
   claim result?.least == least_price(views, part, destination)
-  claim is_best_heard(result?.best, views, part, destination)
+  claim is_best_heard(result?.best, views, part.sellers, destination)
+  claim if result is some(known) {
+    known.is_sure
+      == (not has_silent_seller(views, part)
+        and is_best_possible(known.best, views, part.sellers, destination))
+  }
 
   // A silent seller might offer anything.
   claim if has_silent_seller(views, part) { result is some(known) and not known.is_sure }
 
+  // Otherwise, an offer is only in doubt for a reason.
+  claim if result is some(known) and not known.is_sure {
+    (has_silent_seller(views, part) and known.best is not none)
+      or could_be_outbid(known.best, known.least, views, part, destination)
+  }
+
   // `lowest` is the best that any seller could do, whether or not it has made that offer.
   var lowest: Offer? = none, best: Offer? = none, has_heard_all = true
   for turn, seller in part.sellers {
+    invariant is_best_heard(best, views, part.sellers[..turn], destination)
+    invariant is_best_possible(lowest, views, part.sellers[..turn], destination)
+    invariant has_heard_all
+      == every earlier in part.sellers[..turn] { views.get(earlier)?.is_silent() != true }
+
     if views[seller].is_silent() { has_heard_all = false }
     match views[seller].quote(destination) {
       :exactly(price) => {

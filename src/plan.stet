@@ -1,8 +1,10 @@
 // Decides what to ask each node next. A mistake here costs traffic or time, but can't make a wrong
 // ranking certain, since that's for the ranking module to decide.
+part proofs/questions
+
 import ./bounds { Horizon, Trip, estimate, frontier, is_ruled_out, least_total, threshold }
-import ./messages { Lookup, Question }
-import ./offers { Offer, bidding, least_price, quote_from }
+import ./messages { Lookup, Question, Quote }
+import ./offers { Offer, bidding, has_silent_seller, is_best_heard, least_price, quote_from }
 import ./parts { Part }
 import ./price_list { Destination, Mark, PageQuery, Total, is_within }
 import ./ranking { Standings, standings }
@@ -12,10 +14,7 @@ pub type Top = Int where it >= 1
 
 // The last place among the trips that have an offer for every part, if there are enough of them.
 pub spec fn cutoff_among(trips: [Trip], top: Top) -> Trip? {
-  trips
-    .filter_map(trip => trip.as_offered())
-    .sorted_by(trip => (trip.least, trip.destination[..]))
-    .get(top - 1)
+  in_order(trips.filter_map(trip => trip.as_offered())).get(top - 1)
 }
 
 // Even at its ceiling, the price would leave its trip a chance of beating the cutoff, or of being
@@ -59,6 +58,19 @@ pub spec fn is_useful_page(
   (every each in parts { threshold(views, each) is not none }) and others + ceiling <= cutoff.least
 }
 
+// A lookup by the seller with this turn is for an offer that could matter.
+pub spec fn could_matter(
+  asked: Lookup,
+  turn: Int,
+  part: Part,
+  views: [View],
+  parts: [Part],
+  cutoff: Trip?,
+) -> Bool {
+  would_outbid(asked, turn, part, views)
+    and not (cutoff is some(last) and not is_useful_lookup(asked, part, views, parts, last))
+}
+
 // A question to this node asks for no price that's too high to beat the cutoff, and looks up none
 // that would lose to a rival's.
 pub spec fn is_useful(
@@ -71,9 +83,7 @@ pub spec fn is_useful(
   (every asked in question.lookups {
     any part in parts {
       any turn, seller in part.sellers {
-        seller == node
-          and would_outbid(asked, turn, part, views)
-          and not (cutoff is some(last) and not is_useful_lookup(asked, part, views, parts, last))
+        seller == node and could_matter(asked, turn, part, views, parts, cutoff)
       }
     }
   })
@@ -105,14 +115,28 @@ pub spec fn asks_something(questions: [Question]) -> Bool {
 
 // Leaves the silent sellers out of each part that has a seller that answers.
 pub fn answering(views: [View], parts: [Part]) -> List<Part> {
-  parts.map(part => {
-    heard = part.sellers.filter(seller => not views[seller].is_silent())
-    if heard.is_empty() { part } else { Part { ..part, sellers: heard } }
-  })
+  claim result.size == parts.size and are_unmixed(views, result)
+  claim if are_unmixed(views, parts) { identical(result, parts) }
+  claim every index, part in parts {
+    every seller in part.sellers {
+      views[seller].is_silent() or result[index].sellers.has(seller)
+    }
+  }
+
+  parts.map(part => without_silent(views, part))
+}
+
+fn without_silent(views: [View], part: Part) -> Part {
+  claim if are_unmixed(views, [part]) { identical(result, part) }
+
+  heard = part.sellers.filter(seller => not views[seller].is_silent())
+  if heard.is_empty() { part } else { Part { ..part, sellers: heard } }
 }
 
 // The silent sellers that the search goes on without.
 pub fn left_out(views: [View], parts: [Part]) -> List<Size> {
+  claim if result.is_empty() { are_unmixed(views, parts) }
+
   parts
     .filter(part => part.sellers.any(seller => not views[seller].is_silent()))
     .flat_map(part => part.sellers.filter(seller => views[seller].is_silent()))
@@ -127,7 +151,7 @@ pub fn plan(
   top: Top,
   overdue: [Size],
 ) -> List<Question> {
-  proved require known == standings(views, parts)
+  proved require known == standings(views, parts) and known.is_from(views, parts)
 
   claim result.size == views.size
   claim every node, question in result { is_worth_asking(question, node, views, parts, top) }
@@ -139,11 +163,11 @@ pub fn plan(
     }
   }
 
+  // A silent seller might offer anything, so little could be ruled out if it were counted.
+  going_on = answering(views, parts)
   silent = left_out(views, parts)
   if silent.is_empty() { return plan_round(views, parts, known, top, overdue) }
 
-  // A silent seller might offer anything, so little could be ruled out if it were counted.
-  going_on = answering(views, parts)
   heard = standings(views, going_on)
   var questions = plan_round(views, going_on, heard, top, overdue)
 
@@ -163,23 +187,25 @@ fn plan_round(
   top: Top,
   overdue: [Size],
 ) -> List<Question> {
-  proved require known == standings(views, parts)
+  proved require known.is_from(views, parts) and are_unmixed(views, parts)
 
   claim result.size == views.size
   claim every node, question in result {
-    is_useful(question, node, views, parts, cutoff_among(standings(views, parts).trips, top))
+    is_useful(question, node, views, parts, cutoff_among(known.trips, top))
   }
 
-  // While one of the places is open, there's always something to ask.
   claim every place: Size {
-    if parts.size > 0 and place < top and standings(views, parts).is_open_at(place) {
-      asks_something(result)
-    }
+    if parts.size > 0 and place < top and known.is_open_at(place) { asks_something(result) }
   }
 
   cutoff = find_cutoff(known.trips, top)
   contenders = known.trips.filter(trip => not trip.is_priced and could_win(trip, cutoff))
-  proof cutoff_follows_open_place(known, top)
+  prove if cutoff is some(last) {
+    top <= known.trips.size and every trip in known.trips[..top] { not last.precedes(trip) }
+  } by {
+    if cutoff is some(last) { cutoff_follows_open_place(known.trips, top, last) }
+  }
+
   var questions = ask_for_prices(views, parts, contenders, cutoff)
 
   if known.horizon is some(horizon) and not (cutoff is some(last) and last.beats_unseen(horizon)) {
@@ -189,10 +215,24 @@ fn plan_round(
     gap = cutoff.map(last => Total(last.least - horizon.total))
     var pages = next_pages(views, parts, overdue, top, gap)
     if pages.is_empty() and contenders.is_empty() {
-      pages = next_pages(views, parts, List.filled_by(views.size, node => node), top, gap)
+      everyone: List<Size> = List.filled_by(views.size, node => node)
+      prove every node in 0..views.size { everyone[node] == node and everyone.has(node) }
+      prove if parts.size > 0 { is_read_by(parts[0], everyone, views) }
+      pages = next_pages(views, parts, everyone, top, gap)
     }
 
-    for (node, page) in pages { questions[node] = Question { page } }
+    prove every (node, page) in pages { is_useful(Question { page }, node, views, parts, cutoff) }
+    for at, (node, page) in pages {
+      invariant questions.size == views.size
+      invariant every index, question in questions {
+        is_useful(question, index, views, parts, cutoff)
+      }
+
+      invariant if at > 0 or not contenders.is_empty() { asks_something(questions) }
+
+      questions[node] = Question { page }
+      prove questions[node].page is not none
+    }
   }
 
   questions
@@ -200,9 +240,17 @@ fn plan_round(
 
 // No trip can win unless it beats this one, or is it. There's none until enough can be bought.
 fn find_cutoff(trips: [Trip], top: Top) -> Trip? {
-  var offered = trips.filter_map(trip => trip.as_offered())
-  offered.sort_with((a, b) => a.precedes(b))
-  offered.get(top - 1)
+  claim result == cutoff_among(trips, top)
+
+  in_order(trips.filter_map(trip => trip.as_offered())).get(top - 1)
+}
+
+fn in_order(take trips: List<Trip>) -> List<Trip> {
+  claim is_permutation(result, old trips)
+  claim every i in 0..result.size, j in i + 1..result.size { not result[j].precedes(result[i]) }
+
+  trips.sort_with((a, b) => a.precedes(b))
+  trips
 }
 
 fn could_win(trip: Trip, cutoff: Trip?) -> Bool {
@@ -211,6 +259,7 @@ fn could_win(trip: Trip, cutoff: Trip?) -> Bool {
 
 // Asks each seller for the offers that could change these trips.
 fn ask_for_prices(views: [View], parts: [Part], trips: [Trip], cutoff: Trip?) -> List<Question> {
+  proved require are_unmixed(views, parts)
   proved require every trip in trips {
     estimate(views, parts, trip.destination) == trip
       and not trip.is_priced
@@ -222,14 +271,57 @@ fn ask_for_prices(views: [View], parts: [Part], trips: [Trip], cutoff: Trip?) ->
   claim if not trips.is_empty() { asks_something(result) }
 
   var questions = List.filled(views.size, Question {})
-  for part in parts {
-    needs = trips.filter_map(trip => need(views, part, trip, cutoff))
-    for turn, seller in part.sellers {
-      questions[seller].lookups.append(needs.filter_map(each => lookup(views[seller], turn, each)))
+  for at, part in parts {
+    invariant questions.size == views.size
+    invariant every node, question in questions { is_useful(question, node, views, parts, cutoff) }
+    invariant if trips.first() is some(trip) and any earlier in parts[..at] {
+      bidding(views, earlier, trip.destination)?.is_sure == false
+    } {
+      asks_something(questions)
     }
+
+    needs = trips.filter_map(trip => need(views, part, trip, cutoff))
+    prove every wanted in needs { wanted.is_fair(views, part, parts, cutoff) }
+    prove every wanted in needs { wanted.can_be_met(views, part) }
+    prove if trips.first() is some(trip)
+        and bidding(views, part, trip.destination)?.is_sure == false {
+      needs.size > 0
+    }
+
+    prove every wanted in needs, turn in 0..part.sellers.size, asked: Lookup {
+      if wanted.is_met_by(asked, turn) { could_matter(asked, turn, part, views, parts, cutoff) }
+    }
+
+    ask_sellers(edit questions, views, part, needs)
   }
 
   questions
+}
+
+fn ask_sellers(edit questions: List<Question>, views: [View], part: Part, needs: [Need]) {
+  claim adds_lookups(old questions, questions, part, needs)
+  claim if asks_something(old questions) or any wanted in needs { wanted.can_be_met(views, part) } {
+    asks_something(questions)
+  }
+
+  for turn, seller in part.sellers {
+    invariant adds_lookups(old questions, questions, part, needs)
+    invariant if asks_something(old questions) { asks_something(questions) }
+    invariant every wanted in needs, earlier in 0..turn {
+      if wanted.is_open_to(quote_from(views, part.sellers[earlier], wanted.destination), earlier) {
+        asks_something(questions)
+      }
+    }
+
+    lookups = needs.filter_map(wanted => lookup(views[seller], turn, wanted))
+    prove every asked in lookups {
+      any wanted in needs { wanted.is_met_by(asked, turn) }
+    }
+
+    spec added = lookups.size
+    questions[seller].lookups.append(lookups)
+    prove if added > 0 { not questions[seller].lookups.is_empty() }
+  }
 }
 
 // A part of a trip that isn't sure yet. An offer for it only matters if it's within the ceiling,
@@ -238,6 +330,19 @@ data Need { destination: Destination, ceiling: Total?, best: Offer? }
 
 // The ceiling is as much as the part can cost, if the trip is to beat the cutoff.
 fn need(views: [View], part: Part, trip: Trip, cutoff: Trip?) -> Need? {
+  claim (result is not none) == (bidding(views, part, trip.destination)?.is_sure == false)
+  claim every parts: List<Part> {
+    if result is some(wanted)
+        and trip.least == least_total(views, parts, trip.destination)
+        and not is_ruled_out(views, parts, trip.destination) {
+      wanted.is_fair(views, part, parts, cutoff)
+    }
+  }
+
+  claim if result is some(wanted) and are_unmixed(views, [part]) and could_win(trip, cutoff) {
+    wanted.can_be_met(views, part)
+  }
+
   known = try bidding(views, part, trip.destination)
   if known.is_sure { return none }
   ceiling = cutoff.map(last => {
@@ -250,6 +355,9 @@ fn need(views: [View], part: Part, trip: Trip, cutoff: Trip?) -> Need? {
 
 // Asks the seller with this turn for its price, unless that's known, or too high to matter.
 fn lookup(view: View, turn: Size, wanted: Need) -> Lookup? {
+  claim (result is not none) == wanted.is_open_to(view.quote(wanted.destination), turn)
+  claim if result is some(asked) { wanted.is_met_by(asked, turn) }
+
   :at_least(least) = view.quote(wanted.destination) else return none
   var ceiling = wanted.ceiling
   if wanted.best is some(rival) {
@@ -269,13 +377,40 @@ fn next_pages(
   top: Top,
   gap: Total?,
 ) -> List<(Size, PageQuery)> {
+  claim every (node, page) in result {
+    any part in parts { is_within_gap(page, node, part, views, gap) }
+  }
+
+  claim if any part in parts { is_read_by(part, readers, views) } { not result.is_empty() }
+
   reading = parts.filter(part => part.sellers.any(seller => readers.has(seller)))
   var pages = List<(Size, PageQuery)>()
-  for part in reading {
+  for at, part in reading {
+    invariant every (node, page) in pages {
+      any each in parts { is_within_gap(page, node, each, views, gap) }
+    }
+
+    invariant if any earlier in reading[..at] { is_read_by(earlier, readers, views) } {
+      not pages.is_empty()
+    }
+
     lowest = frontier(views, part) else continue
     ceiling = gap.map(amount => Total(lowest.price + amount / reading.size))
-    for seller in part.sellers {
+    spec had = pages.size
+    for turn, seller in part.sellers {
+      invariant pages.size >= had
+      invariant every (node, page) in pages {
+        any each in parts { is_within_gap(page, node, each, views, gap) }
+      }
+
+      invariant if any earlier in part.sellers[..turn] {
+        readers.has(earlier) and views.get(earlier)?.frontier?.price == lowest.price
+      } {
+        not pages.is_empty()
+      }
+
       if readers.has(seller) and next_page(views[seller], top, ceiling) is some(page) {
+        prove is_within_gap(page, seller, part, views, gap)
         pages.push((seller, page))
       }
     }
@@ -291,16 +426,4 @@ fn next_page(view: View, top: Top, ceiling: Total?) -> PageQuery? {
   if not is_within(from.price, ceiling) { return none }
   count = max(top, view.quotes.count((_, quote) => quote is :exactly(_)))
   PageQuery { from, count, ceiling }
-}
-
-proof fn cutoff_follows_open_place(known: Standings, top: Top) {
-  require every i in 0..known.trips.size, j in i + 1..known.trips.size {
-    known.trips[i].precedes(known.trips[j])
-  }
-
-  claim every place: Size {
-    if place < top and known.is_open_at(place) and cutoff_among(known.trips, top) is some(last) {
-      place < known.trips.size and not last.precedes(known.trips[place])
-    }
-  }
 }

@@ -23,17 +23,32 @@ fn mentioned(views: [View]) -> Set<Destination> {
   destinations
 }
 
+pub spec fn Standings.is_from(self, views: [View], parts: [Part]) -> Bool {
+  @horizon == horizon(views, parts)
+    and (every trip in @trips { estimate(views, parts, trip.destination) == trip })
+    and every i in 0..@trips.size, j in i + 1..@trips.size { @trips[i].precedes(@trips[j]) }
+}
+
 pub fn standings(views: [View], parts: [Part]) -> Standings {
-  claim result.horizon == horizon(views, parts)
-  claim every trip in result.trips { estimate(views, parts, trip.destination) == trip }
+  claim result.is_from(views, parts)
   claim every destination: Destination {
     if not is_unseen(views, destination) and estimate(views, parts, destination) is some(trip) {
       result.trips.has(trip)
     }
   }
 
-  claim every i in 0..result.trips.size, j in i + 1..result.trips.size {
-    result.trips[i].precedes(result.trips[j])
+  // Whatever trip is left out is one that nobody has mentioned.
+  claim every lists: List<Prices> {
+    if are_true_of(views, lists) {
+      every trip in result.trips { trip.is_true_of(lists, parts) }
+    }
+  }
+
+  claim every lists: List<Prices>, destination: Destination {
+    if are_true_of(views, lists) and is_left_out(result.trips, lists, parts, destination) {
+      result.horizon is some(found)
+        and found.is_before(full_total(lists, parts, destination), destination)
+    }
   }
 
   destinations = mentioned(views)
@@ -96,6 +111,12 @@ pub spec fn Ranking.is_right(self, lists: [Prices], parts: [Part], top: Int) -> 
     } else {
       true
     }
+}
+
+// Each offer that's shown is its seller's, and those of a settled place are the cheapest.
+pub spec fn Ranking.has_true_offers(self, views: [View], parts: [Part], lists: [Prices]) -> Bool {
+  (every trip in @settled { trip.is_priced and trip.has_true_offers(views, parts, lists) })
+    and every trip in @provisional { trip.has_true_offers(views, parts, lists) }
 }
 
 pub spec fn has_offered_first(trips: [Trip]) -> Bool {
@@ -182,6 +203,9 @@ pub fn rank(views: [View], parts: [Part], top: Count) -> Ranking {
   }
 
   claim has_offered_first(result.provisional)
+  claim every lists: List<Prices> {
+    if are_true_of(views, lists) { result.has_true_offers(views, parts, lists) }
+  }
 
   // The guesses are the best of the trips that aren't settled, in order.
   claim are_in_order(result.provisional)
@@ -213,7 +237,9 @@ pub fn rank(views: [View], parts: [Part], top: Count) -> Ranking {
 
 // A bound can be far below the real total, so it never puts a trip ahead of one that can be bought.
 fn best_guess(trips: [Trip], count: Count) -> List<Trip> {
-  proved require every i in 0..trips.size, j in i + 1..trips.size { trips[i].precedes(trips[j]) }
+  proved require every i in 0..trips.size, j in i + 1..trips.size {
+    trips[i].precedes(trips[j]) and trips[i].destination != trips[j].destination
+  }
 
   claim result.size == min(count, trips.size)
   claim every trip in result { trips.has(trip) }

@@ -41,7 +41,14 @@ pub type Search {
   claim every lists: List<Prices> {
     if @outcome is some(outcome) and are_true_of(@views, lists) {
       outcome.ranking.is_right(lists, @parts, @terms.top)
+        and outcome.ranking.has_true_offers(@views, @parts, lists)
     }
+  }
+
+  // Every node is in a part, so any silent one leaves every place open.
+  claim if @outcome is some(outcome) and @views.any(view => view.is_silent()) {
+    outcome.ranking.settled.is_empty()
+      and every trip in outcome.ranking.provisional { not trip.is_priced }
   }
 
   // It only settles for an uncertain ranking once it has had all its time.
@@ -236,5 +243,6 @@ pub proof fn outcome_is_right(search: Search, histories: [History], lists: [Pric
   claim are_true_of(search.views, lists)
   claim if search.outcome is some(outcome) {
     outcome.ranking.is_right(lists, search.parts, search.terms.top)
+      and outcome.ranking.has_true_offers(search.views, search.parts, lists)
   }
 }

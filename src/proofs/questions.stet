@@ -1,0 +1,93 @@
+// Terms and lemmas for the proof that the plan asks for nothing that's useless, and that it asks
+// for something while a place is open.
+part of plan
+
+// No part has both a silent seller and one that has answered.
+spec fn are_unmixed(views: [View], parts: [Part]) -> Bool {
+  every part in parts {
+    not has_silent_seller(views, part)
+      or every seller in part.sellers { views.get(seller)?.is_silent() != false }
+  }
+}
+
+spec fn Need.is_fair(self, views: [View], part: Part, parts: [Part], cutoff: Trip?) -> Bool {
+  asked = Lookup { destination: @destination, ceiling: @ceiling }
+  is_best_heard(@best, views, part.sellers, @destination)
+    and not (cutoff is some(last) and not is_useful_lookup(asked, part, views, parts, last))
+}
+
+spec fn Need.is_open_to(self, quote: Quote, turn: Int) -> Bool {
+  :at_least(least) = quote else return false
+  is_within(least, @ceiling) and not (@best is some(rival) and not rival.loses_to(least, turn))
+}
+
+spec fn Need.can_be_met(self, views: [View], part: Part) -> Bool {
+  any turn, seller in part.sellers { @is_open_to(quote_from(views, seller, @destination), turn) }
+}
+
+// Any price that the lookup fetches from the seller with this turn would matter.
+spec fn Need.is_met_by(self, asked: Lookup, turn: Int) -> Bool {
+  asked.destination == @destination
+    and if asked.ceiling is some(most) {
+      not (@ceiling is some(limit) and most > limit)
+        and not (@best is some(rival) and not rival.loses_to(most, turn))
+    } else {
+      @ceiling is none and @best is none
+    }
+}
+
+// Nothing has been added but lookups by this part's sellers, for these needs.
+spec fn adds_lookups(before: [Question], after: [Question], part: Part, needs: [Need]) -> Bool {
+  after.size == before.size and every node, question in after {
+    question.page == before[node].page and every asked in question.lookups {
+      before[node].lookups.has(asked) or any turn, seller in part.sellers {
+        seller == node and any wanted in needs { wanted.is_met_by(asked, turn) }
+      }
+    }
+  }
+}
+
+spec fn is_within_gap(page: PageQuery, node: Size, part: Part, views: [View], gap: Total?) -> Bool {
+  part.sellers.has(node)
+    and if gap is some(amount) {
+      page.ceiling is some(most)
+        and threshold(views, part) is some(least)
+        and most <= least + amount
+    } else {
+      true
+    }
+}
+
+// The part has more to send, and all its sellers are among the readers.
+spec fn is_read_by(part: Part, readers: [Size], views: [View]) -> Bool {
+  threshold(views, part) is not none
+    and every seller in part.sellers { seller >= views.size or readers.has(seller) }
+}
+
+// Each of the first `top` trips has a bound that doesn't come after the cutoff.
+proof fn cutoff_follows_open_place(trips: [Trip], top: Top, last: Trip) {
+  require every i in 0..trips.size, j in i + 1..trips.size { trips[i].precedes(trips[j]) }
+  require every trip in trips { trip.least <= (trip.offered else trip.least) }
+  require cutoff_among(trips, top) == last
+
+  claim top <= trips.size and every trip in trips[..top] { not last.precedes(trip) }
+
+  offered = trips.filter_map(trip => trip.as_offered())
+  sorted = in_order(offered)
+  prove every trip in sorted[..top] { not last.precedes(trip) }
+  count_join(sorted[..top], sorted[top..], trip => not last.precedes(trip))
+  prove sorted.count(trip => not last.precedes(trip)) >= top
+  permutation_filter(sorted, offered, trip => not last.precedes(trip))
+  prove offered.count(trip => not last.precedes(trip)) >= top
+  offers_follow_bounds(trips, last)
+  count_join(trips[..top - 1], trips[top - 1..], trip => not last.precedes(trip))
+  count_range(trips[top - 1..], trip => not last.precedes(trip))
+  prove not last.precedes(trips[top - 1])
+}
+
+proof fn offers_follow_bounds(trips: [Trip], last: Trip) {
+  require every trip in trips { trip.least <= (trip.offered else trip.least) }
+
+  claim trips.filter_map(trip => trip.as_offered()).count(trip => not last.precedes(trip))
+    <= trips.count(trip => not last.precedes(trip))
+}

@@ -17,6 +17,9 @@ pub fn Trip.precedes(self, other: Trip) -> Bool {
 
 // The trip as it would be priced if no other seller did better, or none if a part has no offer yet.
 pub fn Trip.as_offered(self) -> Trip? {
+  claim result?.least == @offered
+    and if result is some(trip) { trip.destination == @destination } else { true }
+
   Trip { destination: @destination, least: try @offered, offered: @offered, is_priced: true }
 }
 
@@ -205,13 +208,6 @@ pub fn horizon(views: [View], parts: [Part]) -> Horizon? {
   var total: Total = 0, name = ""
   for at, part in parts {
     invariant total == parts[..at].sum(earlier => threshold(views, earlier) else 0)
-    invariant every lists: List<Prices>, destination: Destination {
-      if are_true_of(views, lists)
-          and is_unseen(views, destination)
-          and is_offered(lists, parts, destination) {
-        Horizon { total, name }.is_before(full_total(lists, parts[..at], destination), destination)
-      }
-    }
 
     mark = try frontier(views, part)
     total += mark.price

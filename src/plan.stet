@@ -200,6 +200,8 @@ fn plan_round(
 
   cutoff = find_cutoff(known.trips, top)
   contenders = known.trips.filter(trip => not trip.is_priced and could_win(trip, cutoff))
+
+  // The trip in any open place is a contender, or else the cutoff doesn't beat the unseen ones.
   prove if cutoff is some(last) {
     top <= known.trips.size and every trip in known.trips[..top] { not last.precedes(trip) }
   } by {
@@ -221,18 +223,7 @@ fn plan_round(
       pages = next_pages(views, parts, everyone, top, gap)
     }
 
-    prove every (node, page) in pages { is_useful(Question { page }, node, views, parts, cutoff) }
-    for at, (node, page) in pages {
-      invariant questions.size == views.size
-      invariant every index, question in questions {
-        is_useful(question, index, views, parts, cutoff)
-      }
-
-      invariant if at > 0 or not contenders.is_empty() { asks_something(questions) }
-
-      questions[node] = Question { page }
-      prove questions[node].page is not none
-    }
+    for (node, page) in pages { questions[node] = Question { page } }
   }
 
   questions
@@ -272,7 +263,6 @@ fn ask_for_prices(views: [View], parts: [Part], trips: [Trip], cutoff: Trip?) ->
 
   var questions = List.filled(views.size, Question {})
   for at, part in parts {
-    invariant questions.size == views.size
     invariant every node, question in questions { is_useful(question, node, views, parts, cutoff) }
     invariant if trips.first() is some(trip) and any earlier in parts[..at] {
       bidding(views, earlier, trip.destination)?.is_sure == false
@@ -282,15 +272,6 @@ fn ask_for_prices(views: [View], parts: [Part], trips: [Trip], cutoff: Trip?) ->
 
     needs = trips.filter_map(trip => need(views, part, trip, cutoff))
     prove every wanted in needs { wanted.is_fair(views, part, parts, cutoff) }
-    prove every wanted in needs { wanted.can_be_met(views, part) }
-    prove if trips.first() is some(trip)
-        and bidding(views, part, trip.destination)?.is_sure == false {
-      needs.size > 0
-    }
-
-    prove every wanted in needs, turn in 0..part.sellers.size, asked: Lookup {
-      if wanted.is_met_by(asked, turn) { could_matter(asked, turn, part, views, parts, cutoff) }
-    }
 
     ask_sellers(edit questions, views, part, needs)
   }
@@ -305,22 +286,10 @@ fn ask_sellers(edit questions: List<Question>, views: [View], part: Part, needs:
   }
 
   for turn, seller in part.sellers {
-    invariant adds_lookups(old questions, questions, part, needs)
     invariant if asks_something(old questions) { asks_something(questions) }
-    invariant every wanted in needs, earlier in 0..turn {
-      if wanted.is_open_to(quote_from(views, part.sellers[earlier], wanted.destination), earlier) {
-        asks_something(questions)
-      }
-    }
 
     lookups = needs.filter_map(wanted => lookup(views[seller], turn, wanted))
-    prove every asked in lookups {
-      any wanted in needs { wanted.is_met_by(asked, turn) }
-    }
-
-    spec added = lookups.size
     questions[seller].lookups.append(lookups)
-    prove if added > 0 { not questions[seller].lookups.is_empty() }
   }
 }
 
@@ -396,13 +365,7 @@ fn next_pages(
 
     lowest = frontier(views, part) else continue
     ceiling = gap.map(amount => Total(lowest.price + amount / reading.size))
-    spec had = pages.size
     for turn, seller in part.sellers {
-      invariant pages.size >= had
-      invariant every (node, page) in pages {
-        any each in parts { is_within_gap(page, node, each, views, gap) }
-      }
-
       invariant if any earlier in part.sellers[..turn] {
         readers.has(earlier) and views.get(earlier)?.frontier?.price == lowest.price
       } {

@@ -31,13 +31,42 @@ Times are simulated, so a run never waits, and the same `--seed` gives the same 
 A place printed as `1.` is settled, and one printed as `1?` is a guess. The exit code is 0 if every
 ranking is certain, 1 if one isn't, 2 for bad input and 3 if the output couldn't be written.
 
+## Sellers that compete
+A total is one price from every *part* of the trip. `--part` says that several nodes sell the same
+part, and can be repeated. Any other node is a part of its own.
+
+    tmp/main examples/airlines/*.csv examples/hotels.csv --part flights=ryanair,wizz --top 3
+
+prints
+
+    Search at 0s: certain, after 160ms
+        destination  flights  from     hotels   total
+    1.  Gdansk         26.99  ryanair  107.50  134.49
+    2.  Porto          49.99  wizz     108.50  158.49
+    3.  Belgrade       43.99  ryanair  126.00  169.99
+    Prices: ryanair as of 0s, wizz as of 0s, hotels as of 0s
+    Traveled: 13 entries of 139 listed, and 5 lookups, in 12 messages
+
+A part costs its cheapest offer, and a tie goes to the seller that's named first. An offer is marked
+`<=` while another seller might still take its place, and so is its total, which can be bought for
+just that sum. With `--silent wizz`, the search goes on with the others, but no place is settled:
+
+        destination  flights  from     hotels     total
+    1?  Gdansk       <=26.99  ryanair  107.50  <=134.49
+    2?  Porto        <=56.99  ryanair  108.50  <=165.49
+    3?  Belgrade     <=43.99  ryanair  126.00  <=169.99
+
 ## How it works
-1. Each node sends its cheapest few entries, and a *threshold*: the least that the rest cost.
-2. The asker *looks up* the missing prices of the trips that might win. Once ten trips are priced,
-   the tenth is the *cutoff*, and each lookup has a ceiling above which the node keeps its price.
-3. While the thresholds add up to no more than the cutoff, a trip that nobody has mentioned might
-   still win. So each node sends another page, up to its share of the gap, and step 2 is repeated.
-4. If a reply is overdue, the asker asks again for whatever still matters.
+1. Each node sends its cheapest few entries, and a *threshold*: the least that the rest cost. A
+   part's threshold is the lowest of its sellers'.
+2. The asker *looks up* the missing prices of the trips that might win. Once ten trips have an offer
+   for every part, the tenth is the *cutoff*. That, and the part's best offer so far, give each
+   lookup a ceiling above which the node keeps its price.
+3. While the parts' thresholds add up to no more than the cutoff, a trip that nobody has mentioned
+   might still win. So each node sends another page, up to its part's share of the gap, and step 2
+   is repeated.
+4. If a reply is overdue, the asker asks again for whatever still matters. It keeps asking a silent
+   seller, but plans without it if another seller of that part has answered.
 
 When a search's first request reaches a node, the node *holds* its latest version for that search.
 Every request gives the deadline, and the node's own timer ends the hold once that has passed. A
@@ -46,36 +75,46 @@ the number of versions that are first read within one `--deadline`.
 
 The rules are in src/node.stet and src/search.stet, which use no clock or network.
 src/simulation.stet drives them. With three lists of a million unrelated prices, about 1.5% of the
-entries travel, and the run takes two seconds. If cheap flights go with dear hotels, or there are
-dozens of nodes, thresholds rule out little, and the traffic can exceed that of sending the lists.
+entries travel, and the run takes two seconds. With three airlines, two hotel sites and transfers for
+5,000 destinations, under a tenth usually travel, even if an airline is silent. If cheap flights go
+with dear hotels, or there are dozens of parts, thresholds rule out little, and the traffic can
+exceed that of sending the lists.
 
 ## What's proved
 These hold for any lists, any price changes and whatever the network does. They cover the nodes, the
-searches and the simulation that runs them, from the lists as they were read to the rankings before
-they're printed. They say nothing of a run that crashes or never finishes.
+searches and the simulation that runs them, from the lists and parts as they were read to the
+rankings and offers before they're printed. They say nothing of a run that crashes or never finishes.
 - A search knows one version of each node's prices, which is that node's list with every change up
   to the version's time. It takes nothing from a reply to another search.
 - A node that holds no version for a search answers it from its latest prices, and holds those until
   the search's deadline. Nothing changes that hold, and every reply that arrives in time is from it.
   So a search never changes version, and never drops a price that it has fetched.
 - Each of those versions was its node's latest at some moment between the search's start and end.
-- Settled places are those that adding up the complete lists of those versions gives, with the same
-  totals. A certain ranking has only settled places, and is short only if there are no more trips.
-- Among the guesses, a known total is still exact. No unknown one is ranked ahead of it or takes its
-  place. The guesses are the best of the other trips that were mentioned, in order.
-- Until a node has been heard from, its prices and all totals are unknown, and no place is settled.
+- Settled places are those that the complete lists of those versions give, taking each part's
+  cheapest offer, with the same totals and sellers. A certain ranking has only settled places, and
+  is short only if there are no more trips.
+- Each offer in a ranking is the best that was heard for its part, and its seller lists it in that
+  version. One that isn't marked is the part's cheapest. A total, marked or not, is the sum of its
+  trip's offers.
+- Among the guesses, no unknown total is ranked ahead of one that's shown, or takes its place. The
+  guesses are the best of the other trips that were mentioned, in order.
+- Until a node has been heard from, every offer for its part is marked, every total is marked or
+  unknown, and no place is settled.
 - Every search ends by its deadline, and before that only if it's certain. Until then, each time
   that it has all its answers or a retry is due, it makes a request.
-- Once there's a cutoff, every request has ceilings, even a retry.
-  A lookup's ceiling leaves its trip a chance of beating the cutoff, and a page's ceiling and the
-  other nodes' thresholds add up to no more than the cutoff. This is by what the asker knows as it
-  sends the request.
+- Once there's a cutoff, every request for prices has ceilings, even a retry.
+  A lookup's ceiling leaves its trip a chance of beating the cutoff, or of being it, and a page's
+  ceiling and the other parts' thresholds add up to no more than the cutoff. With or without a
+  cutoff, a lookup only asks for an offer that would beat those heard for its part. This is by what
+  the asker knows as it sends the request, leaving out the silent sellers that it plans without.
 - A node's reply answers every lookup. Each price in it is within the ceiling of the page or of a
   lookup for that destination.
 
 ## What's only tested
 - That a search does become certain, given time, however often prices change, and how little it
   fetches.
+- That with silent sellers, the guesses come to begin with the others' ranking, and that a search
+  can still become certain if one answers late.
 - That with a fixed delay and no loss or repeats, a search prints what it would if it ran alone.
 - That a hold begins just when a search's first request arrives, and ends once its deadline has
   passed.
@@ -84,10 +123,11 @@ they're printed. They say nothing of a run that crashes or never finishes.
 - When retries are sent, that the network's faults are as the options say, and that a `--silent`
   node never answers.
 - Counting the traffic.
-- Reading the options and the files, printing, and the exit code.
+- Reading the options and the files, the order of the parts, printing, and the exit code.
 
 The tests compare whole searches with adding up the lists, including searches that overlap while
-prices change and messages are lost. One does that from the CSV files to each printed price.
+prices change and messages are lost. Two do that from the CSV files to each printed price, one of
+them with rival sellers.
 
 ## What's checked at run time
 A node's versions only go up, a reply is from a node that the search knows, the simulation starts

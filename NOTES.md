@@ -17,7 +17,8 @@ None.
    often prices change.
 6. Once enough trips have an offer for every part to give a cutoff, no price is fetched that's too
    high to beat it. A lookup is judged by all that's known of its trip's other parts, and a page by
-   the other parts' thresholds. Nor does a lookup fetch an offer that would lose to one already heard.
+   the other parts' thresholds. Nor does a lookup fetch an offer that would lose to one already
+   heard.
 7. A search uses no prices that were replaced before it started, or that come in after it ends.
 8. With a fixed delay and no loss or repeats, a search prints just what it would if it ran alone.
 9. A node lets an old version go once the deadlines of the searches that read it have passed, even

@@ -75,15 +75,16 @@ the number of versions that are first read within one `--deadline`.
 
 The rules are in src/node.stet and src/search.stet, which use no clock or network.
 src/simulation.stet drives them. With three lists of a million unrelated prices, about 1.5% of the
-entries travel, and the run takes two seconds. With three airlines, two hotel sites and transfers for
-5,000 destinations, under a tenth usually travel, even if an airline is silent. If cheap flights go
-with dear hotels, or there are dozens of parts, thresholds rule out little, and the traffic can
+entries travel, and the run takes two seconds. With three airlines, two hotel sites and transfers
+for 5,000 destinations, under a tenth usually travel, even if an airline is silent. If cheap flights
+go with dear hotels, or there are dozens of parts, thresholds rule out little, and the traffic can
 exceed that of sending the lists.
 
 ## What's proved
 These hold for any lists, any price changes and whatever the network does. They cover the nodes, the
 searches and the simulation that runs them, from the lists and parts as they were read to the
-rankings and offers before they're printed. They say nothing of a run that crashes or never finishes.
+rankings and offers before they're printed. They say nothing of a run that crashes or never
+finishes.
 - A search knows one version of each node's prices, which is that node's list with every change up
   to the version's time. It takes nothing from a reply to another search.
 - A node that holds no version for a search answers it from its latest prices, and holds those until
@@ -108,7 +109,7 @@ rankings and offers before they're printed. They say nothing of a run that crash
   cutoff, a lookup only asks for an offer that would beat those heard for its part. This is by what
   the asker knows as it sends the request, leaving out the silent sellers that it plans without.
 - A node's reply answers every lookup. Each price in it is within the ceiling of the page or of a
-  lookup for that destination.
+  lookup for that destination. A request for just its threshold fetches no price.
 
 ## What's only tested
 - That a search does become certain, given time, however often prices change, and how little it

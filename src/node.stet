@@ -46,9 +46,10 @@ spec fn allows(ceiling: Total?, price: Cents) -> Bool {
 
 // The question has a page or a lookup whose ceiling allows this price.
 pub spec fn is_asked_for(question: Question, destination: Destination, price: Cents) -> Bool {
-  (question.page is some(page) and allows(page.ceiling, price)) or any lookup in question.lookups {
-    lookup.destination == destination and allows(lookup.ceiling, price)
-  }
+  (question.page is some(page) and page.count > 0 and allows(page.ceiling, price))
+    or any lookup in question.lookups {
+      lookup.destination == destination and allows(lookup.ceiling, price)
+    }
 }
 
 pub spec fn keeps_to_ceilings(quotes: Quotes, question: Question) -> Bool {

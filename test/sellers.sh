@@ -27,7 +27,10 @@ cheapest() {
   awk -F, 'FNR > 1 {
       sub(/\./, "", $2)
       key = substr(FILENAME, 1, 3) SUBSEP $1
-      if (!(key in price) || $2 + 0 < price[key]) { price[key] = $2 + 0; from[key] = substr(FILENAME, 1, 4) }
+      if (!(key in price) || $2 + 0 < price[key]) {
+        price[key] = $2 + 0
+        from[key] = substr(FILENAME, 1, 4)
+      }
       places[$1]
     }
     END {

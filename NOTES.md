@@ -1,11 +1,15 @@
 # Notes
 
 ## Open questions about the spec
-None.
+- Should a marked total warn that its voucher could be lost? With `--voucher 50@200`, offers that
+  add up to 201.00 show as `<=151.00`, as the ticket asks, and can be bought for that. But if a
+  seller that hasn't answered is 2.00 cheaper, the settled total is 199.00. So here `<=` isn't a
+  limit on the settled total. For now there's no warning.
 
 ## Rules that must always hold
 1. A ranking marked certain is what I'd get from the complete lists, taking each part's cheapest
-   offer, to the cent and to the seller. A tie goes to the seller named first in `--part`.
+   offer and then the voucher off each trip that earns it, to the cent and to the seller. A tie goes
+   to the seller named first in `--part`.
 2. A search reads one version of each node's prices from start to end, whatever else happens. It's
    the one that was latest when the first of the search's requests reached that node, whether or not
    the reply got back.
@@ -24,9 +28,10 @@ None.
 9. A node lets an old version go once the deadlines of the searches that read it have passed, even
    if it never hears from them again. This takes no messages.
 10. Every price shown is one that its seller really lists in the version named. A total marked `<=`
-    can be bought for just that sum.
+    can be bought for just that much, with the voucher if the offers shown earn it.
 11. Given time, and a seller that answers for each part, the guesses begin with the ranking that I'd
     get by leaving the silent sellers out. If one answers late, its offers count.
+12. The voucher comes off a trip once at most, and no total is below zero.
 
 ## Other rules
 - A destination that no seller of some part lists is no trip. To say that a transfer is free, list
@@ -35,6 +40,15 @@ None.
 - An offer is marked `<=` even if another seller could only take its place by a tie. While a seller
   is silent, even an offer of 0 for its part is marked.
 - The trip that sets the cutoff may fetch an offer that only ties with it, to settle the seller.
+- A trip earns the voucher if its parts' cheapest offers add up to the minimum spend or more, even
+  where a dearer offer would earn it. A marked total earns it by the offers shown.
+- A trip counts toward the cutoff at the most that its total could turn out to be. If a cheaper
+  offer could lose it the voucher, that's at least a cent under the minimum spend.
+- In rule 6, a price isn't too high if a higher one could earn the voucher and beat the cutoff. So a
+  price may be fetched that leaves its trip short of the minimum spend. A trip whose offers already
+  add up to less than that is judged without the voucher.
+- The amounts in `--voucher` may have spaces at either end, as a list's prices may. A second
+  `--voucher` is refused even if it's the same.
 - `--part` may name just one node, and may take the name of a node that's in some `--part`. A name
   that's only spaces is no name. A node with a comma in its name can't be put in a part.
 - The first round waits for every node, until `--retry`. After that, a silent seller is asked again
@@ -64,7 +78,8 @@ None.
 - Times are rounded down to a microsecond. A search that would end after about 36,000 years is
   refused.
 - Guesses with an offer for every part come first, by the total shown and then by name. Those with
-  unknown totals are ordered by the least that they could cost.
+  unknown totals are ordered by the least that they could cost, allowing for the voucher, and then
+  by name.
 - A request is sent again after `--retry`, or after a quarter of the time that its round has waited,
   if that's longer. It then asks for what still matters, by the cutoff of that moment.
   Requests are delayed, repeated and lost as replies are.

@@ -3,13 +3,25 @@ import ./offers { are_true_of, bidding, cheapest_price, has_silent_seller, least
 import ./parts { Part }
 import ./price_list { Cents, Destination, Mark, Prices, Total }
 import ./view { View }
+import ./voucher { Voucher, after_voucher, lowest_total, total_for, within_reach }
+
+// What a trip's parts add up to, before any voucher. `least` is a lower bound. Once each part has
+// an offer, `offered` is the sum of the best ones.
+pub data Spend { least: Total, offered: Total? }
 
 // Until every part's price and seller are sure, `least` is only a lower bound on the total. Once
-// each part has an offer, `offered` is the sum of the best ones.
-pub data Trip { destination: Destination, least: Total, offered: Total?, is_priced: Bool }
+// each part has an offer, `offered` is the total of the best ones. Both allow for the voucher.
+pub data Trip {
+  destination: Destination,
+  spend: Spend,
+  least: Total,
+  offered: Total?,
+  is_priced: Bool,
+}
 
-// Every destination that no node has mentioned comes after this total and name.
-pub data Horizon { total: Total, name: Text }
+// Every destination that no node has mentioned comes after this total and name. `spend` is the
+// least that its parts add up to.
+pub data Horizon { spend: Total, total: Total, name: Text }
 
 pub fn Trip.precedes(self, other: Trip) -> Bool {
   @least < other.least or (@least == other.least and @destination < other.destination)
@@ -20,7 +32,7 @@ pub fn Trip.as_offered(self) -> Trip? {
   claim result?.least == @offered
     and if result is some(trip) { trip.destination == @destination } else { true }
 
-  Trip { destination: @destination, least: try @offered, offered: @offered, is_priced: true }
+  Trip { ..self, least: try @offered, is_priced: true }
 }
 
 // Whether the trip comes before every destination that no node has mentioned.
@@ -34,22 +46,39 @@ pub spec fn is_offered(lists: [Prices], parts: [Part], destination: Destination)
 }
 
 // This is only meaningful for a destination that's offered.
-pub spec fn full_total(lists: [Prices], parts: [Part], destination: Destination) -> Int {
+pub spec fn full_spend(lists: [Prices], parts: [Part], destination: Destination) -> Int {
   parts.sum(part => cheapest_price(part, lists, destination) else 0)
 }
 
-pub spec fn Trip.is_true_of(self, lists: [Prices], parts: [Part]) -> Bool {
-  total = full_total(lists, parts, @destination)
-  if @offered is some(sum) {
+pub spec fn full_total(
+  lists: [Prices],
+  parts: [Part],
+  voucher: Voucher?,
+  destination: Destination,
+) -> Int {
+  after_voucher(full_spend(lists, parts, destination), voucher)
+}
+
+// The total can be above what's offered, if a cheaper offer loses the trip its voucher.
+pub spec fn Trip.is_true_of(self, lists: [Prices], parts: [Part], voucher: Voucher?) -> Bool {
+  spend = full_spend(lists, parts, @destination)
+  total = full_total(lists, parts, voucher, @destination)
+  if @spend.offered is some(sum) {
     is_offered(lists, parts, @destination)
-      and @least <= total <= sum
-      and (@least == sum or not @is_priced)
+      and @spend.least <= spend <= sum
+      and @offered is some(shown)
+      and shown == after_voucher(sum, voucher)
+      and @least <= total
+      and ((@spend.least == sum and @least == shown) or not @is_priced)
   } else {
-    not @is_priced and (not is_offered(lists, parts, @destination) or @least <= total)
+    @offered is none
+      and not @is_priced
+      and (not is_offered(lists, parts, @destination)
+        or (@spend.least <= spend and @least <= total))
   }
 }
 
-pub spec fn least_total(views: [View], parts: [Part], destination: Destination) -> Int {
+pub spec fn least_spend(views: [View], parts: [Part], destination: Destination) -> Int {
   parts.sum(part => least_price(views, part, destination) else 0)
 }
 
@@ -57,19 +86,28 @@ pub spec fn best_price(views: [View], part: Part, destination: Destination) -> C
   bidding(views, part, destination)?.best?.price
 }
 
-// What's offered is the sum of the best offers, once each part has one.
-pub spec fn Trip.adds_up(self, views: [View], parts: [Part]) -> Bool {
-  if @offered is some(sum) {
+// What's offered is the sum of the best offers, less any voucher that they earn, once each part has
+// one.
+pub spec fn Trip.adds_up(self, views: [View], parts: [Part], voucher: Voucher?) -> Bool {
+  if @spend.offered is some(sum) {
     (every part in parts { best_price(views, part, @destination) is not none })
       and sum == parts.sum(part => best_price(views, part, @destination) else 0)
+      and @offered is some(total)
+      and total == after_voucher(sum, voucher)
   } else {
-    any part in parts { best_price(views, part, @destination) is none }
+    @offered is none and any part in parts { best_price(views, part, @destination) is none }
   }
 }
 
 // The trip can be bought for what's offered. If it's priced, each of those offers is the cheapest.
-pub spec fn Trip.has_true_offers(self, views: [View], parts: [Part], lists: [Prices]) -> Bool {
-  @adds_up(views, parts) and every part in parts {
+pub spec fn Trip.has_true_offers(
+  self,
+  views: [View],
+  parts: [Part],
+  voucher: Voucher?,
+  lists: [Prices],
+) -> Bool {
+  @adds_up(views, parts, voucher) and every part in parts {
     bidding(views, part, @destination) is some(known)
       and known.is_true_of(part, lists, @destination)
       and (known.is_sure or not @is_priced)
@@ -81,12 +119,17 @@ pub spec fn is_ruled_out(views: [View], parts: [Part], destination: Destination)
 }
 
 // Returns none if some part is known to have no seller that lists the destination.
-pub fn estimate(views: [View], parts: [Part], destination: Destination) -> Trip? {
+pub fn estimate(
+  views: [View],
+  parts: [Part],
+  voucher: Voucher?,
+  destination: Destination,
+) -> Trip? {
   claim if result is some(trip) { trip.destination == destination }
   claim every lists: List<Prices> {
     if are_true_of(views, lists) {
       if result is some(trip) {
-        trip.is_true_of(lists, parts)
+        trip.is_true_of(lists, parts, voucher)
       } else {
         not is_offered(lists, parts, destination)
       }
@@ -96,18 +139,19 @@ pub fn estimate(views: [View], parts: [Part], destination: Destination) -> Trip?
   // It uses all that has been heard.
   claim (result is none) == is_ruled_out(views, parts, destination)
   claim if result is some(trip) {
-    trip.least == least_total(views, parts, destination)
+    trip.spend.least == least_spend(views, parts, destination)
+      and trip.least == lowest_total(trip.spend.least, within_reach(voucher, trip.spend.offered))
       and trip.is_priced
         == every part in parts { bidding(views, part, destination)?.is_sure == true }
   }
 
   claim if result is some(trip) {
-    trip.adds_up(views, parts) and trip.least <= (trip.offered else trip.least)
+    trip.adds_up(views, parts, voucher) and trip.least <= (trip.offered else trip.least)
   }
 
   claim every lists: List<Prices> {
     if are_true_of(views, lists) and result is some(trip) {
-      trip.has_true_offers(views, parts, lists)
+      trip.has_true_offers(views, parts, voucher, lists)
     }
   }
 
@@ -129,7 +173,13 @@ pub fn estimate(views: [View], parts: [Part], destination: Destination) -> Trip?
     if not known.is_sure { is_priced = false }
   }
 
-  Trip { destination, least, offered, is_priced }
+  Trip {
+    destination,
+    spend: Spend { least, offered },
+    least: lowest_total(least, within_reach(voucher, offered)),
+    offered: offered.map(sum => total_for(sum, voucher)),
+    is_priced,
+  }
 }
 
 pub spec fn is_unseen(views: [View], destination: Destination) -> Bool {
@@ -188,31 +238,36 @@ pub fn frontier(views: [View], part: Part) -> Mark? {
 // Returns none if all of some part's lists have been read to their ends, since every trip has then
 // been mentioned.
 //
-// An unseen trip costs at least the sum of the parts' frontiers. To cost just that, it has to tie
+// An unseen trip's parts cost at least the sum of their frontiers. To cost just that, it has to tie
 // with every one, and so its name comes after all of theirs. That settles a ranking without reading
 // a long run of equal prices to its end.
-pub fn horizon(views: [View], parts: [Part]) -> Horizon? {
+pub fn horizon(views: [View], parts: [Part], voucher: Voucher?) -> Horizon? {
   claim every lists: List<Prices>, destination: Destination {
     if are_true_of(views, lists)
         and is_unseen(views, destination)
         and is_offered(lists, parts, destination) {
-      result is some(found) and found.is_before(full_total(lists, parts, destination), destination)
+      result is some(found)
+        and found.is_before(full_total(lists, parts, voucher, destination), destination)
     }
   }
 
   claim (result is none) == any part in parts { threshold(views, part) is none }
   claim if result is some(found) {
-    found.total == parts.sum(part => threshold(views, part) else 0)
+    found.spend == parts.sum(part => threshold(views, part) else 0)
+      and found.total == lowest_total(found.spend, voucher)
   }
 
-  var total: Total = 0, name = ""
+  var spend: Total = 0, name = ""
   for at, part in parts {
-    invariant total == parts[..at].sum(earlier => threshold(views, earlier) else 0)
+    invariant spend == parts[..at].sum(earlier => threshold(views, earlier) else 0)
 
     mark = try frontier(views, part)
-    total += mark.price
+    spend += mark.price
     if mark.name > name { name = mark.name }
   }
 
-  Horizon { total, name }
+  // If a higher sum can have the same total, a trip with any name can.
+  total = lowest_total(spend, voucher)
+  if lowest_total(spend + 1, voucher) == total { name = "" }
+  Horizon { spend, total, name }
 }

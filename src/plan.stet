@@ -2,7 +2,7 @@
 // ranking certain, since that's for the ranking module to decide.
 part proofs/questions
 
-import ./bounds { Horizon, Trip, estimate, frontier, is_ruled_out, least_total, threshold }
+import ./bounds { Horizon, Trip, estimate, frontier, is_ruled_out, least_spend, threshold }
 import ./messages { Lookup, Question, Quote }
 import ./offers { Offer, bidding, has_silent_seller, is_best_heard, least_price, quote_from }
 import ./parts { Part }
@@ -27,7 +27,7 @@ pub spec fn is_useful_lookup(
   cutoff: Trip,
 ) -> Bool {
   ceiling = asked.ceiling else return false
-  others = least_total(views, parts, asked.destination)
+  others = least_spend(views, parts, asked.destination)
     - (least_price(views, part, asked.destination) else 0)
   not is_ruled_out(views, parts, asked.destination)
     and (others + ceiling < cutoff.least
@@ -106,7 +106,13 @@ pub spec fn is_worth_asking(
   top: Top,
 ) -> Bool {
   going_on = answering(views, parts)
-  is_useful(question, node, views, going_on, cutoff_among(standings(views, going_on).trips, top))
+  is_useful(
+    question,
+    node,
+    views,
+    going_on,
+    cutoff_among(standings(views, going_on, none).trips, top),
+  )
 }
 
 pub spec fn asks_something(questions: [Question]) -> Bool {
@@ -151,14 +157,14 @@ pub fn plan(
   top: Top,
   overdue: [Size],
 ) -> List<Question> {
-  proved require known == standings(views, parts) and known.is_from(views, parts)
+  proved require known == standings(views, parts, none) and known.is_from(views, parts, none)
 
   claim result.size == views.size
   claim every node, question in result { is_worth_asking(question, node, views, parts, top) }
 
   // While one of the places is open, there's always something to ask.
   claim every place: Size {
-    if parts.size > 0 and place < top and standings(views, parts).is_open_at(place) {
+    if parts.size > 0 and place < top and standings(views, parts, none).is_open_at(place) {
       asks_something(result)
     }
   }
@@ -168,7 +174,7 @@ pub fn plan(
   silent = left_out(views, parts)
   if silent.is_empty() { return plan_round(views, parts, known, top, overdue) }
 
-  heard = standings(views, going_on)
+  heard = standings(views, going_on, none)
   var questions = plan_round(views, going_on, heard, top, overdue)
 
   // Once there's a cutoff, a threshold is enough to bring it back, and no price has to travel.
@@ -187,7 +193,7 @@ fn plan_round(
   top: Top,
   overdue: [Size],
 ) -> List<Question> {
-  proved require known.is_from(views, parts) and are_unmixed(views, parts)
+  proved require known.is_from(views, parts, none) and are_unmixed(views, parts)
 
   claim result.size == views.size
   claim every node, question in result {
@@ -252,7 +258,7 @@ fn could_win(trip: Trip, cutoff: Trip?) -> Bool {
 fn ask_for_prices(views: [View], parts: [Part], trips: [Trip], cutoff: Trip?) -> List<Question> {
   proved require are_unmixed(views, parts)
   proved require every trip in trips {
-    estimate(views, parts, trip.destination) == trip
+    estimate(views, parts, none, trip.destination) == trip
       and not trip.is_priced
       and could_win(trip, cutoff)
   }
@@ -302,7 +308,7 @@ fn need(views: [View], part: Part, trip: Trip, cutoff: Trip?) -> Need? {
   claim (result is not none) == (bidding(views, part, trip.destination)?.is_sure == false)
   claim every parts: List<Part> {
     if result is some(wanted)
-        and trip.least == least_total(views, parts, trip.destination)
+        and trip.spend.least == least_spend(views, parts, trip.destination)
         and not is_ruled_out(views, parts, trip.destination) {
       wanted.is_fair(views, part, parts, cutoff)
     }

@@ -9,7 +9,7 @@ import ./samples {
 }
 
 fn plan_for(views: [View], parts: [Part], top: Top, overdue: [Size] = []) -> List<Question> {
-  plan(views, parts, standings(views, parts), top, overdue)
+  plan(views, parts, standings(views, parts, none), top, overdue)
 }
 
 test "each node is first asked for its best few" {
@@ -87,12 +87,13 @@ test "following the plan ends in certainty, and asks for nothing that's too dear
   lists = small_lists(world)
   parts = apart(lists.size)
   var views = lists.map(_ => View()), rounds = 0
-  while not rank(views, parts, top).is_certain {
+  while not rank(views, parts, none, top).is_certain {
     rounds += 1
     expect rounds <= 12
 
     questions = plan_for(views, parts, top)
-    if standings(views, parts).trips.filter(trip => trip.is_priced).get(top - 1) is some(last) {
+    if standings(views, parts, none).trips.filter(trip => trip.is_priced).get(top - 1)
+        is some(last) {
       for node, question in questions {
         for asked in question.lookups {
           ceiling = asked.ceiling else panic("a lookup has no ceiling")
@@ -112,7 +113,7 @@ test "following the plan ends in certainty, and asks for nothing that's too dear
     }
   }
 
-  expect totals(rank(views, parts, top).settled) == plain_ranking(lists, top)
+  expect totals(rank(views, parts, none, top).settled) == plain_ranking(lists, top)
 }
 
 // All but the last of these nodes sell flights.
@@ -239,7 +240,7 @@ test "with rivals, the plan ends in certainty, and asks for nothing that's too d
   lists = market_lists(market)
   parts = market_parts(market)
   var rng = random.new(seed), views = lists.map(_ => View()), overdue = List<Size>(), rounds = 0
-  while not rank(views, parts, top).is_certain {
+  while not rank(views, parts, none, top).is_certain {
     rounds += 1
     expect rounds <= 30
 
@@ -259,5 +260,5 @@ test "with rivals, the plan ends in certainty, and asks for nothing that's too d
     }
   }
 
-  expect totals(rank(views, parts, top).settled) == plain_trips(lists, parts, top)
+  expect totals(rank(views, parts, none, top).settled) == plain_trips(lists, parts, top)
 }

@@ -4,6 +4,7 @@ import ./offers { are_true_of, has_silent_seller }
 import ./parts { Part }
 import ./price_list { Count, Destination, Prices }
 import ./view { View }
+import ./voucher { Voucher }
 
 // The trips that have been mentioned and not ruled out, from the lowest bound up.
 pub data Standings { trips: List<Trip>, horizon: Horizon? }
@@ -23,16 +24,17 @@ fn mentioned(views: [View]) -> Set<Destination> {
   destinations
 }
 
-pub spec fn Standings.is_from(self, views: [View], parts: [Part]) -> Bool {
-  @horizon == horizon(views, parts)
-    and (every trip in @trips { estimate(views, parts, trip.destination) == trip })
+pub spec fn Standings.is_from(self, views: [View], parts: [Part], voucher: Voucher?) -> Bool {
+  @horizon == horizon(views, parts, voucher)
+    and (every trip in @trips { estimate(views, parts, voucher, trip.destination) == trip })
     and every i in 0..@trips.size, j in i + 1..@trips.size { @trips[i].precedes(@trips[j]) }
 }
 
-pub fn standings(views: [View], parts: [Part]) -> Standings {
-  claim result.is_from(views, parts)
+pub fn standings(views: [View], parts: [Part], voucher: Voucher?) -> Standings {
+  claim result.is_from(views, parts, voucher)
   claim every destination: Destination {
-    if not is_unseen(views, destination) and estimate(views, parts, destination) is some(trip) {
+    if not is_unseen(views, destination)
+        and estimate(views, parts, voucher, destination) is some(trip) {
       result.trips.has(trip)
     }
   }
@@ -40,14 +42,14 @@ pub fn standings(views: [View], parts: [Part]) -> Standings {
   // Whatever trip is left out is one that nobody has mentioned.
   claim every lists: List<Prices> {
     if are_true_of(views, lists) {
-      every trip in result.trips { trip.is_true_of(lists, parts) }
+      every trip in result.trips { trip.is_true_of(lists, parts, voucher) }
     }
   }
 
   claim every lists: List<Prices>, destination: Destination {
     if are_true_of(views, lists) and is_left_out(result.trips, lists, parts, destination) {
       result.horizon is some(found)
-        and found.is_before(full_total(lists, parts, destination), destination)
+        and found.is_before(full_total(lists, parts, voucher, destination), destination)
     }
   }
 
@@ -59,32 +61,43 @@ pub fn standings(views: [View], parts: [Part]) -> Standings {
       trips[i].destination != trips[j].destination
     }
 
-    if estimate(views, parts, destination) is some(trip) { trips.push(trip) }
+    if estimate(views, parts, voucher, destination) is some(trip) { trips.push(trip) }
   }
 
   trips.sort_with((a, b) => a.precedes(b))
-  Standings { trips, horizon: horizon(views, parts) }
+  Standings { trips, horizon: horizon(views, parts, voucher) }
 }
 
 // Whether `a` is the better buy by the complete lists.
-pub spec fn is_cheaper(lists: [Prices], parts: [Part], a: Destination, b: Destination) -> Bool {
-  full_total(lists, parts, a) < full_total(lists, parts, b)
-    or (full_total(lists, parts, a) == full_total(lists, parts, b) and a < b)
+pub spec fn is_cheaper(
+  lists: [Prices],
+  parts: [Part],
+  voucher: Voucher?,
+  a: Destination,
+  b: Destination,
+) -> Bool {
+  full_total(lists, parts, voucher, a) < full_total(lists, parts, voucher, b)
+    or (full_total(lists, parts, voucher, a) == full_total(lists, parts, voucher, b) and a < b)
 }
 
 // These trips lead the ranking that adding up the complete lists gives, with the same totals.
-pub spec fn lead_the_ranking(trips: [Trip], lists: [Prices], parts: [Part]) -> Bool {
+pub spec fn lead_the_ranking(
+  trips: [Trip],
+  lists: [Prices],
+  parts: [Part],
+  voucher: Voucher?,
+) -> Bool {
   (every trip in trips {
     trip.is_priced
       and is_offered(lists, parts, trip.destination)
-      and trip.least == full_total(lists, parts, trip.destination)
+      and trip.least == full_total(lists, parts, voucher, trip.destination)
   })
     and (every i in 0..trips.size, j in i + 1..trips.size {
-      is_cheaper(lists, parts, trips[i].destination, trips[j].destination)
+      is_cheaper(lists, parts, voucher, trips[i].destination, trips[j].destination)
     })
     and (every other: Destination {
       if is_left_out(trips, lists, parts, other) {
-        every trip in trips { is_cheaper(lists, parts, trip.destination, other) }
+        every trip in trips { is_cheaper(lists, parts, voucher, trip.destination, other) }
       }
     })
 }
@@ -100,9 +113,15 @@ pub spec fn is_left_out(
 
 // The settled places and every known total are what adding up the complete lists gives. If the
 // ranking is certain, it has all the places that were asked for, or else all the trips.
-pub spec fn Ranking.is_right(self, lists: [Prices], parts: [Part], top: Int) -> Bool {
-  lead_the_ranking(@settled, lists, parts)
-    and (every trip in @provisional { trip.is_true_of(lists, parts) })
+pub spec fn Ranking.is_right(
+  self,
+  lists: [Prices],
+  parts: [Part],
+  voucher: Voucher?,
+  top: Int,
+) -> Bool {
+  lead_the_ranking(@settled, lists, parts, voucher)
+    and (every trip in @provisional { trip.is_true_of(lists, parts, voucher) })
     and @settled.size + @provisional.size <= top
     and if @is_certain {
       @provisional.is_empty()
@@ -114,9 +133,16 @@ pub spec fn Ranking.is_right(self, lists: [Prices], parts: [Part], top: Int) -> 
 }
 
 // Each offer that's shown is its seller's, and those of a settled place are the cheapest.
-pub spec fn Ranking.has_true_offers(self, views: [View], parts: [Part], lists: [Prices]) -> Bool {
-  (every trip in @settled { trip.is_priced and trip.has_true_offers(views, parts, lists) })
-    and every trip in @provisional { trip.has_true_offers(views, parts, lists) }
+pub spec fn Ranking.has_true_offers(
+  self,
+  views: [View],
+  parts: [Part],
+  voucher: Voucher?,
+  lists: [Prices],
+) -> Bool {
+  (every trip in @settled {
+    trip.is_priced and trip.has_true_offers(views, parts, voucher, lists)
+  }) and every trip in @provisional { trip.has_true_offers(views, parts, voucher, lists) }
 }
 
 pub spec fn has_offered_first(trips: [Trip]) -> Bool {
@@ -180,10 +206,10 @@ pub fn Standings.is_certain(self, top: Count) -> Bool {
   places == top or (places == @trips.size and @horizon is none)
 }
 
-pub fn rank(views: [View], parts: [Part], top: Count) -> Ranking {
+pub fn rank(views: [View], parts: [Part], voucher: Voucher?, top: Count) -> Ranking {
   claim result.settled.size + result.provisional.size <= top
   claim every lists: List<Prices> {
-    if are_true_of(views, lists) { lead_the_ranking(result.settled, lists, parts) }
+    if are_true_of(views, lists) { lead_the_ranking(result.settled, lists, parts, voucher) }
   }
 
   // A certain ranking has no guesses, and is only short if there are no more trips.
@@ -198,19 +224,19 @@ pub fn rank(views: [View], parts: [Part], top: Count) -> Ranking {
   // it.
   claim every lists: List<Prices> {
     if are_true_of(views, lists) {
-      every trip in result.provisional { trip.is_true_of(lists, parts) }
+      every trip in result.provisional { trip.is_true_of(lists, parts, voucher) }
     }
   }
 
   claim has_offered_first(result.provisional)
   claim every lists: List<Prices> {
-    if are_true_of(views, lists) { result.has_true_offers(views, parts, lists) }
+    if are_true_of(views, lists) { result.has_true_offers(views, parts, voucher, lists) }
   }
 
   // The guesses are the best of the trips that aren't settled, in order.
   claim are_in_order(result.provisional)
   claim every trip in result.settled { not result.provisional.has(trip) }
-  claim every trip in standings(views, parts).trips {
+  claim every trip in standings(views, parts, voucher).trips {
     result.settled.has(trip)
       or is_guessed_or_beaten(trip, result.provisional, top - result.settled.size)
   }
@@ -221,12 +247,12 @@ pub fn rank(views: [View], parts: [Part], top: Count) -> Ranking {
   }
 
   // A ranking is only uncertain for a reason.
-  claim result.is_certain == standings(views, parts).is_certain(top)
+  claim result.is_certain == standings(views, parts, voucher).is_certain(top)
   claim if not result.is_certain {
-    result.settled.size < top and standings(views, parts).is_open_at(result.settled.size)
+    result.settled.size < top and standings(views, parts, voucher).is_open_at(result.settled.size)
   }
 
-  known = standings(views, parts)
+  known = standings(views, parts, voucher)
   places = known.settled_count(top)
   Ranking {
     settled: known.trips[..places],

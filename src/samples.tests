@@ -5,6 +5,7 @@ import ./node { Node }
 import ./parts { Part }
 import ./price_list { Cents, Destination, Mark, PageQuery, Prices }
 import ./view { View }
+import ./voucher { Voucher }
 
 // Reads a list such as "Baku 100, Oslo 200".
 pub fn list_of(text: Str) -> Prices {
@@ -47,13 +48,22 @@ pub fn small_lists(world: SmallWorld) -> List<Prices> {
   })
 }
 
-// The slow and obvious answer: add up the complete lists, and sort.
-pub fn plain_ranking(lists: [Prices], top: Size) -> List<(i128, Text)> {
+// A voucher whose minimum spend is among the sums of small prices.
+type SmallAmount = Int where 1 <= it <= 9
+pub type SmallVoucher = (SmallAmount, SmallAmount)
+
+pub fn small_voucher(amounts: SmallVoucher) -> Voucher {
+  Voucher { off: min(amounts.0, amounts.1), minimum: max(amounts.0, amounts.1) }
+}
+
+// The slow and obvious answer: add up the complete lists, take off any voucher, and sort.
+pub fn plain_ranking(lists: [Prices], top: Size, voucher: Voucher? = none) -> List<(i128, Text)> {
   var ranked = List<(i128, Text)>()
   for destination, _ in lists[0] {
     if not lists.all(prices => prices.has(destination)) { continue }
     var total: i128 = 0
     for prices in lists { total += prices[destination] }
+    if voucher is some(terms) and total >= terms.minimum { total -= terms.off }
     ranked.push((total, destination))
   }
 
@@ -69,7 +79,12 @@ pub fn plain_offer(lists: [Prices], part: Part, destination: Str) -> (Int, Size)
 }
 
 // Merges each part's lists into one, and then ranks as before.
-pub fn plain_trips(lists: [Prices], parts: [Part], top: Size) -> List<(i128, Text)> {
+pub fn plain_trips(
+  lists: [Prices],
+  parts: [Part],
+  top: Size,
+  voucher: Voucher? = none,
+) -> List<(i128, Text)> {
   merged = parts.map(part => {
     var cheapest = Prices()
     for seller in part.sellers {
@@ -81,7 +96,7 @@ pub fn plain_trips(lists: [Prices], parts: [Part], top: Size) -> List<(i128, Tex
     cheapest
   })
 
-  plain_ranking(merged, top)
+  plain_ranking(merged, top, voucher)
 }
 
 // Up to six nodes, each of which sells one of three parts. A tie goes to the lowest `precedence`.

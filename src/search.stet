@@ -37,11 +37,11 @@ pub type Search {
   retry_at: Duration,
 }
   claim are_all_parts(@parts, @terms.named_parts, @views.size)
-  claim if @outcome is some(outcome) { outcome.ranking == rank(@views, @parts, @terms.top) }
+  claim if @outcome is some(outcome) { outcome.ranking == rank(@views, @parts, none, @terms.top) }
   claim every lists: List<Prices> {
     if @outcome is some(outcome) and are_true_of(@views, lists) {
-      outcome.ranking.is_right(lists, @parts, @terms.top)
-        and outcome.ranking.has_true_offers(@views, @parts, lists)
+      outcome.ranking.is_right(lists, @parts, none, @terms.top)
+        and outcome.ranking.has_true_offers(@views, @parts, none, lists)
     }
   }
 
@@ -175,9 +175,9 @@ pub fn Search.step(edit self, now: Duration) -> List<Request> {
 
   if @outcome is not none or not (@has_its_answers() or now >= @wakes_at()) { return [] }
 
-  known = standings(@views, @parts)
+  known = standings(@views, @parts, none)
   if known.is_certain(@terms.top) or now >= @started + @terms.deadline {
-    @outcome = Outcome { ranking: rank(@views, @parts, @terms.top), took: now - @started }
+    @outcome = Outcome { ranking: rank(@views, @parts, none, @terms.top), took: now - @started }
     return []
   }
 
@@ -242,7 +242,7 @@ pub proof fn outcome_is_right(search: Search, histories: [History], lists: [Pric
 
   claim are_true_of(search.views, lists)
   claim if search.outcome is some(outcome) {
-    outcome.ranking.is_right(lists, search.parts, search.terms.top)
-      and outcome.ranking.has_true_offers(search.views, search.parts, lists)
+    outcome.ranking.is_right(lists, search.parts, none, search.terms.top)
+      and outcome.ranking.has_true_offers(search.views, search.parts, none, lists)
   }
 }

@@ -3,7 +3,7 @@ import ./offers { are_true_of, bidding, cheapest_price, has_silent_seller, least
 import ./parts { Part }
 import ./price_list { Cents, Destination, Mark, Prices, Total }
 import ./view { View }
-import ./voucher { Voucher, after_voucher, lowest_total, total_for, within_reach }
+import ./voucher { Voucher, after_voucher, highest_total, lowest_total, total_for, within_reach }
 
 // What a trip's parts add up to, before any voucher. `least` is a lower bound. Once each part has
 // an offer, `offered` is the sum of the best ones.
@@ -27,12 +27,15 @@ pub fn Trip.precedes(self, other: Trip) -> Bool {
   @least < other.least or (@least == other.least and @destination < other.destination)
 }
 
-// The trip as it would be priced if no other seller did better, or none if a part has no offer yet.
-pub fn Trip.as_offered(self) -> Trip? {
-  claim result?.least == @offered
-    and if result is some(trip) { trip.destination == @destination } else { true }
+// The trip at the highest total that it could turn out to have, or none if a part has no offer yet.
+// That's what's offered, unless a cheaper offer could lose it the voucher.
+pub fn Trip.at_worst(self, voucher: Voucher?) -> Trip? {
+  claim (result is none) == (@spend.offered is none)
+  claim if result is some(trip) and @spend.offered is some(sum) {
+    trip.destination == @destination and trip.least == highest_total(@spend.least, sum, voucher)
+  }
 
-  Trip { ..self, least: try @offered, is_priced: true }
+  Trip { ..self, least: highest_total(@spend.least, try @spend.offered, voucher), is_priced: true }
 }
 
 // Whether the trip comes before every destination that no node has mentioned.

@@ -2,19 +2,41 @@
 // ranking certain, since that's for the ranking module to decide.
 part proofs/questions
 
-import ./bounds { Horizon, Trip, estimate, frontier, is_ruled_out, least_spend, threshold }
+import ./bounds {
+  Horizon, Trip, best_price, estimate, frontier, is_ruled_out, least_spend, threshold,
+}
 import ./messages { Lookup, Question, Quote }
 import ./offers { Offer, bidding, has_silent_seller, is_best_heard, least_price, quote_from }
 import ./parts { Part }
 import ./price_list { Destination, Mark, PageQuery, Total, is_within }
 import ./ranking { Standings, standings }
 import ./view { View }
+import ./voucher { Voucher, after_voucher, highest_sum, within_reach }
 
 pub type Top = Int where it >= 1
 
 // The last place among the trips that have an offer for every part, if there are enough of them.
-pub spec fn cutoff_among(trips: [Trip], top: Top) -> Trip? {
-  in_order(trips.filter_map(trip => trip.as_offered())).get(top - 1)
+pub spec fn cutoff_among(trips: [Trip], voucher: Voucher?, top: Top) -> Trip? {
+  in_order(trips.filter_map(trip => trip.at_worst(voucher))).get(top - 1)
+}
+
+// A trip whose parts add up to `least` or more could have a total of `most` or less.
+pub spec fn could_come_to(most: Int, least: Int, voucher: Voucher?) -> Bool {
+  least <= most
+    or (voucher is some(terms) and after_voucher(max(least, terms.minimum), voucher) <= most)
+}
+
+// The voucher, unless the trip has an offer for every part, and they add up to too little.
+pub spec fn earnable(
+  views: [View],
+  parts: [Part],
+  voucher: Voucher?,
+  destination: Destination,
+) -> Voucher? {
+  terms = try voucher
+  falls_short = (every part in parts { best_price(views, part, destination) is not none })
+    and parts.sum(part => best_price(views, part, destination) else 0) < terms.minimum
+  if falls_short { none } else { voucher }
 }
 
 // Even at its ceiling, the price would leave its trip a chance of beating the cutoff, or of being
@@ -24,14 +46,15 @@ pub spec fn is_useful_lookup(
   part: Part,
   views: [View],
   parts: [Part],
+  voucher: Voucher?,
   cutoff: Trip,
 ) -> Bool {
   ceiling = asked.ceiling else return false
   others = least_spend(views, parts, asked.destination)
     - (least_price(views, part, asked.destination) else 0)
+  most = if asked.destination <= cutoff.destination { cutoff.least } else { cutoff.least - 1 }
   not is_ruled_out(views, parts, asked.destination)
-    and (others + ceiling < cutoff.least
-      or (others + ceiling == cutoff.least and asked.destination <= cutoff.destination))
+    and could_come_to(most, others + ceiling, earnable(views, parts, voucher, asked.destination))
 }
 
 // Even at its ceiling, an offer from the seller with this turn would beat each that has been heard.
@@ -45,17 +68,20 @@ pub spec fn would_outbid(asked: Lookup, turn: Int, part: Part, views: [View]) ->
   }
 }
 
-// Even at its ceiling, a price and the other parts' thresholds add up to no more than the cutoff.
+// Even at its ceiling, a price and the other parts' thresholds leave room for a total that's no
+// more than the cutoff.
 pub spec fn is_useful_page(
   asked: PageQuery,
   part: Part,
   views: [View],
   parts: [Part],
+  voucher: Voucher?,
   cutoff: Trip,
 ) -> Bool {
   ceiling = asked.ceiling else return false
   others = parts.sum(each => threshold(views, each) else 0) - (threshold(views, part) else 0)
-  (every each in parts { threshold(views, each) is not none }) and others + ceiling <= cutoff.least
+  (every each in parts { threshold(views, each) is not none })
+    and could_come_to(cutoff.least, others + ceiling, voucher)
 }
 
 // A lookup by the seller with this turn is for an offer that could matter.
@@ -65,10 +91,12 @@ pub spec fn could_matter(
   part: Part,
   views: [View],
   parts: [Part],
+  voucher: Voucher?,
   cutoff: Trip?,
 ) -> Bool {
   would_outbid(asked, turn, part, views)
-    and not (cutoff is some(last) and not is_useful_lookup(asked, part, views, parts, last))
+    and not (cutoff is some(last)
+      and not is_useful_lookup(asked, part, views, parts, voucher, last))
 }
 
 // A question to this node asks for no price that's too high to beat the cutoff, and looks up none
@@ -78,19 +106,20 @@ pub spec fn is_useful(
   node: Int,
   views: [View],
   parts: [Part],
+  voucher: Voucher?,
   cutoff: Trip?,
 ) -> Bool {
   (every asked in question.lookups {
     any part in parts {
       any turn, seller in part.sellers {
-        seller == node and could_matter(asked, turn, part, views, parts, cutoff)
+        seller == node and could_matter(asked, turn, part, views, parts, voucher, cutoff)
       }
     }
   })
     and if question.page is some(asked) and asked.count > 0 and cutoff is some(last) {
       any part in parts {
         (any seller in part.sellers { seller == node })
-          and is_useful_page(asked, part, views, parts, last)
+          and is_useful_page(asked, part, views, parts, voucher, last)
       }
     } else {
       true
@@ -103,6 +132,7 @@ pub spec fn is_worth_asking(
   node: Int,
   views: [View],
   parts: [Part],
+  voucher: Voucher?,
   top: Top,
 ) -> Bool {
   going_on = answering(views, parts)
@@ -111,7 +141,8 @@ pub spec fn is_worth_asking(
     node,
     views,
     going_on,
-    cutoff_among(standings(views, going_on, none).trips, top),
+    voucher,
+    cutoff_among(standings(views, going_on, voucher).trips, voucher, top),
   )
 }
 
@@ -153,18 +184,21 @@ pub fn left_out(views: [View], parts: [Part]) -> List<Size> {
 pub fn plan(
   views: [View],
   parts: [Part],
+  voucher: Voucher?,
   known: Standings,
   top: Top,
   overdue: [Size],
 ) -> List<Question> {
-  proved require known == standings(views, parts, none) and known.is_from(views, parts, none)
+  proved require known == standings(views, parts, voucher) and known.is_from(views, parts, voucher)
 
   claim result.size == views.size
-  claim every node, question in result { is_worth_asking(question, node, views, parts, top) }
+  claim every node, question in result {
+    is_worth_asking(question, node, views, parts, voucher, top)
+  }
 
   // While one of the places is open, there's always something to ask.
   claim every place: Size {
-    if parts.size > 0 and place < top and standings(views, parts, none).is_open_at(place) {
+    if parts.size > 0 and place < top and standings(views, parts, voucher).is_open_at(place) {
       asks_something(result)
     }
   }
@@ -172,13 +206,15 @@ pub fn plan(
   // A silent seller might offer anything, so little could be ruled out if it were counted.
   going_on = answering(views, parts)
   silent = left_out(views, parts)
-  if silent.is_empty() { return plan_round(views, parts, known, top, overdue) }
+  if silent.is_empty() {
+    return plan_round(views, parts, voucher, known, top, overdue)
+  }
 
-  heard = standings(views, going_on, none)
-  var questions = plan_round(views, going_on, heard, top, overdue)
+  heard = standings(views, going_on, voucher)
+  var questions = plan_round(views, going_on, voucher, heard, top, overdue)
 
   // Once there's a cutoff, a threshold is enough to bring it back, and no price has to travel.
-  count = if find_cutoff(heard.trips, top) is none { top } else { 0 }
+  count = if find_cutoff(heard.trips, voucher, top) is none { top } else { 0 }
   for seller in silent {
     questions[seller] = Question { page: PageQuery { from: Mark {}, count } }
   }
@@ -189,38 +225,39 @@ pub fn plan(
 fn plan_round(
   views: [View],
   parts: [Part],
+  voucher: Voucher?,
   known: Standings,
   top: Top,
   overdue: [Size],
 ) -> List<Question> {
-  proved require known.is_from(views, parts, none) and are_unmixed(views, parts)
+  proved require known.is_from(views, parts, voucher) and are_unmixed(views, parts)
 
   claim result.size == views.size
   claim every node, question in result {
-    is_useful(question, node, views, parts, cutoff_among(known.trips, top))
+    is_useful(question, node, views, parts, voucher, cutoff_among(known.trips, voucher, top))
   }
 
   claim every place: Size {
     if parts.size > 0 and place < top and known.is_open_at(place) { asks_something(result) }
   }
 
-  cutoff = find_cutoff(known.trips, top)
+  cutoff = find_cutoff(known.trips, voucher, top)
   contenders = known.trips.filter(trip => not trip.is_priced and could_win(trip, cutoff))
 
   // The trip in any open place is a contender, or else the cutoff doesn't beat the unseen ones.
   prove if cutoff is some(last) {
     top <= known.trips.size and every trip in known.trips[..top] { not last.precedes(trip) }
   } by {
-    if cutoff is some(last) { cutoff_follows_open_place(known.trips, top, last) }
+    if cutoff is some(last) { cutoff_follows_open_place(known.trips, voucher, top, last) }
   }
 
-  var questions = ask_for_prices(views, parts, contenders, cutoff)
+  var questions = ask_for_prices(views, parts, voucher, contenders, cutoff)
 
   if known.horizon is some(horizon) and not (cutoff is some(last) and last.beats_unseen(horizon)) {
     // Pricing the contenders may lower the cutoff, so that comes before reading further. Nor do the
     // others read on while a page is overdue, or they'd send their whole lists if its node is
     // silent.
-    gap = cutoff.map(last => Total(last.least - horizon.total))
+    gap = cutoff.map(last => Total(highest_sum(last.least, voucher) - horizon.spend))
     var pages = next_pages(views, parts, overdue, top, gap)
     if pages.is_empty() and contenders.is_empty() {
       everyone: List<Size> = List.filled_by(views.size, node => node)
@@ -236,10 +273,11 @@ fn plan_round(
 }
 
 // No trip can win unless it beats this one, or is it. There's none until enough can be bought.
-fn find_cutoff(trips: [Trip], top: Top) -> Trip? {
-  claim result == cutoff_among(trips, top)
+// Each counts at its worst, so that the cutoff doesn't rise when a trip loses its voucher.
+fn find_cutoff(trips: [Trip], voucher: Voucher?, top: Top) -> Trip? {
+  claim result == cutoff_among(trips, voucher, top)
 
-  in_order(trips.filter_map(trip => trip.as_offered())).get(top - 1)
+  in_order(trips.filter_map(trip => trip.at_worst(voucher))).get(top - 1)
 }
 
 fn in_order(take trips: List<Trip>) -> List<Trip> {
@@ -255,29 +293,38 @@ fn could_win(trip: Trip, cutoff: Trip?) -> Bool {
 }
 
 // Asks each seller for the offers that could change these trips.
-fn ask_for_prices(views: [View], parts: [Part], trips: [Trip], cutoff: Trip?) -> List<Question> {
+fn ask_for_prices(
+  views: [View],
+  parts: [Part],
+  voucher: Voucher?,
+  trips: [Trip],
+  cutoff: Trip?,
+) -> List<Question> {
   proved require are_unmixed(views, parts)
   proved require every trip in trips {
-    estimate(views, parts, none, trip.destination) == trip
+    estimate(views, parts, voucher, trip.destination) == trip
       and not trip.is_priced
       and could_win(trip, cutoff)
   }
 
   claim result.size == views.size
-  claim every node, question in result { is_useful(question, node, views, parts, cutoff) }
+  claim every node, question in result { is_useful(question, node, views, parts, voucher, cutoff) }
   claim if not trips.is_empty() { asks_something(result) }
 
   var questions = List.filled(views.size, Question {})
   for at, part in parts {
-    invariant every node, question in questions { is_useful(question, node, views, parts, cutoff) }
+    invariant every node, question in questions {
+      is_useful(question, node, views, parts, voucher, cutoff)
+    }
+
     invariant if trips.first() is some(trip) and any earlier in parts[..at] {
       bidding(views, earlier, trip.destination)?.is_sure == false
     } {
       asks_something(questions)
     }
 
-    needs = trips.filter_map(trip => need(views, part, trip, cutoff))
-    prove every wanted in needs { wanted.is_fair(views, part, parts, cutoff) }
+    needs = trips.filter_map(trip => need(views, part, voucher, trip, cutoff))
+    prove every wanted in needs { wanted.is_fair(views, part, parts, voucher, cutoff) }
 
     ask_sellers(edit questions, views, part, needs)
   }
@@ -304,13 +351,14 @@ fn ask_sellers(edit questions: List<Question>, views: [View], part: Part, needs:
 data Need { destination: Destination, ceiling: Total?, best: Offer? }
 
 // The ceiling is as much as the part can cost, if the trip is to beat the cutoff.
-fn need(views: [View], part: Part, trip: Trip, cutoff: Trip?) -> Need? {
+fn need(views: [View], part: Part, voucher: Voucher?, trip: Trip, cutoff: Trip?) -> Need? {
   claim (result is not none) == (bidding(views, part, trip.destination)?.is_sure == false)
   claim every parts: List<Part> {
     if result is some(wanted)
         and trip.spend.least == least_spend(views, parts, trip.destination)
+        and trip.adds_up(views, parts, voucher)
         and not is_ruled_out(views, parts, trip.destination) {
-      wanted.is_fair(views, part, parts, cutoff)
+      wanted.is_fair(views, part, parts, voucher, cutoff)
     }
   }
 
@@ -322,7 +370,8 @@ fn need(views: [View], part: Part, trip: Trip, cutoff: Trip?) -> Need? {
   if known.is_sure { return none }
   ceiling = cutoff.map(last => {
     most = if trip.destination <= last.destination { last.least } else { last.least - 1 }
-    Total(known.least + (most - trip.least))
+    spend = highest_sum(most, within_reach(voucher, trip.spend.offered))
+    Total(known.least + (spend - trip.spend.least))
   })
 
   Need { destination: trip.destination, ceiling, best: known.best }

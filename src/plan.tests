@@ -4,12 +4,18 @@ import ./node { Node }
 import ./price_list { Mark, Prices }
 import ./ranking { rank }
 import ./samples {
-  Market, SmallWorld, apart, list_of, market_lists, market_parts, plain_offer, plain_ranking,
-  plain_trips, small_lists, totals, view_of,
+  Market, SmallVoucher, SmallWorld, apart, list_of, market_lists, market_parts, plain_offer,
+  plain_ranking, plain_trips, small_lists, small_voucher, totals, view_of,
 }
 
-fn plan_for(views: [View], parts: [Part], top: Top, overdue: [Size] = []) -> List<Question> {
-  plan(views, parts, standings(views, parts, none), top, overdue)
+fn plan_for(
+  views: [View],
+  parts: [Part],
+  top: Top,
+  overdue: [Size] = [],
+  voucher: Voucher? = none,
+) -> List<Question> {
+  plan(views, parts, voucher, standings(views, parts, voucher), top, overdue)
 }
 
 test "each node is first asked for its best few" {
@@ -212,9 +218,41 @@ fn least_of_others(views: [View], parts: [Part], node: Size, destination: Str) -
   })
 }
 
-fn expect_none_wasted(views: [View], parts: [Part], top: Int, node: Size, question: Question) {
+// The total of each sum from `least` to `most`. With no `most`, it goes on past any small voucher.
+fn totals_between(least: i128, most: i128?, voucher: Voucher?) -> List<i128> {
+  sums = List.filled_by(Int((most else (least + 10)) - least) + 1, step => least + step)
+  sums.map(sum => if voucher is some(terms) and sum >= terms.minimum {
+    sum - terms.off
+  } else {
+    sum
+  })
+}
+
+// The last place among the trips that can be bought, with each at the most that it could come to.
+fn plain_cutoff(views: [View], parts: [Part], voucher: Voucher?, top: Int) -> (i128, Text)? {
+  worst = plain_trips(heard(views), parts, 6).map(((offered, destination)) => {
+    // Nobody sells a part as this node, so every part counts.
+    least = least_of_others(views, parts, views.size, destination)
+    (
+      totals_between(least, offered, voucher).max() else panic("an offer is below its bound"),
+      destination,
+    )
+  })
+
+  worst.sorted().get(top - 1)
+}
+
+fn expect_none_wasted(
+  views: [View],
+  parts: [Part],
+  voucher: Voucher?,
+  top: Int,
+  node: Size,
+  question: Question,
+) {
   part = parts.first_where(each => each.sellers.has(node)) else panic("each node has a part")
-  cutoff = plain_trips(heard(views), parts, top).get(top - 1)
+  cutoff = plain_cutoff(views, parts, voucher, top)
+  offered = plain_trips(heard(views), parts, 6)
   for asked in question.lookups {
     // Even the dearest price that could be sent would be the best offer so far.
     dearest = Int(asked.ceiling else 1000)
@@ -222,31 +260,31 @@ fn expect_none_wasted(views: [View], parts: [Part], top: Int, node: Size, questi
     lists[node][asked.destination] = dearest
     expect plain_offer(lists, part, asked.destination) == (dearest, node)
     if cutoff is some(last) {
-      total = i128(dearest + least_of_others(views, parts, node, asked.destination))
-      expect (total, asked.destination) <= last
+      least = dearest + least_of_others(views, parts, node, asked.destination)
+      most = offered.first_where(trip => trip.1 == asked.destination)?.0
+      expect totals_between(least, most, voucher).any(total => (total, asked.destination) <= last)
     }
   }
 
   if question.page is some(page) and page.count > 0 and cutoff is some((total, _)) {
-    expect (page.ceiling else 1000) + least_of_others(views, parts, node, "unseen") <= total
+    least = (page.ceiling else 1000) + least_of_others(views, parts, node, "unseen")
+    expect totals_between(least, none, voucher).any(possible => possible <= total)
   }
 }
 
-test "with rivals, the plan ends in certainty, and asks for nothing that's too dear or outbid" (
-  market: Market,
-  top: FewPlaces,
-  seed: Int,
-) {
+fn follow_plan(market: Market, voucher: Voucher?, top: Top, seed: Int) {
   lists = market_lists(market)
   parts = market_parts(market)
   var rng = random.new(seed), views = lists.map(_ => View()), overdue = List<Size>(), rounds = 0
-  while not rank(views, parts, none, top).is_certain {
+  while not rank(views, parts, voucher, top).is_certain {
     rounds += 1
     expect rounds <= 30
 
-    questions = plan_for(views, parts, top, overdue)
+    questions = plan_for(views, parts, top, overdue, voucher)
     expect questions.any(question => question != Question {})
-    for node, question in questions { expect_none_wasted(views, parts, top, node, question) }
+    for node, question in questions {
+      expect_none_wasted(views, parts, voucher, top, node, question)
+    }
 
     // In the first ten rounds, a third of the questions go unanswered.
     overdue.clear()
@@ -260,5 +298,51 @@ test "with rivals, the plan ends in certainty, and asks for nothing that's too d
     }
   }
 
-  expect totals(rank(views, parts, none, top).settled) == plain_trips(lists, parts, top)
+  expect totals(rank(views, parts, voucher, top).settled) == plain_trips(lists, parts, top, voucher)
+}
+
+test "with rivals, the plan ends in certainty, and asks for nothing that's too dear or outbid" (
+  market: Market,
+  top: FewPlaces,
+  seed: Int,
+) {
+  follow_plan(market, none, top, seed)
+}
+
+test "with a voucher too, the plan ends in certainty, and asks for nothing that's too dear" (
+  market: Market,
+  amounts: SmallVoucher,
+  top: FewPlaces,
+  seed: Int,
+) {
+  follow_plan(market, small_voucher(amounts), top, seed)
+}
+
+// The ceilings of each node's lookups, for one place and a voucher for 50 off.
+fn ceilings_with(views: [View], minimum: Int) -> List<List<Total?>> {
+  questions = plan_for(views, rivals(views), 1, voucher: Voucher { off: 50, minimum })
+  questions.map(question => question.lookups.map(asked => asked.ceiling))
+}
+
+test "a ceiling leaves room for the voucher only if earning it could beat the cutoff" {
+  views: List<View> = [
+    view_of(list_of("Lima 100, Oslo 110, Baku 120, Rome 130"), 2),
+    view_of(list_of("Baku 10, Oslo 40, Lima 45, Rome 50"), 2),
+  ]
+
+  // Oslo costs 150, and both Baku and Lima would win a tie with it.
+  expect ceilings_with(views, 200) == [[190], [100]]
+  expect ceilings_with(views, 201) == [[140], [50]]
+}
+
+test "a trip isn't looked up for a voucher that its offers already fall short of" {
+  views: List<View> = [
+    view_of(list_of("Baku 10, Oslo 20"), 2),
+    view_of(list_of("Lima 15"), 0),
+    view_of(list_of("Baku 150, Oslo 170"), 2),
+  ]
+
+  // Baku costs 160, and Oslo's parts add up to between 185 and 190.
+  expect ceilings_with(views, 191) == [[], [], []]
+  expect ceilings_with(views, 190) == [[], [19], []]
 }

@@ -8,13 +8,19 @@ import ./plan { Top, asks_something, is_worth_asking, left_out, plan }
 import ./price_list { Prices }
 import ./ranking { Ranking, rank, standings }
 import ./view { View }
+import ./voucher { Voucher }
 
 pub type Patience = Duration where it > 0s, "must be more than 0s"
 
 // `retry` is how long to wait for a reply before asking again. A node that's in none of
 // `named_parts` is a part of its own.
-pub data Terms { top: Top, deadline: Duration, retry: Patience, named_parts: List<Part> = [] }
-  where deadline >= 0s
+pub data Terms {
+  top: Top,
+  deadline: Duration,
+  retry: Patience,
+  named_parts: List<Part> = [],
+  voucher: Voucher? = none,
+} where deadline >= 0s
 
 // A sum of times is clamped at about 36,000 years, which would bring the deadline forward.
 pub fn fits_the_clock(start: Duration, deadline: Duration) -> Bool {
@@ -37,11 +43,13 @@ pub type Search {
   retry_at: Duration,
 }
   claim are_all_parts(@parts, @terms.named_parts, @views.size)
-  claim if @outcome is some(outcome) { outcome.ranking == rank(@views, @parts, none, @terms.top) }
+  claim if @outcome is some(outcome) {
+    outcome.ranking == rank(@views, @parts, @terms.voucher, @terms.top)
+  }
   claim every lists: List<Prices> {
     if @outcome is some(outcome) and are_true_of(@views, lists) {
-      outcome.ranking.is_right(lists, @parts, none, @terms.top)
-        and outcome.ranking.has_true_offers(@views, @parts, none, lists)
+      outcome.ranking.is_right(lists, @parts, @terms.voucher, @terms.top)
+        and outcome.ranking.has_true_offers(@views, @parts, @terms.voucher, lists)
     }
   }
 
@@ -170,14 +178,18 @@ pub fn Search.step(edit self, now: Duration) -> List<Request> {
   }
 
   claim every request in result {
-    is_worth_asking(request.question, request.id.node, @views, @parts, @terms.top)
+    is_worth_asking(request.question, request.id.node, @views, @parts, @terms.voucher, @terms.top)
   }
 
   if @outcome is not none or not (@has_its_answers() or now >= @wakes_at()) { return [] }
 
-  known = standings(@views, @parts, none)
+  known = standings(@views, @parts, @terms.voucher)
   if known.is_certain(@terms.top) or now >= @started + @terms.deadline {
-    @outcome = Outcome { ranking: rank(@views, @parts, none, @terms.top), took: now - @started }
+    @outcome = Outcome {
+      ranking: rank(@views, @parts, @terms.voucher, @terms.top),
+      took: now - @started,
+    }
+
     return []
   }
 
@@ -185,7 +197,7 @@ pub fn Search.step(edit self, now: Duration) -> List<Request> {
   // has a purpose, it keeps its number, so that a slow reply counts.
   var overdue = replace(edit @unanswered, Map())
   unsent_pages = overdue.filter_map((node, sent) => sent.question.page.map(_ => node))
-  questions = plan(@views, @parts, known, @terms.top, unsent_pages)
+  questions = plan(@views, @parts, @terms.voucher, known, @terms.top, unsent_pages)
   overdue.retain((node, sent) => is_followed_up(sent.question, questions[node]))
   spec planned = questions
 
@@ -242,7 +254,7 @@ pub proof fn outcome_is_right(search: Search, histories: [History], lists: [Pric
 
   claim are_true_of(search.views, lists)
   claim if search.outcome is some(outcome) {
-    outcome.ranking.is_right(lists, search.parts, none, search.terms.top)
-      and outcome.ranking.has_true_offers(search.views, search.parts, none, lists)
+    outcome.ranking.is_right(lists, search.parts, search.terms.voucher, search.terms.top)
+      and outcome.ranking.has_true_offers(search.views, search.parts, search.terms.voucher, lists)
   }
 }

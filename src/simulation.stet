@@ -143,8 +143,12 @@ pub fn simulate_searches(take sources: List<Source>, setup: Setup) -> List<Run> 
   claim every run in result, lists: List<Prices> {
     if run.search.names_versions_of(histories_of(old sources), lists)
         and run.search.outcome is some(outcome) {
-      outcome.ranking.is_right(lists, run.search.parts, none, run.search.terms.top)
-        and outcome.ranking.has_true_offers(run.search.views, run.search.parts, none, lists)
+      outcome.ranking.is_right(
+        lists, run.search.parts, run.search.terms.voucher, run.search.terms.top,
+      )
+        and outcome.ranking.has_true_offers(
+          run.search.views, run.search.parts, run.search.terms.voucher, lists,
+        )
     }
   }
 
@@ -203,8 +207,12 @@ pub fn simulate_searches(take sources: List<Source>, setup: Setup) -> List<Run> 
 
   prove every run in world.runs, lists: List<Prices> {
     if run.search.names_versions_of(histories, lists) and run.search.outcome is some(outcome) {
-      outcome.ranking.is_right(lists, run.search.parts, none, run.search.terms.top)
-        and outcome.ranking.has_true_offers(run.search.views, run.search.parts, none, lists)
+      outcome.ranking.is_right(
+        lists, run.search.parts, run.search.terms.voucher, run.search.terms.top,
+      )
+        and outcome.ranking.has_true_offers(
+          run.search.views, run.search.parts, run.search.terms.voucher, lists,
+        )
     }
   } by {
     outcome_is_right(run.search, histories, lists)

@@ -5,11 +5,12 @@ import ./network { Percent }
 import ./offers { bidding }
 import ./parts { Part }
 import ./samples {
-  Market, SmallWorld, list_of, market_lists, market_parts, plain_offer, plain_ranking, plain_trips,
-  small_lists, totals,
+  Market, SmallVoucher, SmallWorld, list_of, market_lists, market_parts, plain_offer, plain_ranking,
+  plain_trips, small_lists, small_voucher, totals,
 }
 import ./price_list { Prices }
 import ./report { report }
+import ./voucher { Voucher }
 
 fn sources(lists: [Prices]) -> List<Source> { lists.map(prices => Source { feed: Feed(prices) }) }
 
@@ -19,7 +20,8 @@ fn setup(top: Int, conditions: Conditions = Conditions {}, deadline: Duration = 
 
 fn expect_exact(run: Run, lists: [Prices]) {
   expect run.outcome().ranking.is_certain
-  expect totals(run.outcome().ranking.settled) == plain_ranking(lists, run.search.terms.top)
+  expect totals(run.outcome().ranking.settled)
+    == plain_ranking(lists, run.search.terms.top, run.search.terms.voucher)
 }
 
 test "the traffic of a small search can be counted by hand" {
@@ -503,7 +505,8 @@ fn expect_cheapest_offers(search: Search, trips: [Trip], lists: [Prices], parts:
 fn expect_exact_with_rivals(run: Run, lists: [Prices], parts: [Part]) {
   ranking = run.outcome().ranking
   expect ranking.is_certain
-  expect totals(ranking.settled) == plain_trips(lists, parts, run.search.terms.top)
+  expect totals(ranking.settled)
+    == plain_trips(lists, parts, run.search.terms.top, run.search.terms.voucher)
   expect_cheapest_offers(run.search, ranking.settled, lists, parts)
 }
 
@@ -569,9 +572,10 @@ test "six long lists are certain by the usual deadline, and little of them trave
 
 // The search's guesses begin with the ranking of these parts, and none of its places is settled.
 fn expect_ranking_of_others(run: Run, lists: [Prices], others: [Part]) {
-  expected = plain_trips(lists, others, run.search.terms.top)
+  expected = plain_trips(lists, others, run.search.terms.top, run.search.terms.voucher)
   ranking = run.outcome().ranking
-  offered = ranking.provisional.filter_map(trip => trip.as_offered())
+  offered =
+    ranking.provisional.filter_map(trip => trip.offered.map(least => Trip { ..trip, least }))
   expect ranking.settled.is_empty() and ranking.provisional.all(trip => not trip.is_priced)
   expect totals(offered) == expected
   expect ranking.provisional[..expected.size].all(trip => trip.offered is not none)
@@ -580,6 +584,7 @@ fn expect_ranking_of_others(run: Run, lists: [Prices], others: [Part]) {
 
 test "given time, the guesses begin with the ranking that leaves the silent sellers out" (
   market: Market,
+  amounts: SmallVoucher,
   top: FewPlaces,
   loss: Survivable,
   delay: Millis,
@@ -595,8 +600,10 @@ test "given time, the guesses begin with the ranking that leaves the silent sell
   }
 
   conditions = Conditions { loss, repeat: 30, min_delay: 0s, max_delay: delay * 1ms, seed }
-  run = simulate_searches(nodes, setup(top, conditions).with_parts(parts))[0]
-  expect_ranking_of_others(run, market_lists(market), others)
+  plain = setup(top, conditions).with_parts(parts)
+  for asked in [plain, plain.with_voucher(small_voucher(amounts))] {
+    expect_ranking_of_others(simulate_searches(nodes, asked)[0], market_lists(market), others)
+  }
 }
 
 test "with one of the airlines silent, the others' ranking is reached within the same limits" {
@@ -613,4 +620,53 @@ test "with one of the airlines silent, the others' ranking is reached within the
   airlines: List<Size> = [0, 1, 2]
   expect_ranking_of_others(run, lists, six_parts(airlines.filter(node => node != silent)))
   expect run.traffic.entries < run.listed / 5 and run.traffic.messages < 300
+}
+
+fn Setup.with_voucher(self, voucher: Voucher) -> Setup {
+  Setup { ..self, terms: Terms { ..@terms, voucher } }
+}
+
+test "given time, overlapping searches rank by the totals after the voucher" (
+  market: Market,
+  amounts: SmallVoucher,
+  top: FewPlaces,
+  loss: Survivable,
+  delay: Millis,
+  seed: Int,
+) {
+  (lists, parts) = (market_lists(market), market_parts(market))
+  conditions = Conditions { loss, repeat: 30, min_delay: 0s, max_delay: delay * 1ms, seed }
+  asked = setup(top, conditions).with_parts(parts).with_voucher(small_voucher(amounts))
+  for run in simulate_searches(sources(lists), Setup { ..asked, starts: [0s, 30ms] }) {
+    expect_exact_with_rivals(run, lists, parts)
+  }
+}
+
+test "with a voucher, six long lists are still certain in time, and little of them travels" {
+  lists = six_lists(1)
+  voucher = Voucher { off: 2000, minimum: each(2000, 6000, 8000) }
+  run = simulate_searches(sources(lists), usual_setup(1).with_voucher(voucher))[0]
+  expect_exact_with_rivals(run, lists, six_parts())
+  expect run.outcome().took < 2s and run.traffic.entries < run.listed / 5
+}
+
+test "a voucher that no winner could earn costs no traffic" {
+  nodes = sources(six_lists(1))
+  plain = simulate_searches(nodes, usual_setup(1))[0]
+  run = simulate_searches(nodes, usual_setup(1)
+    .with_voucher(Voucher { off: 5000, minimum: 90_000 }))[0]
+  expect run.outcome() == plain.outcome() and run.traffic == plain.traffic
+}
+
+// With the offered totals as the cutoff, each round would only find that ten more trips had lost
+// it.
+test "trips that lose the voucher to a cheaper offer are priced together, in few round trips" {
+  var lists = long_lists((node, _) => if node == 1 { 99 } else { 100 })
+  for place in 0..5000 { lists[1]["other{place}"] = 98 }
+
+  parts = [Part { sellers: [0, 1] }, Part { sellers: [2] }]
+  asked = setup(10).with_parts(parts).with_voucher(Voucher { off: 50, minimum: 200 })
+  run = simulate_searches(sources(lists), asked)[0]
+  expect_exact_with_rivals(run, lists, parts)
+  expect run.outcome().took <= 2 * 11 * 20ms
 }

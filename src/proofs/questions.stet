@@ -10,10 +10,18 @@ spec fn are_unmixed(views: [View], parts: [Part]) -> Bool {
   }
 }
 
-spec fn Need.is_fair(self, views: [View], part: Part, parts: [Part], cutoff: Trip?) -> Bool {
+spec fn Need.is_fair(
+  self,
+  views: [View],
+  part: Part,
+  parts: [Part],
+  voucher: Voucher?,
+  cutoff: Trip?,
+) -> Bool {
   asked = Lookup { destination: @destination, ceiling: @ceiling }
   is_best_heard(@best, views, part.sellers, @destination)
-    and not (cutoff is some(last) and not is_useful_lookup(asked, part, views, parts, last))
+    and not (cutoff is some(last)
+      and not is_useful_lookup(asked, part, views, parts, voucher, last))
 }
 
 spec fn Need.is_open_to(self, quote: Quote, turn: Int) -> Bool {
@@ -65,29 +73,34 @@ spec fn is_read_by(part: Part, readers: [Size], views: [View]) -> Bool {
 }
 
 // Each of the first `top` trips has a bound that doesn't come after the cutoff.
-proof fn cutoff_follows_open_place(trips: [Trip], top: Top, last: Trip) {
+proof fn cutoff_follows_open_place(trips: [Trip], voucher: Voucher?, top: Top, last: Trip) {
   require every i in 0..trips.size, j in i + 1..trips.size { trips[i].precedes(trips[j]) }
-  require every trip in trips { trip.least <= (trip.offered else trip.least) }
-  require cutoff_among(trips, top) == last
+  require every trip in trips {
+    trip.least <= (trip.at_worst(voucher)?.least else trip.least)
+  }
+
+  require cutoff_among(trips, voucher, top) == last
 
   claim top <= trips.size and every trip in trips[..top] { not last.precedes(trip) }
 
-  offered = trips.filter_map(trip => trip.as_offered())
+  offered = trips.filter_map(trip => trip.at_worst(voucher))
   sorted = in_order(offered)
   prove every trip in sorted[..top] { not last.precedes(trip) }
   count_join(sorted[..top], sorted[top..], trip => not last.precedes(trip))
   prove sorted.count(trip => not last.precedes(trip)) >= top
   permutation_filter(sorted, offered, trip => not last.precedes(trip))
   prove offered.count(trip => not last.precedes(trip)) >= top
-  offers_follow_bounds(trips, last)
+  offers_follow_bounds(trips, voucher, last)
   count_join(trips[..top - 1], trips[top - 1..], trip => not last.precedes(trip))
   count_range(trips[top - 1..], trip => not last.precedes(trip))
   prove not last.precedes(trips[top - 1])
 }
 
-proof fn offers_follow_bounds(trips: [Trip], last: Trip) {
-  require every trip in trips { trip.least <= (trip.offered else trip.least) }
+proof fn offers_follow_bounds(trips: [Trip], voucher: Voucher?, last: Trip) {
+  require every trip in trips {
+    trip.least <= (trip.at_worst(voucher)?.least else trip.least)
+  }
 
-  claim trips.filter_map(trip => trip.as_offered()).count(trip => not last.precedes(trip))
+  claim trips.filter_map(trip => trip.at_worst(voucher)).count(trip => not last.precedes(trip))
     <= trips.count(trip => not last.precedes(trip))
 }

@@ -68,7 +68,7 @@ fn cell(row: csv.Reader, column: Str) -> Str {
   unicode.trim(row.get(column) else panic("the header was checked"))
 }
 
-fn parse_price(text: Str) -> Cents {
+pub fn parse_price(text: Str) -> Cents {
   amount = Money.read(text) else fail Mistake.bad_price
   Cents.of(amount.units) else fail Mistake.negative_price
 }

@@ -3,13 +3,16 @@ import cli
 import io
 import printf
 import system
+import unicode
 import ./list_file
 import ./network { Conditions, Elapsed, Percent }
 import ./parts { Part, all_parts }
 import ./plan { Top }
+import ./price_list { Cents }
 import ./report { report }
 import ./search { Patience, Terms, fits_the_clock }
 import ./simulation { Setup, Source, simulate_searches }
+import ./voucher { Voucher }
 
 type Files = List<cli.File> where it.size > 0
 
@@ -20,6 +23,7 @@ data Options {
   lists: Files,
   top: Top = 10,              // how many destinations to rank
   part: List<Text>,           // nodes that sell the same part, such as flights=ryanair,wizz
+  voucher: Text?,             // an amount off and its minimum spend, such as 50@200
   at: List<Elapsed>,          // start a search at this time, in place of one at 0s
   deadline: Elapsed = 5s,     // how long a search may take, in simulated time
   retry: Patience = 150ms,    // how long to wait for a reply before asking again
@@ -36,6 +40,7 @@ data Options {
 Options is cli.Cli {
   lists as "LIST",
   part as "--part NAME=NODES",
+  voucher as "--voucher OFF@MIN",
   silent as "--silent NODE",
   loss as "--loss PERCENT",
   repeat as "--repeat PERCENT"
@@ -43,10 +48,10 @@ Options is cli.Cli {
 
 type BadInput { message: Text }
 
-fn Options.setup(self, named_parts: [Part]) -> Setup {
+fn Options.setup(self, named_parts: [Part], voucher: Voucher?) -> Setup {
   Setup {
     starts: if @at.is_empty() { [0s] } else { @at },
-    terms: Terms { top: @top, deadline: @deadline, retry: @retry, named_parts },
+    terms: Terms { top: @top, deadline: @deadline, retry: @retry, named_parts, voucher },
     conditions: Conditions {
       loss: @loss,
       repeat: @repeat,
@@ -124,6 +129,42 @@ fn read_named_parts(options: [Text], names: [Text]) -> List<Part> {
   named
 }
 
+// Reads a `--voucher`, such as 50@200.
+fn read_voucher(option: Str) -> Voucher {
+  (before, some(after)) = option.cut('@') else fail BadInput {
+    message: "--voucher {option}: give the amount off and the minimum spend, as in 50@200",
+  }
+
+  (off, minimum) = (read_amount(before, option), read_amount(after, option))
+  if off == 0 {
+    fail BadInput { message: "--voucher {option}: the amount off is 0" }
+  }
+
+  if off > minimum {
+    fail BadInput { message: "--voucher {option}: the amount off is above the minimum spend" }
+  }
+
+  Voucher { off, minimum }
+}
+
+fn read_amount(text: Str, option: Str) -> Cents {
+  list_file.parse_price(unicode.trim(text)) catch mistake {
+    fail BadInput { message: "--voucher {option}: {mistake.message}" }
+  }
+}
+
+// cli keeps just the last of a repeated option, and if it were a List, --help would say that it can
+// be repeated. So they're counted here.
+fn read_only_voucher(options: Options) -> Voucher? {
+  args = Env.args()
+  before_operands = args[..args.find_where(arg => arg == "--") else args.size]
+  if before_operands.count(arg => arg.cut('=').0 == "--voucher") > 1 {
+    fail BadInput { message: "--voucher is given more than once" }
+  }
+
+  read_voucher(try options.voucher)
+}
+
 fn read_sources(options: Options, names: [Text]) -> List<Source> {
   for name in options.silent {
     if not names.has(name) {
@@ -147,14 +188,15 @@ fn read_sources(options: Options, names: [Text]) -> List<Source> {
 fn main() -> u8 {
   options = cli.read<Options>("trips") catch e { return cli.report(e) }
   names = node_names(options.lists.map(file => "{file}"))
-  (sources, named_parts) = (
+  (sources, named_parts, voucher) = (
     read_sources(options, names),
     read_named_parts(options.part, names),
+    read_only_voucher(options),
   ) catch e {
     return io.report(2, "trips: {system.unquoted_line(e.message)}")
   }
 
-  runs = simulate_searches(sources, options.setup(named_parts))
+  runs = simulate_searches(sources, options.setup(named_parts, voucher))
   io.write_stdout(runs.map(run => report(run, names)).join("\n")) catch e {
     return io.report(3, "trips: the output is incomplete: {e}")
   }

@@ -6,6 +6,7 @@ import ./price_list { Total }
 import ./search { Outcome, Search }
 import ./simulation { Run }
 import ./view { View }
+import ./voucher { Voucher, amount_off }
 
 pub fn money(cents: Total) -> Text { "{cents / 100}.{Int(cents % 100).zero_pad(2)}" }
 
@@ -52,6 +53,11 @@ fn ranking_table(outcome: Outcome, search: Search, names: [Text]) -> Text {
     }
   }
 
+  if search.terms.voucher is not none {
+    heading.push("voucher")
+    alignments.push(:right)
+  }
+
   heading.push("total")
   alignments.push(:right)
   rows.insert(0, heading)
@@ -69,8 +75,15 @@ fn row(place: Str, trip: Trip, search: Search, names: [Text]) -> List<Text> {
     }
   }
 
+  if search.terms.voucher is some(voucher) { cells.push(voucher_cell(trip, voucher)) }
   cells.push(price_cell(trip.offered, trip.is_priced))
   cells
+}
+
+fn voucher_cell(trip: Trip, voucher: Voucher) -> Text {
+  spend = trip.spend.offered else return ""
+  off = amount_off(spend, voucher)
+  if off == 0 { "" } else { "-{money(off)}" }
 }
 
 fn price_cell(offered: Total?, is_sure: Bool) -> Text {

@@ -680,7 +680,13 @@ test "a part may have one seller, and the name of a node that's in a part" with 
 
 // Checks a report on the nodes n0 to n4 against the files' rows, and returns the trips that have a
 // total.
-fn checked_trips(printed: Str, files: [List<Row>], parts: [Part], top: Int) -> List<(i128, Text)> {
+fn checked_trips(
+  printed: Str,
+  files: [List<Row>],
+  parts: [Part],
+  voucher: Voucher?,
+  top: Int,
+) -> List<(i128, Text)> {
   lines = printed.lines()
   versions = printed_versions(lines)
   lists = List.filled_by(files.size, node => list_at(files[node], versions[node] else 0s))
@@ -708,6 +714,11 @@ fn checked_trips(printed: Str, files: [List<Row>], parts: [Part], top: Int) -> L
       }
     }
 
+    if voucher is some(terms) and total is some(sum) and sum >= terms.minimum {
+      expect cells.pop() == "-{amount(terms.off)}"
+      total = sum - terms.off
+    }
+
     expect cells == [total.map(sum => "{mark}{amount(sum)}") else "unknown"]
     if total is some(sum) { shown.push((sum, destination)) }
     if place.ends_with(".") {
@@ -716,16 +727,13 @@ fn checked_trips(printed: Str, files: [List<Row>], parts: [Part], top: Int) -> L
     }
   }
 
-  expected = plain_trips(lists, parts, top)
+  expected = plain_trips(lists, parts, top, voucher)
   expect shown.is_sorted() and shown[..settled] == expected.first_items(settled)
   if lines[0].contains(": certain") { expect settled == expected.size }
   shown
 }
 
-test "from files to output, each offer shown is its seller's, and the cheapest unless it's marked" (
-  top: FewPlaces,
-  seed: Int,
-) with scenarios {
+fn check_runs_with_rivals(voucher: Voucher?, top: Int, seed: Int) {
   var rng = random.new(seed)
   files = List.filled_by(5, _ => random_rows(edit rng))
   parts = [Part { sellers: [2, 4, 0] }, Part { sellers: [3, 1] }]
@@ -734,23 +742,41 @@ test "from files to output, each offer shown is its seller's, and the cheapest u
     nodes = "n0.csv n1.csv n2.csv n3.csv n4.csv --part rooms=n3,n1 --part flights=n2,n4,n0"
     searches = "--top {top} --at 0ms --at 50ms --at 120ms --seed={seed}"
     network = "--loss 20 --repeat 30 --max-delay 80ms --retry 60ms"
+    offer = voucher.map(terms => "--voucher {amount(terms.off)}@{amount(terms.minimum)}") else ""
     for limit in ["--deadline 1h", "--deadline 200ms", "--deadline 1h --silent n4"] {
-      result = run_command("{nodes} {searches} {network} {limit}")
+      result = run_command("{nodes} {searches} {network} {offer} {limit}")
       reports = result.stdout.split_text("\n\n").list()
       expect reports.size == 3
       if limit == "--deadline 1h" { expect result.exit_code == 0 }
       for printed in reports {
-        shown = checked_trips(printed, files, parts, top)
+        shown = checked_trips(printed, files, parts, voucher, top)
         if not limit.contains("--silent") { continue }
         versions = printed_versions(printed.lines())
         heard = List.filled_by(
           5,
           node => versions[node].map(at => list_at(files[node], at)) else Prices(),
         )
-        expect shown == plain_trips(heard, parts, top)
+        expect shown == plain_trips(heard, parts, top, voucher)
       }
     }
   })
+}
+
+test "from files to output, each offer shown is its seller's, and the cheapest unless it's marked" (
+  top: FewPlaces,
+  seed: Int,
+) with scenarios {
+  check_runs_with_rivals(none, top, seed)
+}
+
+test "from files to output, the voucher comes off just the trips whose offers earn it" (
+  amounts: (FewPlaces, FewPlaces),
+  top: FewPlaces,
+  seed: Int,
+) with scenarios {
+  // Every price is a multiple of 55 cents, so some trips cost just the minimum spend.
+  (a, b) = (amounts.0 * 55, amounts.1 * 55)
+  check_runs_with_rivals(Voucher { off: min(a, b), minimum: max(a, b) }, top, seed)
 }
 
 test "the voucher comes off a trip that earns it, in a column of its own" with scenarios {

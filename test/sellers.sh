@@ -22,9 +22,10 @@ make_lists() {
   }'
 }
 
-# Prints the ten cheapest trips in these lists. A tie goes to the earlier list.
+# Prints the ten cheapest trips in these lists, with $off cents off those of $minimum or more. A tie
+# goes to the earlier list.
 cheapest() {
-  awk -F, 'FNR > 1 {
+  awk -F, -v off="$off" -v minimum="$minimum" 'FNR > 1 {
       sub(/\./, "", $2)
       key = substr(FILENAME, 1, 3) SUBSEP $1
       if (!(key in price) || $2 + 0 < price[key]) {
@@ -36,6 +37,7 @@ cheapest() {
     END {
       for (d in places) if (("air", d) in price && ("inn", d) in price && ("tra", d) in price) {
         total = price["air", d] + price["inn", d] + price["tra", d]
+        if (total >= minimum) total -= off
         printf "%s %s %s %d.%02d\n", d, from["air", d], from["inn", d], total / 100, total % 100
       }
     }' "$@" inn?.csv transfers.csv | sort -k4,4n -k1,1 | sed -n 1,10p
@@ -50,15 +52,22 @@ check() {
     "$@" > out || code=$?
   cat out
   [ "$code" = "$wanted" ]
-  awk '/^ *[0-9]+[.?] / { sub(/<=/, "", $8); print $2, $4, $6, $8 }' out | diff expected -
+  awk '/^ *[0-9]+[.?] / { sub(/<=/, "", $NF); print $2, $4, $6, $NF }' out | diff expected -
   awk '/^Traveled/ { gsub(",", ""); exit !($2 * 4 < $5) }' out
 }
 
 for places in 5000 200000; do
   make_lists $places
+  off=0 minimum=0
   cheapest air?.csv > expected
   check 0
   check 0 --loss 20 --repeat 20 --deadline 60s
   cheapest air1.csv air3.csv > expected
   check 1 --silent air2
+
+  off=2500 minimum=4500
+  cheapest air?.csv > expected
+  check 0 --voucher 25@45 --loss 20 --repeat 20 --deadline 60s
+  cheapest air1.csv air3.csv > expected
+  check 1 --voucher 25@45 --silent air2
 done

@@ -5,16 +5,13 @@ import ./price_list { Cents, Destination, Mark, Prices, Total }
 import ./view { View }
 import ./voucher { Voucher, after_voucher, highest_total, lowest_total, total_for, within_reach }
 
-// What a trip's parts add up to, before any voucher. `least` is a lower bound. Once each part has
-// an offer, `offered` is the sum of the best ones.
-pub data Spend { least: Total, offered: Total? }
-
-// Until every part's price and seller are sure, `least` is only a lower bound on the total. Once
-// each part has an offer, `offered` is the total of the best ones. Both allow for the voucher.
+// A trip's spend is what its parts add up to, and its total is that less any voucher that it earns.
+// Until every part's price and seller are sure, `least` is only a lower bound on the total, and
+// `least_spend` on the spend. Once each part has an offer, `offered` is the sum of the best ones.
 pub data Trip {
   destination: Destination,
-  spend: Spend,
   least: Total,
+  least_spend: Total,
   offered: Total?,
   is_priced: Bool,
 }
@@ -27,15 +24,26 @@ pub fn Trip.precedes(self, other: Trip) -> Bool {
   @least < other.least or (@least == other.least and @destination < other.destination)
 }
 
+// What the best offers come to after the voucher, or none if a part has no offer yet.
+pub fn Trip.offered_total(self, voucher: Voucher?) -> Total? {
+  claim if @offered is some(sum) {
+    result is some(total) and total == after_voucher(sum, voucher)
+  } else {
+    result is none
+  }
+
+  total_for(try @offered, voucher)
+}
+
 // The trip at the highest total that it could turn out to have, or none if a part has no offer yet.
 // That's what's offered, unless a cheaper offer could lose it the voucher.
 pub fn Trip.at_worst(self, voucher: Voucher?) -> Trip? {
-  claim (result is none) == (@spend.offered is none)
-  claim if result is some(trip) and @spend.offered is some(sum) {
-    trip.destination == @destination and trip.least == highest_total(@spend.least, sum, voucher)
+  claim (result is none) == (@offered is none)
+  claim if result is some(trip) and @offered is some(sum) {
+    trip.destination == @destination and trip.least == highest_total(@least_spend, sum, voucher)
   }
 
-  Trip { ..self, least: highest_total(@spend.least, try @spend.offered, voucher), is_priced: true }
+  Trip { ..self, least: highest_total(@least_spend, try @offered, voucher), is_priced: true }
 }
 
 // Whether the trip comes before every destination that no node has mentioned.
@@ -66,18 +74,15 @@ pub spec fn full_total(
 pub spec fn Trip.is_true_of(self, lists: [Prices], parts: [Part], voucher: Voucher?) -> Bool {
   spend = full_spend(lists, parts, @destination)
   total = full_total(lists, parts, voucher, @destination)
-  if @spend.offered is some(sum) {
+  if @offered is some(sum) {
     is_offered(lists, parts, @destination)
-      and @spend.least <= spend <= sum
-      and @offered is some(shown)
-      and shown == after_voucher(sum, voucher)
+      and @least_spend <= spend <= sum
       and @least <= total
-      and ((@spend.least == sum and @least == shown) or not @is_priced)
+      and ((@least_spend == sum and @least == total) or not @is_priced)
   } else {
-    @offered is none
-      and not @is_priced
+    not @is_priced
       and (not is_offered(lists, parts, @destination)
-        or (@spend.least <= spend and @least <= total))
+        or (@least_spend <= spend and @least <= total))
   }
 }
 
@@ -89,28 +94,19 @@ pub spec fn best_price(views: [View], part: Part, destination: Destination) -> C
   bidding(views, part, destination)?.best?.price
 }
 
-// What's offered is the sum of the best offers, less any voucher that they earn, once each part has
-// one.
-pub spec fn Trip.adds_up(self, views: [View], parts: [Part], voucher: Voucher?) -> Bool {
-  if @spend.offered is some(sum) {
+// What's offered is the sum of the best offers, once each part has one.
+pub spec fn Trip.adds_up(self, views: [View], parts: [Part]) -> Bool {
+  if @offered is some(sum) {
     (every part in parts { best_price(views, part, @destination) is not none })
       and sum == parts.sum(part => best_price(views, part, @destination) else 0)
-      and @offered is some(total)
-      and total == after_voucher(sum, voucher)
   } else {
-    @offered is none and any part in parts { best_price(views, part, @destination) is none }
+    any part in parts { best_price(views, part, @destination) is none }
   }
 }
 
 // The trip can be bought for what's offered. If it's priced, each of those offers is the cheapest.
-pub spec fn Trip.has_true_offers(
-  self,
-  views: [View],
-  parts: [Part],
-  voucher: Voucher?,
-  lists: [Prices],
-) -> Bool {
-  @adds_up(views, parts, voucher) and every part in parts {
+pub spec fn Trip.has_true_offers(self, views: [View], parts: [Part], lists: [Prices]) -> Bool {
+  @adds_up(views, parts) and every part in parts {
     bidding(views, part, @destination) is some(known)
       and known.is_true_of(part, lists, @destination)
       and (known.is_sure or not @is_priced)
@@ -142,19 +138,19 @@ pub fn estimate(
   // It uses all that has been heard.
   claim (result is none) == is_ruled_out(views, parts, destination)
   claim if result is some(trip) {
-    trip.spend.least == least_spend(views, parts, destination)
-      and trip.least == lowest_total(trip.spend.least, within_reach(voucher, trip.spend.offered))
+    trip.least_spend == least_spend(views, parts, destination)
+      and trip.least == lowest_total(trip.least_spend, within_reach(voucher, trip.offered))
       and trip.is_priced
         == every part in parts { bidding(views, part, destination)?.is_sure == true }
   }
 
   claim if result is some(trip) {
-    trip.adds_up(views, parts, voucher) and trip.least <= (trip.offered else trip.least)
+    trip.adds_up(views, parts) and trip.least_spend <= (trip.offered else trip.least_spend)
   }
 
   claim every lists: List<Prices> {
     if are_true_of(views, lists) and result is some(trip) {
-      trip.has_true_offers(views, parts, voucher, lists)
+      trip.has_true_offers(views, parts, lists)
     }
   }
 
@@ -163,10 +159,10 @@ pub fn estimate(
     not trip.is_priced
   }
 
-  var least: Total = 0, offered: Total? = 0, is_priced = true
+  var spend: Total = 0, offered: Total? = 0, is_priced = true
   for part in parts {
     known = try bidding(views, part, destination)
-    least += known.least
+    spend += known.least
     offered = if offered is some(sum) and known.best is some(offer) {
       sum + offer.price
     } else {
@@ -178,9 +174,9 @@ pub fn estimate(
 
   Trip {
     destination,
-    spend: Spend { least, offered },
-    least: lowest_total(least, within_reach(voucher, offered)),
-    offered: offered.map(sum => total_for(sum, voucher)),
+    least: lowest_total(spend, within_reach(voucher, offered)),
+    least_spend: spend,
+    offered,
     is_priced,
   }
 }

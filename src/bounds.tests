@@ -8,7 +8,7 @@ fn hotels(count: Size) -> View {
 
 // A trip with no voucher, whose total is just what its parts add up to.
 fn plain_trip(destination: Str, least: Total, offered: Total?, is_priced: Bool) -> Trip {
-  Trip { destination, spend: Spend { least, offered }, least, offered, is_priced }
+  Trip { destination, least, least_spend: least, offered, is_priced }
 }
 
 test "a price that hasn't been sent counts as its node's threshold" {
@@ -79,8 +79,9 @@ test "a trip whose offers fall short of the minimum spend is bounded without the
   // Oslo is offered for 270, and might be had for 220.
   (views, parts) = with_rival("Baku 90, Lima 150, Oslo 160", 1)
   for (minimum, least, offered) in [(220, 120, 170), (270, 170, 170), (271, 220, 270)] {
-    oslo = estimate(views, parts, Voucher { off: 100, minimum }, "Oslo")
-    expect oslo?.least == least and oslo?.offered == offered
+    voucher = Voucher { off: 100, minimum }
+    oslo = estimate(views, parts, voucher, "Oslo")
+    expect oslo?.least == least and oslo?.offered_total(voucher) == offered
   }
 }
 

@@ -355,8 +355,8 @@ fn need(views: [View], part: Part, voucher: Voucher?, trip: Trip, cutoff: Trip?)
   claim (result is not none) == (bidding(views, part, trip.destination)?.is_sure == false)
   claim every parts: List<Part> {
     if result is some(wanted)
-        and trip.spend.least == least_spend(views, parts, trip.destination)
-        and trip.adds_up(views, parts, voucher)
+        and trip.least_spend == least_spend(views, parts, trip.destination)
+        and trip.adds_up(views, parts)
         and not is_ruled_out(views, parts, trip.destination) {
       wanted.is_fair(views, part, parts, voucher, cutoff)
     }
@@ -370,8 +370,8 @@ fn need(views: [View], part: Part, voucher: Voucher?, trip: Trip, cutoff: Trip?)
   if known.is_sure { return none }
   ceiling = cutoff.map(last => {
     most = if trip.destination <= last.destination { last.least } else { last.least - 1 }
-    spend = highest_sum(most, within_reach(voucher, trip.spend.offered))
-    Total(known.least + (spend - trip.spend.least))
+    spend = highest_sum(most, within_reach(voucher, trip.offered))
+    Total(known.least + (spend - trip.least_spend))
   })
 
   Need { destination: trip.destination, ceiling, best: known.best }

@@ -133,16 +133,9 @@ pub spec fn Ranking.is_right(
 }
 
 // Each offer that's shown is its seller's, and those of a settled place are the cheapest.
-pub spec fn Ranking.has_true_offers(
-  self,
-  views: [View],
-  parts: [Part],
-  voucher: Voucher?,
-  lists: [Prices],
-) -> Bool {
-  (every trip in @settled {
-    trip.is_priced and trip.has_true_offers(views, parts, voucher, lists)
-  }) and every trip in @provisional { trip.has_true_offers(views, parts, voucher, lists) }
+pub spec fn Ranking.has_true_offers(self, views: [View], parts: [Part], lists: [Prices]) -> Bool {
+  (every trip in @settled { trip.is_priced and trip.has_true_offers(views, parts, lists) })
+    and every trip in @provisional { trip.has_true_offers(views, parts, lists) }
 }
 
 pub spec fn has_offered_first(trips: [Trip]) -> Bool {
@@ -152,8 +145,8 @@ pub spec fn has_offered_first(trips: [Trip]) -> Bool {
 }
 
 // A total that's shown comes before an unknown one, and otherwise the lower total or bound does.
-pub spec fn is_better_guess(a: Trip, b: Trip) -> Bool {
-  match (a.offered, b.offered) {
+pub spec fn is_better_guess(a: Trip, b: Trip, voucher: Voucher?) -> Bool {
+  match (a.offered_total(voucher), b.offered_total(voucher)) {
     (some(x), some(y)) => x < y or (x == y and a.destination < b.destination)
     (some(_), none) => true
     (none, some(_)) => false
@@ -161,14 +154,21 @@ pub spec fn is_better_guess(a: Trip, b: Trip) -> Bool {
   }
 }
 
-pub spec fn are_in_order(guesses: [Trip]) -> Bool {
-  every i in 0..guesses.size, j in i + 1..guesses.size { is_better_guess(guesses[i], guesses[j]) }
+pub spec fn are_in_order(guesses: [Trip], voucher: Voucher?) -> Bool {
+  every i in 0..guesses.size, j in i + 1..guesses.size {
+    is_better_guess(guesses[i], guesses[j], voucher)
+  }
 }
 
 // The trip is among the guesses, unless all `count` places went to better ones.
-pub spec fn is_guessed_or_beaten(trip: Trip, guesses: [Trip], count: Int) -> Bool {
+pub spec fn is_guessed_or_beaten(
+  trip: Trip,
+  guesses: [Trip],
+  voucher: Voucher?,
+  count: Int,
+) -> Bool {
   guesses.has(trip)
-    or (guesses.size == count and every guess in guesses { is_better_guess(guess, trip) })
+    or (guesses.size == count and every guess in guesses { is_better_guess(guess, trip, voucher) })
 }
 
 // The places before this one are priced, and this one is unpriced or open to an unseen trip.
@@ -230,15 +230,15 @@ pub fn rank(views: [View], parts: [Part], voucher: Voucher?, top: Count) -> Rank
 
   claim has_offered_first(result.provisional)
   claim every lists: List<Prices> {
-    if are_true_of(views, lists) { result.has_true_offers(views, parts, voucher, lists) }
+    if are_true_of(views, lists) { result.has_true_offers(views, parts, lists) }
   }
 
   // The guesses are the best of the trips that aren't settled, in order.
-  claim are_in_order(result.provisional)
+  claim are_in_order(result.provisional, voucher)
   claim every trip in result.settled { not result.provisional.has(trip) }
   claim every trip in standings(views, parts, voucher).trips {
     result.settled.has(trip)
-      or is_guessed_or_beaten(trip, result.provisional, top - result.settled.size)
+      or is_guessed_or_beaten(trip, result.provisional, voucher, top - result.settled.size)
   }
 
   // While a node is silent, no place is settled and no total is taken as known.
@@ -256,24 +256,28 @@ pub fn rank(views: [View], parts: [Part], voucher: Voucher?, top: Count) -> Rank
   places = known.settled_count(top)
   Ranking {
     settled: known.trips[..places],
-    provisional: best_guess(known.trips[places..], top - places),
+    provisional: best_guess(known.trips[places..], voucher, top - places),
     is_certain: known.is_certain(top),
   }
 }
 
 // A bound can be far below the real total, so it never puts a trip ahead of one that can be bought.
-fn best_guess(trips: [Trip], count: Count) -> List<Trip> {
+fn best_guess(trips: [Trip], voucher: Voucher?, count: Count) -> List<Trip> {
   proved require every i in 0..trips.size, j in i + 1..trips.size {
     trips[i].precedes(trips[j]) and trips[i].destination != trips[j].destination
   }
 
   claim result.size == min(count, trips.size)
   claim every trip in result { trips.has(trip) }
-  claim has_offered_first(result) and are_in_order(result)
-  claim every trip in trips { is_guessed_or_beaten(trip, result, count) }
+  claim has_offered_first(result) and are_in_order(result, voucher)
+  claim every trip in trips { is_guessed_or_beaten(trip, result, voucher, count) }
 
   var guess = trips.sorted_by(
-    trip => (trip.offered is none, trip.offered else trip.least, trip.destination[..])
+    trip => (
+      trip.offered is none,
+      trip.offered_total(voucher) else trip.least,
+      trip.destination[..],
+    )
   )
   guess.truncate(count)
   guess

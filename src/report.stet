@@ -76,12 +76,12 @@ fn row(place: Str, trip: Trip, search: Search, names: [Text]) -> List<Text> {
   }
 
   if search.terms.voucher is some(voucher) { cells.push(voucher_cell(trip, voucher)) }
-  cells.push(price_cell(trip.offered, trip.is_priced))
+  cells.push(price_cell(trip.offered_total(search.terms.voucher), trip.is_priced))
   cells
 }
 
 fn voucher_cell(trip: Trip, voucher: Voucher) -> Text {
-  spend = trip.spend.offered else return ""
+  spend = trip.offered else return ""
   off = amount_off(spend, voucher)
   if off == 0 { "" } else { "-{money(off)}" }
 }

@@ -49,7 +49,7 @@ pub type Search {
   claim every lists: List<Prices> {
     if @outcome is some(outcome) and are_true_of(@views, lists) {
       outcome.ranking.is_right(lists, @parts, @terms.voucher, @terms.top)
-        and outcome.ranking.has_true_offers(@views, @parts, @terms.voucher, lists)
+        and outcome.ranking.has_true_offers(@views, @parts, lists)
     }
   }
 
@@ -255,6 +255,6 @@ pub proof fn outcome_is_right(search: Search, histories: [History], lists: [Pric
   claim are_true_of(search.views, lists)
   claim if search.outcome is some(outcome) {
     outcome.ranking.is_right(lists, search.parts, search.terms.voucher, search.terms.top)
-      and outcome.ranking.has_true_offers(search.views, search.parts, search.terms.voucher, lists)
+      and outcome.ranking.has_true_offers(search.views, search.parts, lists)
   }
 }

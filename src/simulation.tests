@@ -574,8 +574,9 @@ test "six long lists are certain by the usual deadline, and little of them trave
 fn expect_ranking_of_others(run: Run, lists: [Prices], others: [Part]) {
   expected = plain_trips(lists, others, run.search.terms.top, run.search.terms.voucher)
   ranking = run.outcome().ranking
-  offered =
-    ranking.provisional.filter_map(trip => trip.offered.map(least => Trip { ..trip, least }))
+  offered = ranking.provisional.filter_map(
+    trip => trip.offered_total(run.search.terms.voucher).map(least => Trip { ..trip, least })
+  )
   expect ranking.settled.is_empty() and ranking.provisional.all(trip => not trip.is_priced)
   expect totals(offered) == expected
   expect ranking.provisional[..expected.size].all(trip => trip.offered is not none)

@@ -113,6 +113,11 @@ pub spec fn Trip.has_true_offers(self, views: [View], parts: [Part], lists: [Pri
   }
 }
 
+// The bound on the total is the lowest that the bounds on the spend allow.
+pub spec fn Trip.allows_for(self, voucher: Voucher?) -> Bool {
+  @least == lowest_total(@least_spend, within_reach(voucher, @offered))
+}
+
 pub spec fn is_ruled_out(views: [View], parts: [Part], destination: Destination) -> Bool {
   any part in parts { least_price(views, part, destination) is none }
 }
@@ -139,7 +144,7 @@ pub fn estimate(
   claim (result is none) == is_ruled_out(views, parts, destination)
   claim if result is some(trip) {
     trip.least_spend == least_spend(views, parts, destination)
-      and trip.least == lowest_total(trip.least_spend, within_reach(voucher, trip.offered))
+      and trip.allows_for(voucher)
       and trip.is_priced
         == every part in parts { bidding(views, part, destination)?.is_sure == true }
   }
@@ -259,6 +264,14 @@ pub fn horizon(views: [View], parts: [Part], voucher: Voucher?) -> Horizon? {
   var spend: Total = 0, name = ""
   for at, part in parts {
     invariant spend == parts[..at].sum(earlier => threshold(views, earlier) else 0)
+    invariant every lists: List<Prices>, destination: Destination {
+      if are_true_of(views, lists)
+          and is_unseen(views, destination)
+          and is_offered(lists, parts, destination) {
+        so_far = full_spend(lists, parts[..at], destination)
+        spend < so_far or (spend == so_far and name < destination)
+      }
+    }
 
     mark = try frontier(views, part)
     spend += mark.price

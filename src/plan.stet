@@ -362,7 +362,10 @@ fn need(views: [View], part: Part, voucher: Voucher?, trip: Trip, cutoff: Trip?)
     }
   }
 
-  claim if result is some(wanted) and are_unmixed(views, [part]) and could_win(trip, cutoff) {
+  claim if result is some(wanted)
+      and are_unmixed(views, [part])
+      and trip.allows_for(voucher)
+      and could_win(trip, cutoff) {
     wanted.can_be_met(views, part)
   }
 

@@ -311,6 +311,7 @@ fn ask_for_prices(
   claim every node, question in result { is_useful(question, node, views, parts, voucher, cutoff) }
   claim if not trips.is_empty() { asks_something(result) }
 
+  every_part: ProofOnly<List<Part>> = proof_only(parts)
   var questions = List.filled(views.size, Question {})
   for at, part in parts {
     invariant every node, question in questions {
@@ -323,7 +324,7 @@ fn ask_for_prices(
       asks_something(questions)
     }
 
-    needs = trips.filter_map(trip => need(views, part, voucher, trip, cutoff))
+    needs = trips.filter_map(trip => need(views, part, every_part, voucher, trip, cutoff))
     prove every wanted in needs { wanted.is_fair(views, part, parts, voucher, cutoff) }
 
     ask_sellers(edit questions, views, part, needs)
@@ -351,15 +352,20 @@ fn ask_sellers(edit questions: List<Question>, views: [View], part: Part, needs:
 data Need { destination: Destination, ceiling: Total?, best: Offer? }
 
 // The ceiling is as much as the part can cost, if the trip is to beat the cutoff.
-fn need(views: [View], part: Part, voucher: Voucher?, trip: Trip, cutoff: Trip?) -> Need? {
+fn need(
+  views: [View],
+  part: Part,
+  parts: ProofOnly<List<Part>>,
+  voucher: Voucher?,
+  trip: Trip,
+  cutoff: Trip?,
+) -> Need? {
   claim (result is not none) == (bidding(views, part, trip.destination)?.is_sure == false)
-  claim every parts: List<Part> {
-    if result is some(wanted)
-        and trip.least_spend == least_spend(views, parts, trip.destination)
-        and trip.adds_up(views, parts)
-        and not is_ruled_out(views, parts, trip.destination) {
-      wanted.is_fair(views, part, parts, voucher, cutoff)
-    }
+  claim if result is some(wanted)
+      and trip.least_spend == least_spend(views, parts, trip.destination)
+      and trip.adds_up(views, parts)
+      and not is_ruled_out(views, parts, trip.destination) {
+    wanted.is_fair(views, part, parts, voucher, cutoff)
   }
 
   claim if result is some(wanted)

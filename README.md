@@ -56,6 +56,27 @@ just that sum. With `--silent wizz`, the search goes on with the others, but no 
     2?  Porto        <=56.99  ryanair  108.50  <=165.49
     3?  Belgrade     <=43.99  ryanair  126.00  <=169.99
 
+## A voucher
+`--voucher 50@200` takes 50.00 off each trip whose parts add up to 200.00 or more. Both amounts are
+written as prices are in a list, and trips are ranked by what's left to pay.
+
+    tmp/main examples/*.csv --voucher 50@200 --top 4
+
+prints
+
+    Search at 0s: certain, after 319ms
+        destination  flights  hotels  transfers  voucher   total
+    1.  Riga           47.99  146.00       8.40   -50.00  152.39
+    2.  Tallinn        53.99  133.00      16.70   -50.00  153.69
+    3.  Bratislava     73.99  124.00       8.80   -50.00  156.79
+    4.  Gdansk         36.99  107.50      16.30           160.79
+    Prices: flights as of 0s, hotels as of 0s, transfers as of 0s
+    Traveled: 43 entries of 179 listed, and 16 lookups, in 24 messages
+
+Each part is still its cheapest offer, even where a dearer one would earn the voucher. A total
+marked `<=` is worked out from the offers shown, and can be bought for just that. But if a cheaper
+offer turns up and takes the trip under the minimum spend, the settled total can be higher.
+
 ## How it works
 1. Each node sends its cheapest few entries, and a *threshold*: the least that the rest cost. A
    part's threshold is the lowest of its sellers'.
@@ -67,6 +88,11 @@ just that sum. With `--silent wizz`, the search goes on with the others, but no 
    is repeated.
 4. If a reply is overdue, the asker asks again for whatever still matters. It keeps asking a silent
    seller, but plans without it if another seller of that part has answered.
+
+With a voucher, a dearer trip can win. So where a trip could beat the cutoff by earning it, steps 2
+and 3 go up to the cutoff plus the amount off, and more entries travel. A trip counts toward the
+cutoff at the most that it could come to, since a cheaper offer may lose it the voucher. The nodes
+know nothing of the voucher.
 
 When a search's first request reaches a node, the node *holds* its latest version for that search.
 Every request gives the deadline, and the node's own timer ends the hold once that has passed. A
@@ -82,8 +108,8 @@ exceed that of sending the lists.
 
 ## What's proved
 These hold for any lists, any price changes and whatever the network does. They cover the nodes, the
-searches and the simulation that runs them, from the lists and parts as they were read to the
-rankings and offers before they're printed. They say nothing of a run that crashes or never
+searches and the simulation that runs them, from the lists, parts and voucher as they were read to
+the rankings and offers before they're printed. They say nothing of a run that crashes or never
 finishes.
 - A search knows one version of each node's prices, which is that node's list with every change up
   to the version's time. It takes nothing from a reply to another search.
@@ -92,11 +118,12 @@ finishes.
   So a search never changes version, and never drops a price that it has fetched.
 - Each of those versions was its node's latest at some moment between the search's start and end.
 - Settled places are those that the complete lists of those versions give, taking each part's
-  cheapest offer, with the same totals and sellers. A certain ranking has only settled places, and
-  is short only if there are no more trips.
+  cheapest offer and then any voucher off, with the same totals and sellers. A certain ranking has
+  only settled places, and is short only if there are no more trips.
 - Each offer in a ranking is the best that was heard for its part, and its seller lists it in that
   version. One that isn't marked is the part's cheapest. A total, marked or not, is the sum of its
-  trip's offers.
+  trip's offers, less the voucher if that sum reaches the minimum spend.
+- The voucher comes off a total once at most, and no total is below zero.
 - Among the guesses, no unknown total is ranked ahead of one that's shown, or takes its place. The
   guesses are the best of the other trips that were mentioned, in order.
 - Until a node has been heard from, every offer for its part is marked, every total is marked or
@@ -105,9 +132,11 @@ finishes.
   that it has all its answers or a retry is due, it makes a request.
 - Once there's a cutoff, every request for prices has ceilings, even a retry.
   A lookup's ceiling leaves its trip a chance of beating the cutoff, or of being it, and a page's
-  ceiling and the other parts' thresholds add up to no more than the cutoff. With or without a
-  cutoff, a lookup only asks for an offer that would beat those heard for its part. This is by what
-  the asker knows as it sends the request, leaving out the silent sellers that it plans without.
+  ceiling and the other parts' thresholds add up to no more than the cutoff. With a voucher, either
+  may go further by the amount off, but only if a trip that earns it could be within the cutoff, and
+  not for a trip whose offers already fall short of the minimum spend. With or without a cutoff, a
+  lookup only asks for an offer that would beat those heard for its part. This is by what the asker
+  knows as it sends the request, leaving out the silent sellers that it plans without.
 - A node's reply answers every lookup. Each price in it is within the ceiling of the page or of a
   lookup for that destination. A request for just its threshold fetches no price.
 
@@ -124,13 +153,15 @@ finishes.
 - When retries are sent, that the network's faults are as the options say, and that a `--silent`
   node never answers.
 - Counting the traffic.
-- Reading the options and the files, the order of the parts, printing, and the exit code.
+- Reading the options and the files, the order of the parts, printing (including the `voucher`
+  column), and the exit code.
 
 The tests compare whole searches with adding up the lists, including searches that overlap while
-prices change and messages are lost. Two do that from the CSV files to each printed price, one of
-them with rival sellers.
+prices change and messages are lost. Three do that from the CSV files to each printed price: one
+with a seller for each part, one with rival sellers, and one with a voucher too.
 
 ## What's checked at run time
 A node's versions only go up, a reply is from a node that the search knows, the simulation starts
-from each list's opening prices, each deadline fits the clock, and no index or number goes out of
-range. A failure of any of these stops the program.
+from each list's opening prices, each deadline fits the clock, a voucher's amount off is above 0 and
+within its minimum spend, and no index or number goes out of range. A failure of any of these stops
+the program.

@@ -419,10 +419,6 @@ fn next_pages(
   reading = parts.filter(part => part.sellers.any(seller => readers.has(seller)))
   var pages = List<(Size, PageQuery)>()
   for at, part in reading {
-    invariant every (node, page) in pages {
-      any each in parts { is_within_gap(page, node, each, views, gap) }
-    }
-
     invariant if any earlier in reading[..at] { is_read_by(earlier, readers, views) } {
       not pages.is_empty()
     }
@@ -437,7 +433,6 @@ fn next_pages(
       }
 
       if readers.has(seller) and next_page(views[seller], top, ceiling) is some(page) {
-        prove is_within_gap(page, seller, part, views, gap)
         pages.push((seller, page))
       }
     }

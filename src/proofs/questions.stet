@@ -87,7 +87,6 @@ proof fn cutoff_follows_open_place(trips: [Trip], voucher: Voucher?, top: Top, l
   sorted = in_order(offered)
   prove every trip in sorted[..top] { not last.precedes(trip) }
   count_join(sorted[..top], sorted[top..], trip => not last.precedes(trip))
-  prove sorted.count(trip => not last.precedes(trip)) >= top
   permutation_filter(sorted, offered, trip => not last.precedes(trip))
   prove offered.count(trip => not last.precedes(trip)) >= top
   offers_follow_bounds(trips, voucher, last)

@@ -108,41 +108,51 @@ exceed that of sending the lists.
 
 ## What's proved
 These hold for any lists, any price changes and whatever the network does. They cover the nodes, the
-searches and the simulation that runs them, from the lists, parts and voucher as they were read to
-the rankings and offers before they're printed. They say nothing of a run that crashes or never
-finishes.
-- A search knows one version of each node's prices, which is that node's list with every change up
-  to the version's time. It takes nothing from a reply to another search.
-- A node that holds no version for a search answers it from its latest prices, and holds those until
-  the search's deadline. Nothing changes that hold, and every reply that arrives in time is from it.
-  So a search never changes version, and never drops a price that it has fetched.
-- Each of those versions was its node's latest at some moment between the search's start and end.
-- Settled places are those that the complete lists of those versions give, taking each part's
-  cheapest offer and then any voucher off, with the same totals and sellers. A certain ranking has
-  only settled places, and is short only if there are no more trips.
-- Each offer in a ranking is the best that was heard for its part, and its seller lists it in that
-  version. One that isn't marked is the part's cheapest. A total, marked or not, is the sum of its
-  trip's offers, less the voucher if that sum reaches the minimum spend.
-- The voucher comes off a total once at most, and no total is below zero.
-- Among the guesses, no unknown total is ranked ahead of one that's shown, or takes its place. The
-  guesses are the best of the other trips that were mentioned, in order.
+searches and the simulation, but not reading the input or printing the answer. They say nothing of a
+run that crashes or never finishes.
+
+Rankings:
+- Settled places are those that the complete lists give, in the versions that the search names, with
+  the same totals and sellers. Each part is its cheapest offer, and then any voucher comes off.
+- A certain ranking has only settled places, and is short only if there are no more trips.
+- Each offer in a ranking is one that its seller lists, and the best that the search knows for its
+  part. One that isn't marked `<=` is the part's cheapest.
+- A total, marked or not, is the sum of its trip's offers, less the voucher if that sum reaches the
+  minimum spend. The voucher comes off once at most, and no total is below zero.
+- The guesses are the best of the other trips that the search knows of, by the totals shown, with
+  unknown totals last. A cheaper trip may be missing from them.
 - Until a node has been heard from, every offer for its part is marked, every total is marked or
   unknown, and no place is settled.
-- Every search ends by its deadline, and before that only if it's certain. Until then, each time
-  that it has all its answers or a retry is due, it makes a request.
-- Once there's a cutoff, every request for prices has ceilings, even a retry.
-  A lookup's ceiling leaves its trip a chance of beating the cutoff, or of being it, and a page's
-  ceiling and the other parts' thresholds add up to no more than the cutoff. With a voucher, either
-  may go further by the amount off, but only if a trip that earns it could be within the cutoff, and
-  not for a trip whose offers already fall short of the minimum spend. With or without a cutoff, a
-  lookup only asks for an offer that would beat those heard for its part. This is by what the asker
-  knows as it sends the request, leaving out the silent sellers that it plans without.
-- A node's reply answers every lookup. Each price in it is within the ceiling of the page or of a
-  lookup for that destination. A request for just its threshold fetches no price.
+
+Versions:
+- A search uses just one version of each node's prices: the list with every change up to that
+  version's time. It takes nothing from a reply to another search.
+- That version was the node's latest at some moment between the search's start and end.
+- A node that holds no version for a search answers from its latest prices, and holds those until
+  the deadline. Every reply that arrives in time is from that version.
+
+Time:
+- Every search ends by its deadline, and before that only if it's certain. Until then, it asks for
+  more whenever it has all its answers or a retry is due.
+
+What's fetched, judged by what the search knows as it asks, and leaving out the silent sellers that
+it plans without:
+- A lookup only asks for an offer that would beat those already known for its part.
+- Once there's a cutoff, every request for prices has a ceiling, even a retry. A lookup's ceiling
+  leaves its trip a chance of beating the cutoff, or of being it. A page's ceiling and the other
+  parts' thresholds add up to no more than the cutoff.
+- A voucher can raise a ceiling by the amount off, but only if a trip that earns it could be within
+  the cutoff. It doesn't raise a lookup's if the trip's offers already add up to less than the
+  minimum spend. A page may still carry that trip's price.
+- A node sends no price above the ceiling that it was asked with, and none if it was only asked for
+  its threshold. Its reply says something true about every lookup.
 
 ## What's only tested
 - That a search does become certain, given time, however often prices change, and how little it
   fetches.
+- That a node sends a looked-up price that's within the ceiling, and that a search takes in and
+  keeps all that its replies say. A slip in either could cost certainty or spoil the guesses, but
+  couldn't settle a wrong place.
 - That with silent sellers, the guesses come to begin with the others' ranking, and that a search
   can still become certain if one answers late.
 - That with a fixed delay and no loss or repeats, a search prints what it would if it ran alone.

@@ -6,7 +6,7 @@ No wrong price, place or panic was found. There are two bugs, and both are slow 
 ### What was tried
 - About 90,000 random runs against a separate model, with rivals, vouchers, ties, changing prices,
   overlapping searches, silent nodes, loss, repeats and short deadlines. Every settled place, offer
-  and total matched, and so did rules 7, 8 and 11 of NOTES.md.
+  and total matched, no prices were from before a search, and rules 8 and 11 of NOTES.md held.
 - Odd lists: a byte order mark, CR and CRLF, stray quotes, ragged rows, control characters, the
   largest price, a file cut short, a link, a pipe, and the program's own output.
 - The edges of `--voucher`, `--top` and the times.

@@ -1,10 +1,7 @@
 # Notes
 
 ## Open questions about the spec
-- Should a marked total warn that its voucher could be lost? With `--voucher 50@200`, offers that
-  add up to 201.00 show as `<=151.00`, as the ticket asks, and can be bought for that. But if a
-  seller that hasn't answered is 2.00 cheaper, the settled total is 199.00. So here `<=` isn't a
-  limit on the settled total. For now there's no warning.
+None.
 
 ## Rules that must always hold
 1. A ranking marked certain is what I'd get from the complete lists, taking each part's cheapest
@@ -41,7 +38,8 @@
   is silent, even an offer of 0 for its part is marked.
 - The trip that sets the cutoff may fetch an offer that only ties with it, to settle the seller.
 - A trip earns the voucher if its parts' cheapest offers add up to the minimum spend or more, even
-  where a dearer offer would earn it. A marked total earns it by the offers shown.
+  where a dearer offer would earn it. A marked total earns it by the offers shown, with no warning
+  that a cheaper offer could lose it.
 - A trip counts toward the cutoff at the most that its total could turn out to be. If a cheaper
   offer could lose it the voucher, that's at least a cent under the minimum spend.
 - In rule 6, a price isn't too high if a higher one could earn the voucher and beat the cutoff. So a

@@ -946,3 +946,89 @@ test "a list that's named --voucher isn't a second voucher" with scenarios {
 }
 
 expect read_voucher(" 1.500 @ 2e2 ") == Voucher { off: 150, minimum: 20_000 }
+
+// An accented letter as one character, and as a letter and a combining accent.
+const composed_krakow = "Krak\u{f3}w"
+const combining_krakow = "Krako\u{301}w"
+
+test "a trip isn't lost when two lists write its accent differently" with scenarios {
+  with_lists(() => {
+    write_file("flights.csv", "destination,price\n{composed_krakow},10\nOslo,90\n")
+    write_file("hotels.csv", "destination,price\n{combining_krakow},10\nOslo,90\n")
+    expect trips("") == CommandResult {
+      stdout: """
+        Search at 0s: certain, after 20ms
+            destination  flights  hotels   total
+        1.  Krak\u{f3}w         10.00   10.00   20.00
+        2.  Oslo           90.00   90.00  180.00
+        Prices: flights as of 0s, hotels as of 0s
+        Traveled: 4 entries of 4 listed, and 0 lookups, in 4 messages
+
+        """,
+    }
+  })
+}
+
+test "names are shown and tied in composed form, and case and missing accents count"
+    with scenarios {
+  with_lists(() => {
+    write_file("flights.csv", "destination,price\nE\u{301}vora,30\nFaro,20\nParis,1\nKrakow,1\n")
+    write_file(
+      "hotels.csv",
+      "destination,price\nE\u{301}vora,20\nFaro,30\nparis,1\n{combining_krakow},1\n",
+    )
+    expect trips("") == CommandResult {
+      stdout: """
+        Search at 0s: certain, after 20ms
+            destination  flights  hotels  total
+        1.  Faro           20.00   30.00  50.00
+        2.  \u{c9}vora          30.00   20.00  50.00
+        Prices: flights as of 0s, hotels as of 0s
+        Traveled: 8 entries of 8 listed, and 0 lookups, in 4 messages
+
+        """,
+    }
+  })
+}
+
+test "either spelling of an accent changes or withdraws a price" with scenarios {
+  with_lists(() => {
+    write_file("ryanair.csv", "destination,price\n{composed_krakow},40\n")
+    changes = "{composed_krakow},25,10s\n{combining_krakow},,20s\n"
+    write_file("wizz.csv", "destination,price,as_of\n{combining_krakow},30,\n{changes}")
+    write_file("hotels.csv", "destination,price\n{composed_krakow},100\n")
+    expect with_two_airlines("--part flights=ryanair,wizz --at 0s --at 10s --at 20s")
+      == CommandResult {
+        stdout: """
+          Search at 0s: certain, after 20ms
+              destination  flights  from  hotels   total
+          1.  Krak\u{f3}w         30.00  wizz  100.00  130.00
+          Prices: ryanair as of 0s, wizz as of 0s, hotels as of 0s
+          Traveled: 3 entries of 3 listed, and 0 lookups, in 6 messages
+
+          Search at 10s: certain, after 20ms
+              destination  flights  from  hotels   total
+          1.  Krak\u{f3}w         25.00  wizz  100.00  125.00
+          Prices: ryanair as of 0s, wizz as of 10s, hotels as of 0s
+          Traveled: 3 entries of 3 listed, and 0 lookups, in 6 messages
+
+          Search at 20s: certain, after 20ms
+              destination  flights  from     hotels   total
+          1.  Krak\u{f3}w         40.00  ryanair  100.00  140.00
+          Prices: ryanair as of 0s, wizz as of 20s, hotels as of 0s
+          Traveled: 2 entries of 2 listed, and 0 lookups, in 6 messages
+
+          """,
+      }
+  })
+}
+
+test "both spellings of an accent at one time are a repeated price" with scenarios {
+  with_lists(() => {
+    for as_of in ["", "10s"] {
+      rows = "{composed_krakow},10,{as_of}\n{combining_krakow},12,{as_of}\n"
+      expect search_one_list("destination,price,as_of\n{rows}", "")
+        == refusal("flights.csv: line 3: this destination already has a price at that time")
+    }
+  })
+}

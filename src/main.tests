@@ -1032,3 +1032,42 @@ test "both spellings of an accent at one time are a repeated price" with scenari
     }
   })
 }
+
+// Six names, each in composed form and then in other spellings. Some differ only by an accent or by
+// case, and some have two accents, which may come in either order.
+const spellings: List<List<Text>> = [
+  ["Krak\u{f3}w", "Krako\u{301}w", "Krako\u{341}w"],
+  ["Krakow"],
+  ["\u{c5}re", "A\u{30a}re", "\u{212b}re"],
+  ["\u{e5}re", "a\u{30a}re"],
+  ["Vi\u{1ec7}t", "Vie\u{323}\u{302}t", "Vie\u{302}\u{323}t", "Vi\u{ea}\u{323}t"],
+  ["\u{c81c}\u{c8fc}", "\u{110c}\u{1166}\u{110c}\u{116e}", "\u{c81c}\u{110c}\u{116e}"],
+]
+
+// Gives each row of `random_rows` one of those names, in the spelling that `choose` picks.
+fn renamed(rows: [Row], choose: fn([Text]) -> Text) -> List<Row> {
+  rows.map(row => {
+    place = row.destination.trim_prefix("d").to_int() else panic("a place has a number")
+    Row { ..row, destination: choose(spellings[place]) }
+  })
+}
+
+test "however each row spells its accents, the same is printed, and it's true of the lists" (
+  top: FewPlaces,
+  seed: Int,
+) with scenarios {
+  var rng = random.new(seed)
+  files = List.filled_by(3, _ => random_rows(edit rng))
+  composed = files.map(rows => renamed(rows, names => names[0]))
+  mixed = files.map(rows => renamed(rows, names => names[rng.below(names.size)]))
+  scenarios.run(main, autostart: false, () => {
+    command = "n0.csv n1.csv n2.csv --top {top} --at 0ms --at 120ms --loss 20 --seed={seed}"
+    for node, rows in composed { write_file("n{node}.csv", file_of(rows)) }
+    result = run_command(command)
+    reports = result.stdout.split_text("\n\n").list()
+    for index, start in [0ms, 120ms] { expect_true_report(reports[index], composed, top, start) }
+
+    for node, rows in mixed { write_file("n{node}.csv", file_of(rows)) }
+    expect run_command(command) == result
+  })
+}

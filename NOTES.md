@@ -29,11 +29,13 @@ None.
 11. Given time, and a seller that answers for each part, the guesses begin with the ranking that I'd
     get by leaving the silent sellers out. If one answers late, its offers count.
 12. The voucher comes off a trip once at most, and no total is below zero.
+13. Writing a destination's accents as combining characters, in any rows of any lists, never changes
+    what's printed.
 
 ## Other rules
 - A destination that no seller of some part lists is no trip. To say that a transfer is free, list
   it at 0.
-- A tie between trips goes to the name that sorts first, byte by byte.
+- A tie between trips goes to the name whose composed form sorts first, byte by byte.
 - An offer is marked `<=` even if another seller could only take its place by a tie. While a seller
   is silent, even an offer of 0 for its part is marked.
 - The trip that sets the cutoff may fetch an offer that only ties with it, to settle the seller.
@@ -55,7 +57,8 @@ None.
 - A page is limited by thresholds alone, so it may repeat an entry that was looked up, or carry one
   whose trip another node's price has ruled out.
 - The wait between retries has no limit, so an hour holds only about 45 tries.
-- Names match exactly, apart from spaces at either end, so "Paris" and "paris" are two destinations.
+- Spaces at either end of a destination's name don't count. Only destinations are put in composed
+  form, so a node's name in `--part` or `--silent` has to be spelled as its file's is.
 - A list is refused if it has a negative price, a fraction of a cent, or two prices for one
   destination at one time, or two columns with the same heading, even one that isn't used.
 - In the heading `as_of`, any Unicode space is a space, and U+2010 and U+2011 are hyphens too.

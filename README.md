@@ -21,6 +21,10 @@ in the optional column `as_of`, such as `10s`, changes the price then, or withdr
 is blank. That heading may be written in any case, with any spaces, hyphens and underscores, such as
 `As of` or `AsOf`, but a list with two such columns is refused. Every other column is ignored.
 
+Two destinations are the same if they're equal in Unicode's composed form (NFC), which is how
+they're shown. So it doesn't matter whether `ó` is one character, or `o` and a combining accent.
+But case and missing accents count: "Paris" isn't "paris", and "Krakow" isn't "Kraków".
+
 Times are simulated, so a run never waits, and the same `--seed` gives the same run.
 
     tmp/main examples/*.csv --loss 20 --repeat 20 --max-delay 300ms --seed 7

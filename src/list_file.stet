@@ -50,7 +50,9 @@ fn column_name(heading: Str) -> Text {
 fn is_separator(c: Char) -> Bool { c.is_space() or c is '_' | '-' | '\u{2010}' | '\u{2011}' }
 
 fn Rows.add(edit self, row: csv.Reader) {
-  destination = Destination.of(cell(row, "destination")) else fail Mistake.no_destination
+  // From here on, names are compared by their bytes, so each has just one spelling.
+  name = unicode.nfc(cell(row, "destination"))
+  destination = Destination.of(name) else fail Mistake.no_destination
   price = cell(row, "price")
   as_of = unicode.trim(row.get("as_of") else "")
   at = if as_of.is_empty() { 0s } else { parse_time(as_of) }

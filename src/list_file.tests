@@ -10,7 +10,7 @@ test "a spreadsheet's headings, spaces and quotes are understood" {
   expect parse("Price, Destination\r\n 1.50 ,\"Paris, TX \"\r\n").prices.get("Paris, TX") == 150
 }
 
-test "names match exactly, apart from spaces at either end" {
+test "a name's case counts, and spaces at either end don't" {
   expect parse("destination,price\nParis,1\n\u{a0}paris\u{a0},2\n").prices
     == list_of("Paris 100, paris 200")
 }

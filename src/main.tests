@@ -1071,3 +1071,37 @@ test "however each row spells its accents, the same is printed, and it's true of
     expect run_command(command) == result
   })
 }
+
+const unclear_point = "a point before three digits could mark thousands, so write 1500 or 1.50"
+
+test "a price with a dot for thousands is refused, in a list or a voucher" with scenarios {
+  with_lists(() => {
+    for option in ["1@1.500", "1.500@2000", " 1.500 @ 2e2 "] {
+      expect trips("--voucher '{option}'") == refusal("--voucher {option}: {unclear_point}")
+    }
+
+    for row in ["Tokyo,1.500,", "Tokyo,\" 1.500 \",", "Oslo,1.500,10s"] {
+      expect search_one_list("destination,price,as_of\nOslo,90,\n{row}\n", "")
+        == refusal("flights.csv: line 3: {unclear_point}")
+    }
+  })
+}
+
+test "an amount with more or fewer digits after its point, or an exponent, is read" with scenarios {
+  with_lists(() => {
+    list = "destination,price\nTokyo,1.5e3\nLima,1500\nRiga,1.5000\nOslo,1.50\n"
+    expect search_one_list(list, "") == CommandResult {
+      stdout: """
+        Search at 0s: certain, after 20ms
+            destination  flights    total
+        1.  Oslo            1.50     1.50
+        2.  Riga            1.50     1.50
+        3.  Lima         1500.00  1500.00
+        4.  Tokyo        1500.00  1500.00
+        Prices: flights as of 0s
+        Traveled: 4 entries of 4 listed, and 0 lookups, in 2 messages
+
+        """,
+    }
+  })
+}

@@ -106,3 +106,40 @@ test "any other heading is ignored, and differs by its hyphens" (spelling: Spell
   expect parse("destination,price,{other},{other}-\nRiga,20,10s,soon\n").prices
     == list_of("Riga 2000")
 }
+
+fn price_in(written: Str) -> Cents? {
+  feed = parse("destination,price\nBaku,\"{written}\"\n") catch BadRow(_) { return none }
+  feed.prices.get("Baku")
+}
+
+type Group = Int where 0 <= it <= 999
+type Groups = List<Group> where 1 <= it.size <= 3
+type Hundredths = Int where 0 <= it <= 99
+
+test "however its thousands and cents are marked, a price is read as it was meant, or refused" (
+  groups: Groups,
+  cents: Hundredths,
+) {
+  var whole = 0
+  for group in groups { whole = whole * 1000 + group }
+  (thousands, point) = each((".", ","), (",", "."), (" ", ","), (" ", "."), ("'", "."))
+  grouped = whole.with_commas().replace(",", thousands)
+  for (written, meant) in [
+    (grouped, whole * 100),
+    ("{grouped}{point}{cents.zero_pad(2)}", whole * 100 + cents),
+  ] {
+    read = price_in(written)
+    expect read is none or read == meant
+  }
+}
+
+test "a price that's padded with zeros is read, unless just three digits end it" (
+  whole: Group,
+  cents: Hundredths,
+) {
+  places = each(2..=6)
+  written = "{whole}.{cents.zero_pad(2).pad_end(places, '0')}"
+  meant = whole * 100 + cents
+  expect price_in(written) == if places == 3 { none } else { some(meant) }
+  expect price_in("{written}e0") == meant and price_in("{whole}.e00") == whole * 100
+}

@@ -62,7 +62,8 @@ None.
 - A list is refused if it has a negative price, a fraction of a cent, or two prices for one
   destination at one time, or two columns with the same heading, even one that isn't used.
 - In the heading `as_of`, any Unicode space is a space, and U+2010 and U+2011 are hyphens too.
-- A price's only separator is the decimal point, so 1.500 is 1.50. An exponent, as in 1e3, is read.
+- A price's only separator is the decimal point. Any that ends in a point and three digits is
+  refused for that reason, even one that can't mean thousands, such as 0.500 or 1234.500.
 - A file that's given twice is refused, however its path is spelled.
 - A node is named after its file, without the folder or `.csv`, unless two would then share a name.
   Characters that can't be printed all count as the same one.

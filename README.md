@@ -25,6 +25,10 @@ Two destinations are the same if they're equal in Unicode's composed form (NFC),
 they're shown. So it doesn't matter whether `ó` is one character, or `o` and a combining accent.
 But case and missing accents count: "Paris" isn't "paris", and "Krakow" isn't "Kraków".
 
+Write a price as `1500` or `1.50`, with no mark for thousands. One that ends in a point and exactly
+three digits, such as `1.500`, could mean either, so it's refused as bad input. The same goes for
+both amounts in `--voucher`. Other forms, such as `1.5000` and `1.5e3`, are read as decimals.
+
 Times are simulated, so a run never waits, and the same `--seed` gives the same run.
 
     tmp/main examples/*.csv --loss 20 --repeat 20 --max-delay 300ms --seed 7

@@ -12,6 +12,7 @@ pub table Mistake | message: Str {
   bad_header      | "the first line has to name the columns destination and price"
   no_destination  | "the destination is blank"
   bad_price       | "a price is an amount such as 89 or 89.50, with no fraction of a cent"
+  unclear_point   | "a point before three digits could mark thousands, so write 1500 or 1.50"
   negative_price  | "a price can't be negative"
   bad_time        | "as_of is a time such as 500ms or 2s"
   repeated        | "this destination already has a price at that time"
@@ -71,6 +72,10 @@ fn cell(row: csv.Reader, column: Str) -> Str {
 }
 
 pub fn parse_price(text: Str) -> Cents {
+  if text.cut_last('.').1 is some(end) and end.size == 3 and end.bytes.all(c => c.is_digit()) {
+    fail Mistake.unclear_point
+  }
+
   amount = Money.read(text) else fail Mistake.bad_price
   Cents.of(amount.units) else fail Mistake.negative_price
 }

@@ -917,7 +917,8 @@ test "a bad --voucher is refused" with scenarios {
       ("fifty@200", malformed),
       ("50@200@300", malformed),
       ("50@1,000", malformed),
-      ("0.005@200", malformed),
+      ("0.0050@200", malformed),
+      ("0.005@200", unclear_point),
       ("-50@200", "a price can't be negative"),
       ("50@-200", "a price can't be negative"),
       ("0@200", "the amount off is 0"),
@@ -945,7 +946,7 @@ test "a list that's named --voucher isn't a second voucher" with scenarios {
   })
 }
 
-expect read_voucher(" 1.500 @ 2e2 ") == Voucher { off: 150, minimum: 20_000 }
+expect read_voucher(" 1.5000 @ 2e2 ") == Voucher { off: 150, minimum: 20_000 }
 
 // An accented letter as one character, and as a letter and a combining accent.
 const composed_krakow = "Krak\u{f3}w"

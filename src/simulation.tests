@@ -671,3 +671,14 @@ test "trips that lose the voucher to a cheaper offer are priced together, in few
   expect_exact_with_rivals(run, lists, parts)
   expect run.outcome().took <= 2 * 11 * 20ms
 }
+
+// How many prices and bounds a search has in its views.
+fn entries_kept(search: Search) -> Int { search.views.sum(view => view.quotes.size) }
+
+test "searches that have ended don't keep what they fetched" {
+  var rng = random.new(1)
+  nodes = sources(long_lists((_, _) => rng.below(100_000)))
+  for run in simulate_searches(nodes, Setup { ..setup(10), starts: [1m, 2m, 3m] }) {
+    expect run.traffic.entries > 1000 and entries_kept(run.search) <= 10 * nodes.size
+  }
+}

@@ -67,6 +67,11 @@ pub type Search {
 
   claim every node, request in @unanswered { request.id.search == @id and request.id.node == node }
 
+  // Once it has ended, what it keeps doesn't grow with what it asked for or fetched.
+  claim if @outcome is not none {
+    @unanswered.is_empty() and every view in @views { view.quotes.size <= @terms.top }
+  }
+
 // Each view is true of one list: what its node's history lists at the version that the view names.
 pub spec fn Search.is_true_of(self, histories: [History]) -> Bool {
   histories.size == @views.size

@@ -31,6 +31,8 @@ None.
 12. The voucher comes off a trip once at most, and no total is below zero.
 13. Writing a destination's accents as combining characters, in any rows of any lists, never changes
     what's printed.
+14. A search that has ended keeps only what will be printed for it. A day of searches, one a minute,
+    takes no more than about twice the memory of one.
 
 ## Other rules
 - A destination that no seller of some part lists is no trip. To say that a transfer is free, list

@@ -105,7 +105,8 @@ know nothing of the voucher.
 When a search's first request reaches a node, the node *holds* its latest version for that search.
 Every request gives the deadline, and the node's own timer ends the hold once that has passed. A
 held version is a whole copy of the list, shared by the searches that read it, so memory grows with
-the number of versions that are first read within one `--deadline`.
+the number of versions that are first read within one `--deadline`. A search that has ended keeps
+only what will be printed for it.
 
 The rules are in src/node.stet and src/search.stet, which use no clock or network.
 src/simulation.stet drives them. With three lists of a million unrelated prices, about 1.5% of the
@@ -142,6 +143,8 @@ Versions:
 Time:
 - Every search ends by its deadline, and before that only if it's certain. Until then, it asks for
   more whenever it has all its answers or a retry is due.
+- Once it has ended, it keeps no requests, and no more of each node's prices than it has places.
+  That the memory really is freed is only measured by hand.
 
 What's fetched, judged by what the search knows as it asks, and leaving out the silent sellers that
 it plans without:

@@ -272,13 +272,14 @@ fn best_guess(trips: [Trip], voucher: Voucher?, count: Count) -> List<Trip> {
   claim has_offered_first(result) and are_in_order(result, voucher)
   claim every trip in trips { is_guessed_or_beaten(trip, result, voucher, count) }
 
-  var guess = trips.sorted_by(
+  guess = trips.sorted_by(
     trip => (
       trip.offered is none,
       trip.offered_total(voucher) else trip.least,
       trip.destination[..],
     )
   )
-  guess.truncate(count)
-  guess
+
+  // The ranking outlives its search, and a truncated list would keep its room for every trip.
+  copy guess.first_items(count)
 }

@@ -1,7 +1,6 @@
 // Words the result of a search for its reader.
 import unicode { Align }
 import ./bounds { Trip }
-import ./offers { bidding }
 import ./price_list { Total }
 import ./search { Outcome, Search }
 import ./simulation { Run }
@@ -28,9 +27,12 @@ fn verdict(outcome: Outcome) -> Text {
 
 fn ranking_table(outcome: Outcome, search: Search, names: [Text]) -> Text {
   var rows = List<List<Text>>()
-  for trip in outcome.ranking.settled { rows.push(row("{rows.size + 1}.", trip, search, names)) }
+  for trip in outcome.ranking.settled {
+    rows.push(row("{rows.size + 1}.", trip, outcome, search, names))
+  }
+
   for trip in outcome.ranking.provisional {
-    rows.push(row("{rows.size + 1}?", trip, search, names))
+    rows.push(row("{rows.size + 1}?", trip, outcome, search, names))
   }
 
   if rows.is_empty() {
@@ -64,11 +66,10 @@ fn ranking_table(outcome: Outcome, search: Search, names: [Text]) -> Text {
   unicode.format_table(rows, alignments)
 }
 
-fn row(place: Str, trip: Trip, search: Search, names: [Text]) -> List<Text> {
+fn row(place: Str, trip: Trip, outcome: Outcome, search: Search, names: [Text]) -> List<Text> {
   var cells: List<Text> = [place, trip.destination]
-  for part in search.parts {
-    known =
-      bidding(search.views, part, trip.destination) else panic("a ranked trip isn't ruled out")
+  for at, part in search.parts {
+    known = outcome.biddings[trip.destination][at]
     cells.push(price_cell(known.best.map(offer => Total(offer.price)), known.is_sure))
     if part.name is not none {
       cells.push(if known.best is some(offer) { names[part.sellers[offer.turn]] } else { "" })

@@ -1,11 +1,12 @@
 // The rules that the asker follows during one search. It uses no clock and no network: its driver
 // passes it each reply, calls `step` after that and at `wakes_at`, and sends what `step` returns.
+import ./bounds { Trip }
 import ./feed { History }
 import ./messages { Question, Reply, Request, RequestId }
-import ./offers { are_true_of }
+import ./offers { Bidding, are_true_of, bidding }
 import ./parts { Part, all_parts, are_all_parts }
 import ./plan { Top, asks_something, is_worth_asking, left_out, plan }
-import ./price_list { Prices }
+import ./price_list { Destination, Prices }
 import ./ranking { Ranking, rank, standings }
 import ./view { View }
 import ./voucher { Voucher }
@@ -27,13 +28,26 @@ pub fn fits_the_clock(start: Duration, deadline: Duration) -> Bool {
   start + deadline - start == deadline
 }
 
-pub data Outcome { ranking: Ranking, took: Duration }
+// What's known of each part's price, for each trip in a ranking.
+pub type Biddings = Map<Destination, List<Bidding>>
 
+pub data Outcome { ranking: Ranking, biddings: Biddings, took: Duration }
+
+spec fn are_biddings_for(biddings: Biddings, trips: [Trip], views: [View], parts: [Part]) -> Bool {
+  every trip in trips {
+    biddings.get(trip.destination) is some(known)
+      and known.size == parts.size
+      and every at, part in parts { bidding(views, part, trip.destination) == known[at] }
+  }
+}
+
+// When a search ends, its views forget their prices. `heard` is the views without that loss.
 pub type Search {
   pub readonly id: Size,
   pub readonly terms: Terms,
   pub readonly started: Duration,
   pub readonly views: List<View>,
+  pub readonly heard: ProofOnly<List<View>>,
   pub readonly parts: List<Part>,
   pub readonly outcome: Outcome? = none,
   unanswered: Map<Size, Request> = Map(),  // There's at most one for each node.
@@ -43,13 +57,22 @@ pub type Search {
   retry_at: Duration,
 }
   claim are_all_parts(@parts, @terms.named_parts, @views.size)
+  claim if @outcome is none { identical(@heard, @views) }
+  claim @heard.size == @views.size
+    and every node, view in @views { view.version == @heard[node].version }
   claim if @outcome is some(outcome) {
-    outcome.ranking == rank(@views, @parts, @terms.voucher, @terms.top)
+    outcome.ranking == rank(@heard, @parts, @terms.voucher, @terms.top)
+      and are_biddings_for(
+        outcome.biddings,
+        outcome.ranking.settled + outcome.ranking.provisional,
+        @heard,
+        @parts,
+      )
   }
   claim every lists: List<Prices> {
-    if @outcome is some(outcome) and are_true_of(@views, lists) {
+    if @outcome is some(outcome) and are_true_of(@heard, lists) {
       outcome.ranking.is_right(lists, @parts, @terms.voucher, @terms.top)
-        and outcome.ranking.has_true_offers(@views, @parts, lists)
+        and outcome.ranking.has_true_offers(@heard, @parts, lists)
     }
   }
 
@@ -74,8 +97,8 @@ pub type Search {
 
 // Each view is true of one list: what its node's history lists at the version that the view names.
 pub spec fn Search.is_true_of(self, histories: [History]) -> Bool {
-  histories.size == @views.size
-    and every node, view in @views { is_true_at_its_version(view, histories[node]) }
+  histories.size == @heard.size
+    and every node, view in @heard { is_true_at_its_version(view, histories[node]) }
 }
 
 pub spec fn is_true_at_its_version(view: View, history: History) -> Bool {
@@ -103,6 +126,7 @@ pub fn Search.new(id: Size, node_count: Size, terms: Terms, now: Duration) -> Se
     id,
     terms,
     started: now,
+    heard: proof_only(views),
     views,
     parts: all_parts(terms.named_parts, node_count),
     round_started: now,
@@ -141,6 +165,7 @@ pub fn Search.receive(edit self, reply: Reply) {
 
   if reply.id.search != @id or @outcome is not none { return }
   @views[reply.id.node].learn(reply)
+  @heard = proof_only(@views)
   if @unanswered.get(reply.id.node)?.id == reply.id { _ = @unanswered.swap_remove(reply.id.node) }
 }
 
@@ -152,7 +177,7 @@ pub fn Search.wakes_at(self) -> Duration {
 
 // Ends the search if it's certain or out of time, and otherwise returns the requests to send now.
 pub fn Search.step(edit self, now: Duration) -> List<Request> {
-  claim identical(@views, old @views)
+  claim identical(@heard, old @heard)
   claim if now >= old @started + old @terms.deadline { @outcome is not none and result.is_empty() }
 
   claim @terms == old @terms and @started == old @started
@@ -190,11 +215,7 @@ pub fn Search.step(edit self, now: Duration) -> List<Request> {
 
   known = standings(@views, @parts, @terms.voucher)
   if known.is_certain(@terms.top) or now >= @started + @terms.deadline {
-    @outcome = Outcome {
-      ranking: rank(@views, @parts, @terms.voucher, @terms.top),
-      took: now - @started,
-    }
-
+    @end(now)
     return []
   }
 
@@ -233,6 +254,38 @@ pub fn Search.step(edit self, now: Duration) -> List<Request> {
   @unanswered.values()
 }
 
+// Settles the outcome, and frees all else that the search asked for or fetched.
+fn Search.end(edit self, now: Duration) {
+  proved require @outcome is none
+  proved require now >= @started + @terms.deadline
+    or standings(@views, @parts, @terms.voucher).is_certain(@terms.top)
+
+  claim @outcome is some(outcome) and outcome.took == now - @started
+  claim identical(@heard, old @heard) and @terms == old @terms and @started == old @started
+  claim @wakes_at() == (old self).wakes_at()
+
+  ranking = rank(@views, @parts, @terms.voucher, @terms.top)
+  biddings = biddings_for(ranking.settled + ranking.provisional, @views, @parts)
+  @outcome = Outcome { ranking, biddings, took: now - @started }
+  @unanswered = Map()
+  for edit view in @views { view.forget_prices() }
+}
+
+fn biddings_for(trips: [Trip], views: [View], parts: [Part]) -> Biddings {
+  claim are_biddings_for(result, trips, views, parts)
+
+  var biddings = Biddings()
+  for at, trip in trips {
+    invariant are_biddings_for(biddings, trips[..at], views, parts)
+
+    biddings[trip.destination] = parts.map(part => {
+      bidding(views, part, trip.destination) else panic("a ranked trip isn't ruled out")
+    })
+  }
+
+  biddings
+}
+
 fn Search.has_its_answers(self) -> Bool { @unanswered.all((node, _) => @unawaited.has(node)) }
 
 // Whether both ask for a page, or both for lookups.
@@ -257,9 +310,9 @@ pub spec fn Search.names_versions_of(self, histories: [History], lists: [Prices]
 pub proof fn outcome_is_right(search: Search, histories: [History], lists: [Prices]) {
   require search.is_true_of(histories), search.names_versions_of(histories, lists)
 
-  claim are_true_of(search.views, lists)
+  claim are_true_of(search.heard, lists)
   claim if search.outcome is some(outcome) {
     outcome.ranking.is_right(lists, search.parts, search.terms.voucher, search.terms.top)
-      and outcome.ranking.has_true_offers(search.views, search.parts, lists)
+      and outcome.ranking.has_true_offers(search.heard, search.parts, lists)
   }
 }

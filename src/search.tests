@@ -67,10 +67,10 @@ test "a silent node makes the search end uncertain at its deadline" {
     requests = search.step(now)
     answer_all(edit search, nodes(), requests.filter(request => request.id.node == 0))
     now = search.wakes_at()
+    if search.outcome is none { expect search.views[0].quotes.size == 1 }
   }
 
   expect search.outcome?.took == 1s and search.outcome?.ranking.is_certain == false
-  expect search.views[0].quotes.size == 1
 }
 
 test "a reply to another search is ignored" {

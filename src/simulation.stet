@@ -145,7 +145,7 @@ pub fn simulate_searches(take sources: List<Source>, setup: Setup) -> List<Run> 
         and run.search.outcome is some(outcome) {
       outcome.ranking.is_right(
         lists, run.search.parts, run.search.terms.voucher, run.search.terms.top,
-      ) and outcome.ranking.has_true_offers(run.search.views, run.search.parts, lists)
+      ) and outcome.ranking.has_true_offers(run.search.heard, run.search.parts, lists)
     }
   }
 
@@ -206,7 +206,7 @@ pub fn simulate_searches(take sources: List<Source>, setup: Setup) -> List<Run> 
     if run.search.names_versions_of(histories, lists) and run.search.outcome is some(outcome) {
       outcome.ranking.is_right(
         lists, run.search.parts, run.search.terms.voucher, run.search.terms.top,
-      ) and outcome.ranking.has_true_offers(run.search.views, run.search.parts, lists)
+      ) and outcome.ranking.has_true_offers(run.search.heard, run.search.parts, lists)
     }
   } by {
     outcome_is_right(run.search, histories, lists)

@@ -2,7 +2,6 @@ import random
 import ./bounds { Trip }
 import ./feed { Change }
 import ./network { Percent }
-import ./offers { bidding }
 import ./parts { Part }
 import ./samples {
   Market, SmallVoucher, SmallWorld, list_of, market_lists, market_parts, plain_offer, plain_ranking,
@@ -493,11 +492,15 @@ fn Setup.with_parts(self, named_parts: [Part]) -> Setup {
 }
 
 // The search's best offers for these trips are the cheapest in these parts' complete lists.
-fn expect_cheapest_offers(search: Search, trips: [Trip], lists: [Prices], parts: [Part]) {
+fn expect_cheapest_offers(run: Run, trips: [Trip], lists: [Prices], parts: [Part]) {
   for trip in trips {
     for part in parts {
-      offer = bidding(search.views, part, trip.destination)?.best else panic("a part has no offer")
-      expect plain_offer(lists, part, trip.destination) == (offer.price, part.sellers[offer.turn])
+      // The search has its own order of the parts, and they include any silent sellers.
+      at = run.search.parts.find_where(each => each.sellers.has(part.sellers[0]))
+        else panic("each seller is in a part")
+      offer = run.outcome().biddings[trip.destination][at].best else panic("a part has no offer")
+      expect plain_offer(lists, part, trip.destination)
+        == (offer.price, run.search.parts[at].sellers[offer.turn])
     }
   }
 }
@@ -507,7 +510,7 @@ fn expect_exact_with_rivals(run: Run, lists: [Prices], parts: [Part]) {
   expect ranking.is_certain
   expect totals(ranking.settled)
     == plain_trips(lists, parts, run.search.terms.top, run.search.terms.voucher)
-  expect_cheapest_offers(run.search, ranking.settled, lists, parts)
+  expect_cheapest_offers(run, ranking.settled, lists, parts)
 }
 
 test "given time, overlapping searches find each part's cheapest offer, whatever the network does" (
@@ -580,7 +583,7 @@ fn expect_ranking_of_others(run: Run, lists: [Prices], others: [Part]) {
   expect ranking.settled.is_empty() and ranking.provisional.all(trip => not trip.is_priced)
   expect totals(offered) == expected
   expect ranking.provisional[..expected.size].all(trip => trip.offered is not none)
-  expect_cheapest_offers(run.search, offered, lists, others)
+  expect_cheapest_offers(run, offered, lists, others)
 }
 
 test "given time, the guesses begin with the ranking that leaves the silent sellers out" (

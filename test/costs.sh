@@ -1,17 +1,18 @@
 #!/bin/bash
-# Compares the processor time of runs that should cost about the same, on lists of 50,000 prices.
+# Compares the processor time of runs that should cost about the same.
 set -eu
 export LC_ALL=C
 TIMEFORMAT='%3U %3S'
 
-# Writes three lists. The argument is an awk expression for node n's price of place i.
+# Writes three lists of this size. The second argument is an awk expression for node n's price of
+# place i.
 make_lists() {
   awk 'BEGIN {
     srand(1)
     for (n = 0; n < 3; n++) {
       file = "n" n ".csv"
       print "destination,price,as_of" > file
-      for (i = 0; i < 50000; i++) printf "d%d,%.2f,\n", i, '"$1"' > file
+      for (i = 0; i < '"$1"'; i++) printf "d%d,%.2f,\n", i, '"$2"' > file
     }
   }'
 }
@@ -39,10 +40,20 @@ expect_near() {
 printf 'destination,price\nd0,1\n' > rival.csv
 
 # Waiting for a silent seller takes no real time.
-make_lists 'rand() * 1000'
+make_lists 50000 'rand() * 1000'
 search='n0.csv n1.csv n2.csv rival.csv --part flights=n0,rival --voucher 1500@1500'
 answered=$(cost $search)
 expect_near "$answered" $search --silent rival
 expect_near "$answered" $search --silent rival --deadline 1h
+
+# Nor does a longer wait for any node, whatever made the search fetch so much.
+for prices in 'rand() * 1000' '(n == 0 ? 2 * i : 15000 - i) / 100'; do
+  make_lists 15000 "$prices"
+  for waiting in '--part p=n0,rival --silent rival' '--part p=n0,rival --silent rival --loss 10' \
+    '--part p=n1,n2 --part q=rival,n0 --silent n2' '--silent rival'; do
+    search="n0.csv n1.csv n2.csv rival.csv --top 2000 $waiting"
+    expect_near "$(cost $search --deadline 10s)" $search --deadline 100000h
+  done
+done
 
 exit $failed

@@ -3,7 +3,7 @@
 part proofs/questions
 
 import ./bounds {
-  Horizon, Trip, best_price, estimate, frontier, is_ruled_out, least_spend, threshold,
+  Horizon, Trip, best_price, estimate, frontier, horizon, is_ruled_out, least_spend, threshold,
 }
 import ./messages { Lookup, Question, Quote }
 import ./offers { Offer, bidding, has_silent_seller, is_best_heard, least_price, quote_from }
@@ -173,48 +173,56 @@ fn without_silent(views: [View], part: Part) -> Part {
 // The silent sellers that the search goes on without.
 pub fn left_out(views: [View], parts: [Part]) -> List<Size> {
   claim if result.is_empty() { are_unmixed(views, parts) }
+  claim result.is_empty() or any part in parts { has_silent_seller(views, part) }
 
   parts
     .filter(part => part.sellers.any(seller => not views[seller].is_silent()))
     .flat_map(part => part.sellers.filter(seller => views[seller].is_silent()))
 }
 
-// Returns a question for each node, which may be empty. `overdue` has the nodes that were asked for
-// a page, and haven't sent it.
+// Returns a question for each node, which may be empty, or none if the ranking is certain.
+// `overdue` has the nodes that were asked for a page, and haven't sent it.
 pub fn plan(
   views: [View],
   parts: [Part],
   voucher: Voucher?,
-  known: Standings,
   top: Top,
   overdue: [Size],
-) -> List<Question> {
-  proved require known == standings(views, parts, voucher) and known.is_from(views, parts, voucher)
+) -> List<Question>? {
+  claim if result is none { standings(views, parts, voucher).is_certain(top) }
+  claim if standings(views, parts, voucher) returns full {
+    result is none or not full.is_certain(top)
+  }
 
-  claim result.size == views.size
-  claim every node, question in result {
-    is_worth_asking(question, node, views, parts, voucher, top)
+  claim if result is some(questions) {
+    questions.size == views.size and every node, question in questions {
+      is_worth_asking(question, node, views, parts, voucher, top)
+    }
   }
 
   // While one of the places is open, there's always something to ask.
-  claim every place: Size {
-    if parts.size > 0 and place < top and standings(views, parts, voucher).is_open_at(place) {
-      asks_something(result)
-    }
-  }
+  claim if parts.size > 0 and result is some(questions) { asks_something(questions) }
 
   // A silent seller might offer anything, so little could be ruled out if it were counted.
   going_on = answering(views, parts)
   silent = left_out(views, parts)
+  known = standings(views, going_on, voucher)
   if silent.is_empty() {
+    if known.is_certain(top) { return none }
     return plan_round(views, parts, voucher, known, top, overdue)
   }
 
-  heard = standings(views, going_on, voucher)
-  var questions = plan_round(views, going_on, voucher, heard, top, overdue)
+  // No place can be settled, so the standings with the silent sellers only matter once every trip
+  // has been mentioned. They may then show that there's none.
+  prove any part in parts { has_silent_seller(views, part) }
+  if horizon(views, parts, voucher) is none and standings(views, parts, voucher).is_certain(top) {
+    return none
+  }
+
+  var questions = plan_round(views, going_on, voucher, known, top, overdue)
 
   // Once there's a cutoff, a threshold is enough to bring it back, and no price has to travel.
-  count = if find_cutoff(heard.trips, voucher, top) is none { top } else { 0 }
+  count = if find_cutoff(known.trips, voucher, top) is none { top } else { 0 }
   for seller in silent {
     questions[seller] = Question { page: PageQuery { from: Mark {}, count } }
   }

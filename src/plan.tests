@@ -15,7 +15,7 @@ fn plan_for(
   overdue: [Size] = [],
   voucher: Voucher? = none,
 ) -> List<Question> {
-  plan(views, parts, voucher, standings(views, parts, voucher), top, overdue)
+  plan(views, parts, voucher, top, overdue) else panic("the ranking is certain")
 }
 
 test "each node is first asked for its best few" {
@@ -320,7 +320,8 @@ test "with a voucher too, the plan ends in certainty, and asks for nothing that'
 
 // The ceilings of each node's lookups, for one place and a voucher for 50 off.
 fn ceilings_with(views: [View], minimum: Int) -> List<List<Total?>> {
-  questions = plan_for(views, rivals(views), 1, voucher: Voucher { off: 50, minimum })
+  (parts, voucher) = (rivals(views), Voucher { off: 50, minimum })
+  questions = plan_round(views, parts, voucher, standings(views, parts, voucher), 1, [])
   questions.map(question => question.lookups.map(asked => asked.ceiling))
 }
 
@@ -345,4 +346,12 @@ test "a trip isn't looked up for a voucher that its offers already fall short of
   // Baku costs 160, and Oslo's parts add up to between 185 and 190.
   expect ceilings_with(views, 191) == [[], [], []]
   expect ceilings_with(views, 190) == [[], [19], []]
+}
+
+test "with a silent seller, there's only nothing to ask once the other parts rule out every trip" {
+  parts = [Part { sellers: [0, 1] }, Part { sellers: [2] }, Part { sellers: [3] }]
+  for (transfers, is_certain) in [("Oslo 1", true), ("Riga 1", false)] {
+    views = [list_of("Baku 1"), list_of("Riga 1"), list_of(transfers)].map(list => view_of(list, 1))
+    expect (plan([View()] + views, parts, none, 1, []) is none) == is_certain
+  }
 }

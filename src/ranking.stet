@@ -53,6 +53,10 @@ pub fn standings(views: [View], parts: [Part], voucher: Voucher?) -> Standings {
     }
   }
 
+  claim if any part in parts { has_silent_seller(views, part) } {
+    every trip in result.trips { not trip.is_priced }
+  }
+
   destinations = mentioned(views)
   var trips = List<Trip>()
   for destination in destinations {
@@ -201,6 +205,7 @@ fn Standings.settled_count(self, top: Count) -> Size {
 
 pub fn Standings.is_certain(self, top: Count) -> Bool {
   claim result or (@settled_count(top) < top and @is_open_at(@settled_count(top)))
+  claim if result and top > 0 and @horizon is not none { @trips.first()?.is_priced == true }
 
   places = @settled_count(top)
   places == top or (places == @trips.size and @horizon is none)

@@ -213,8 +213,13 @@ pub fn Search.step(edit self, now: Duration) -> List<Request> {
 
   if @outcome is not none or not (@has_its_answers() or now >= @wakes_at()) { return [] }
 
-  known = standings(@views, @parts, @terms.voucher)
-  if known.is_certain(@terms.top) or now >= @started + @terms.deadline {
+  if now >= @started + @terms.deadline {
+    @end(now)
+    return []
+  }
+
+  unsent_pages = @unanswered.filter_map((node, sent) => sent.question.page.map(_ => node))
+  questions = plan(@views, @parts, @terms.voucher, @terms.top, unsent_pages) else {
     @end(now)
     return []
   }
@@ -222,8 +227,6 @@ pub fn Search.step(edit self, now: Duration) -> List<Request> {
   // An overdue request isn't sent again as it was, since the cutoff may have fallen. If it still
   // has a purpose, it keeps its number, so that a slow reply counts.
   var overdue = replace(edit @unanswered, Map())
-  unsent_pages = overdue.filter_map((node, sent) => sent.question.page.map(_ => node))
-  questions = plan(@views, @parts, @terms.voucher, known, @terms.top, unsent_pages)
   overdue.retain((node, sent) => is_followed_up(sent.question, questions[node]))
   spec planned = questions
 

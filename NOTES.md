@@ -33,6 +33,8 @@ None.
     what's printed.
 14. A search that has ended keeps only what will be printed for it. A day of searches, one a minute,
     takes no more than about twice the memory of one.
+15. Waiting takes no real time. A run with a silent seller takes about as long as one in which it
+    answers, whatever the deadline.
 
 ## Other rules
 - A destination that no seller of some part lists is no trip. To say that a transfer is free, list

@@ -95,7 +95,8 @@ offer turns up and takes the trip under the minimum spend, the settled total can
    might still win. So each node sends another page, up to its part's share of the gap, and step 2
    is repeated.
 4. If a reply is overdue, the asker asks again for whatever still matters. It keeps asking a silent
-   seller, but plans without it if another seller of that part has answered.
+   seller, but plans without it if another seller of that part has answered. Until there's news, it
+   reuses its last plan, so waiting takes no real time.
 
 With a voucher, a dearer trip can win. So where a trip could beat the cutoff by earning it, steps 2
 and 3 go up to the cutoff plus the amount off, and more entries travel. A trip counts toward the
@@ -143,6 +144,7 @@ Versions:
 Time:
 - Every search ends by its deadline, and before that only if it's certain. Until then, it asks for
   more whenever it has all its answers or a retry is due.
+- A plan that's reused asks just what planning again would.
 - Once it has ended, it keeps no requests, and no more of each node's prices than it has places.
   That the memory really is freed is only measured by hand.
 

@@ -51,6 +51,7 @@ pub type Search {
   pub readonly parts: List<Part>,
   pub readonly outcome: Outcome? = none,
   unanswered: Map<Size, Request> = Map(),  // There's at most one for each node.
+  planned_for: List<Size>? = none,         // The last plan's overdue pages, until a reply comes.
   unawaited: List<Size> = [],              // These are asked, but the round doesn't wait for them.
   requests_made: Size = 0,
   round_started: Duration,
@@ -90,10 +91,27 @@ pub type Search {
 
   claim every node, request in @unanswered { request.id.search == @id and request.id.node == node }
 
+  // Until a reply comes, the unanswered requests are just what planning again would ask.
+  claim if @outcome is none and @planned_for is some(overdue) {
+    plan(@views, @parts, @terms.voucher, @terms.top, overdue) is some(questions)
+      and are_requests_for(@unanswered, questions)
+      and every _, request in @unanswered { request.ends_by == @started + @terms.deadline }
+  }
+
   // Once it has ended, what it keeps doesn't grow with what it asked for or fetched.
   claim if @outcome is not none {
     @unanswered.is_empty() and every view in @views { view.quotes.size <= @terms.top }
   }
+
+// There's a request for each question that isn't empty, and no other.
+spec fn are_requests_for(requests: Map<Size, Request>, questions: [Question]) -> Bool {
+  (every node, request in requests {
+    node < questions.size and identical(request.question, questions[node])
+  })
+    and every node, question in questions {
+      requests.has(node) == (question.page is not none or not question.lookups.is_empty())
+    }
+}
 
 // Each view is true of one list: what its node's history lists at the version that the view names.
 pub spec fn Search.is_true_of(self, histories: [History]) -> Bool {
@@ -166,6 +184,7 @@ pub fn Search.receive(edit self, reply: Reply) {
   if reply.id.search != @id or @outcome is not none { return }
   @views[reply.id.node].learn(reply)
   @heard = proof_only(@views)
+  @planned_for = none
   if @unanswered.get(reply.id.node)?.id == reply.id { _ = @unanswered.swap_remove(reply.id.node) }
 }
 
@@ -211,6 +230,11 @@ pub fn Search.step(edit self, now: Duration) -> List<Request> {
     is_worth_asking(request.question, request.id.node, @views, @parts, @terms.voucher, @terms.top)
   }
 
+  // Waiting costs nothing: if it has no news, it doesn't look at the trips again.
+  claim if now < @started + @terms.deadline and old @planned_for == (old self).overdue_pages() {
+    standings never called
+  }
+
   if @outcome is not none or not (@has_its_answers() or now >= @wakes_at()) { return [] }
 
   if now >= @started + @terms.deadline {
@@ -218,43 +242,57 @@ pub fn Search.step(edit self, now: Duration) -> List<Request> {
     return []
   }
 
-  unsent_pages = @unanswered.filter_map((node, sent) => sent.question.page.map(_ => node))
-  questions = plan(@views, @parts, @terms.voucher, @terms.top, unsent_pages) else {
-    @end(now)
-    return []
+  // Planning takes time for every trip that has been mentioned, so it's only done if there's news.
+  unsent_pages = @overdue_pages()
+  if @planned_for != unsent_pages {
+    @plan_again(unsent_pages, now)
+    if @outcome is not none { return [] }
   }
+
+  // The longer a round has been waiting, the less often it asks again.
+  @retry_at = now + max(@terms.retry, (now - @round_started) / 4)
+  @unanswered.values()
+}
+
+fn Search.overdue_pages(self) -> List<Size> {
+  @unanswered.filter_map((node, sent) => sent.question.page.map(_ => node))
+}
+
+// Replaces the unanswered requests with a new plan's, or ends the search if it's certain.
+fn Search.plan_again(edit self, take unsent_pages: List<Size>, now: Duration) {
+  proved require @outcome is none
+
+  claim identical(@heard, old @heard) and @terms == old @terms and @started == old @started
+  claim @id == old @id and @wakes_at() == (old self).wakes_at()
+  claim if @outcome is some(outcome) {
+    outcome.ranking.is_certain and outcome.took == now - @started
+  } else {
+    @planned_for is not none
+  }
+
+  questions = plan(@views, @parts, @terms.voucher, @terms.top, unsent_pages) else return @end(now)
 
   // An overdue request isn't sent again as it was, since the cutoff may have fallen. If it still
   // has a purpose, it keeps its number, so that a slow reply counts.
+  @planned_for = none
   var overdue = replace(edit @unanswered, Map())
   overdue.retain((node, sent) => is_followed_up(sent.question, questions[node]))
   spec planned = questions
-
-  // The ranking is uncertain, so the plan has something to ask.
-  prove if @views.size > 0 { asks_something(planned) }
   for node, question in take questions {
-    invariant if asks_something(planned[..node]) { not @unanswered.is_empty() }
-
-    // The proof is much quicker if it's told that only the plan's questions are sent.
-    invariant every asked, request in @unanswered {
-      asked < planned.size
-        and request.id.node == asked
-        and identical(request.question, planned[asked])
-    }
+    invariant are_requests_for(@unanswered, planned[..node]) and @planned_for is none
+    invariant every _, request in @unanswered { request.ends_by == @started + @terms.deadline }
 
     if question == Question {} { continue }
     id = overdue.get(node)?.id else @new_request_id(node)
     @unanswered[node] = Request { id, ends_by: @started + @terms.deadline, question }
   }
 
+  @planned_for = unsent_pages
+
   // Silent sellers are only waited for once there's nobody else to ask.
   @unawaited = left_out(@views, @parts)
   if @has_its_answers() { @unawaited.clear() }
-
-  // The longer a round has been waiting, the less often it asks again.
   if overdue.all((node, _) => @unawaited.has(node)) { @round_started = now }
-  @retry_at = now + max(@terms.retry, (now - @round_started) / 4)
-  @unanswered.values()
 }
 
 // Settles the outcome, and frees all else that the search asked for or fetched.

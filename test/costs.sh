@@ -56,4 +56,13 @@ for prices in 'rand() * 1000' '(n == 0 ? 2 * i : 15000 - i) / 100'; do
   done
 done
 
+# A price that changes before each search doesn't make it slow.
+make_lists 50000 'rand() * 1000'
+search="n0.csv n1.csv n2.csv $(seq -f '--at %gm' 40)"
+unchanged=$(cost $search)
+for list in n?.csv; do
+  awk 'BEGIN { for (t = 1; t <= 40; t++) printf "d%d,%d,%dm\n", t, 5000 + t, t }' >> "$list"
+done
+expect_near "$unchanged" $search
+
 exit $failed

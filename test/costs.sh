@@ -56,13 +56,18 @@ for prices in 'rand() * 1000' '(n == 0 ? 2 * i : 15000 - i) / 100'; do
   done
 done
 
-# A price that changes before each search doesn't make it slow.
+# Prices that change before each search don't make it slow, whether they're raised, cut, withdrawn or
+# new. Each case is how many change a minute, and an awk expression for change i's name and price.
 make_lists 50000 'rand() * 1000'
-search="n0.csv n1.csv n2.csv $(seq -f '--at %gm' 40)"
-unchanged=$(cost $search)
-for list in n?.csv; do
-  awk 'BEGIN { for (t = 1; t <= 40; t++) printf "d%d,%d,%dm\n", t, 5000 + t, t }' >> "$list"
+searches=$(seq -f '--at %gm' 40)
+unchanged=$(cost n?.csv $searches)
+for changes in '1 "d" i "," 5000 + i' '1 "d" i ",0"' '1 "d" i ","' '100 "new" i "," i % 1000'; do
+  for n in 0 1 2; do
+    awk -v count="${changes%% *}" '{ print } END {
+      for (i = 0; i < 40 * count; i++) print ('"${changes#* }"') "," int(i / count) + 1 "m"
+    }' n$n.csv > changed$n.csv
+  done
+  expect_near "$unchanged" changed?.csv $searches
 done
-expect_near "$unchanged" $search
 
 exit $failed

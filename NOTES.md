@@ -35,6 +35,8 @@ None.
     takes no more than about twice the memory of one.
 15. Waiting takes no real time. A run with a silent seller takes about as long as one in which it
     answers, whatever the deadline.
+16. Changing a few prices between searches makes a run take no more than about twice as long. That's
+    once the earlier searches' deadlines have passed, since a version that's held has to be copied.
 
 ## Other rules
 - A destination that no seller of some part lists is no trip. To say that a transfer is free, list

@@ -106,7 +106,8 @@ know nothing of the voucher.
 When a search's first request reaches a node, the node *holds* its latest version for that search.
 Every request gives the deadline, and the node's own timer ends the hold once that has passed. A
 held version is a whole copy of the list, shared by the searches that read it, so memory grows with
-the number of versions that are first read within one `--deadline`. A search that has ended keeps
+the number of versions that are first read within one `--deadline`. If no search holds the last
+version, the node just makes the changes to it, which is much quicker. A search that has ended keeps
 only what will be printed for it.
 
 The rules are in src/node.stet and src/search.stet, which use no clock or network.
@@ -176,8 +177,9 @@ it plans without:
 - When retries are sent, that the network's faults are as the options say, and that a `--silent`
   node never answers.
 - Counting the traffic.
-- Reading the options and the files, the order of the parts, printing (including the `voucher`
-  column), and the exit code.
+- That waiting, and changing prices between searches, cost little real time (test/costs.sh).
+- Reading the options and the files (including accents and the forms of a price), the order of the
+  parts, printing (including the `voucher` column), and the exit code.
 
 The tests compare whole searches with adding up the lists, including searches that overlap while
 prices change and messages are lost. Three do that from the CSV files to each printed price: one

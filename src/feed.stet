@@ -1,6 +1,6 @@
 // A node's prices as they change over simulated time.
 import ./messages { Version }
-import ./price_list { Cents, Destination, Prices }
+import ./price_list { Cents, Destination, Prices, Updates }
 
 // With no price, the destination is taken off the list.
 pub data Change { at: Duration, destination: Destination, price: Cents? } where at > 0s
@@ -28,13 +28,16 @@ pub spec fn History.is_unchanged_between(self, from: Duration, to: Duration) -> 
   every change in @changes { not (from < change.at <= to) }
 }
 
-// All the changes at one time make one version. `pending` has the earliest of them last.
+// All the changes at one time make one version. `pending` has the earliest of them last. `updates`
+// has what they've done to the prices since it was last taken.
 pub type Feed {
   pub readonly prices: Prices,
   pub readonly version: Version = 0s,
   pub readonly history: ProofOnly<History>,
+  pub readonly updates: Updates = Updates(),
   pending: List<Change>,
 }
+  claim every destination, price in @updates { @prices.get(destination) == price }
   claim @history.lists(@version, @prices)
   claim is_latest_first(@history.changes) and @pending.is_prefix_of(@history.changes)
   claim every index, change in @history.changes {
@@ -56,6 +59,7 @@ pub fn Feed.advance(edit self, now: Duration) {
   }
 
   claim @version >= old @version and @history.is_unchanged_between(@version, now)
+  claim @notes_changes_since(old self)
 
   proof splits_at(@history, @pending.size, @version, @prices)
   while @pending.last() is some(next) and next.at <= now {
@@ -63,7 +67,7 @@ pub fn Feed.advance(edit self, now: Duration) {
     invariant @version == old @version or old @version < @version <= now
     invariant every change in @pending { change.at >= @version and change.at > old @version }
     invariant every change in @history.changes[@pending.size..] { change.at <= @version }
-    invariant @history.lists_before(@pending.size, @prices)
+    invariant @history.lists_before(@pending.size, @prices) and @notes_changes_since(old self)
 
     if next.price is some(price) {
       @prices[next.destination] = price
@@ -71,6 +75,7 @@ pub fn Feed.advance(edit self, now: Duration) {
       _ = @prices.swap_remove(next.destination)
     }
 
+    @updates[next.destination] = next.price
     @version = next.at
     _ = @pending.pop()
   }
@@ -78,6 +83,17 @@ pub fn Feed.advance(edit self, now: Duration) {
   proof splits_at(@history, @pending.size, @version, @prices)
   proof splits_at(@history, @pending.size, max(now, @version), @prices)
 }
+
+// Each destination is in `updates` if it was before, or if its price has changed.
+pub spec fn Feed.notes_changes_since(self, earlier: Feed) -> Bool {
+  every destination: Destination {
+    @updates.has(destination)
+      or (not earlier.updates.has(destination)
+        and @prices.get(destination) == earlier.prices.get(destination))
+  }
+}
+
+pub fn Feed.take_updates(edit self) -> Updates { replace(edit @updates, Updates()) }
 
 // These prices are the list with all but the latest `count` changes made.
 spec fn History.lists_before(self, count: Size, prices: Prices) -> Bool {

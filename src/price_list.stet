@@ -6,6 +6,16 @@ pub type Destination = Text where it.size > 0
 pub type Prices = Map<Destination, Cents>
 pub type Count = Int where it >= 0
 
+// New prices for some destinations. With no price, one is taken off the list.
+pub type Updates = Map<Destination, Cents?>
+
+pub spec fn is_updated(after: Prices, before: Prices, updates: Updates) -> Bool {
+  every destination: Destination {
+    after.get(destination)
+      == if updates.get(destination) is some(price) { price } else { before.get(destination) }
+  }
+}
+
 pub data Entry { price: Cents, destination: Destination }
 
 // A place in a list that's sorted by price, and then by name. The entry with this price and name
@@ -48,6 +58,35 @@ pub fn PriceList.new(take prices: Prices) -> PriceList {
   var sorted = prices.map((destination, price) => Entry { price, destination })
   sorted.sort_with((a, b) => a.precedes(b))
   PriceList { prices, sorted }
+}
+
+pub fn PriceList.update(edit self, updates: Updates) {
+  claim is_updated(@prices, old @prices, updates)
+
+  @sorted.retain(entry => not updates.has(entry.destination))
+  for destination, update in updates {
+    invariant every entry in @sorted {
+      @prices.get(entry.destination) == entry.price and not _rest.has(entry.destination)
+    }
+
+    invariant every listed, price in @prices {
+      _rest.has(listed) or @sorted.has(Entry { price, destination: listed })
+    }
+
+    invariant every i in 0..@sorted.size, j in i + 1..@sorted.size {
+      @sorted[i].destination != @sorted[j].destination
+    }
+
+    if update is some(price) {
+      @prices[destination] = price
+      @sorted.push(Entry { price, destination })
+    } else {
+      _ = @prices.swap_remove(destination)
+    }
+  }
+
+  // This is quick, since all but the new entries are one sorted run.
+  @sorted.sort_with((a, b) => a.precedes(b))
 }
 
 pub fn PriceList.page(self, query: PageQuery) -> Page {

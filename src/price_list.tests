@@ -45,3 +45,15 @@ test "page after page gives each entry once, in order" (costs: List<FewCents>, c
 
   expect read == expected.sorted()
 }
+
+test "an update moves, adds and withdraws entries, and leaves the others" {
+  var list = hotels()
+  list.update(Map.of_pairs([
+    ("Rome", some(200)),
+    ("Baku", none),
+    ("Apia", some(200)),
+    ("Nuuk", none),
+  ]))
+  expect names(list.page(PageQuery { from: Mark {}, count: 9 })) == "Apia Lima Oslo Rome"
+  expect list.prices == Map.of_pairs([("Apia", 200), ("Lima", 200), ("Oslo", 200), ("Rome", 200)])
+}

@@ -5,7 +5,7 @@ import ./feed { Feed, History }
 import ./messages { Reply, Request, RequestId, Version }
 import ./network { Conditions, Elapsed, Network }
 import ./node { Edition, Node }
-import ./price_list { Prices }
+import ./price_list { Prices, is_updated }
 import ./search { Outcome, Search, Terms, is_honest, outcome_is_right }
 
 // A silent source's node never answers.
@@ -39,6 +39,7 @@ fn is_earlier(a: Scheduled, b: Scheduled) -> Bool {
 type Host { source: Source, node: Node }
   claim is_from(@node.current, @source.feed.history)
   claim @node.current.version <= @source.feed.version
+  claim is_updated(@source.feed.prices, @node.current.list.prices, @source.feed.updates)
   claim every _, hold in @node.holds {
     is_from(hold.edition, @source.feed.history) and hold.edition.version <= @source.feed.version
   }
@@ -80,7 +81,7 @@ fn Host.answer(edit self, request: Request, now: Duration) -> Reply {
   edit feed = @source.feed
   feed.advance(now)
   if feed.version > @node.current.version and not @node.holds.has(request.id.search) {
-    @node.publish(feed.version, copy feed.prices)
+    @node.publish(feed.version, feed.take_updates())
   }
 
   @node.hold_for(request, now)

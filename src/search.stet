@@ -316,9 +316,7 @@ fn biddings_for(trips: [Trip], views: [View], parts: [Part]) -> Biddings {
   claim are_biddings_for(result, trips, views, parts)
 
   var biddings = Biddings()
-  for at, trip in trips {
-    invariant are_biddings_for(biddings, trips[..at], views, parts)
-
+  for trip in trips {
     biddings[trip.destination] = parts.map(part => {
       bidding(views, part, trip.destination) else panic("a ranked trip isn't ruled out")
     })

@@ -90,7 +90,6 @@ proof fn cutoff_follows_open_place(trips: [Trip], voucher: Voucher?, top: Top, l
   permutation_filter(sorted, offered, trip => not last.precedes(trip))
   prove offered.count(trip => not last.precedes(trip)) >= top
   offers_follow_bounds(trips, voucher, last)
-  count_join(trips[..top - 1], trips[top - 1..], trip => not last.precedes(trip))
   count_range(trips[top - 1..], trip => not last.precedes(trip))
   prove not last.precedes(trips[top - 1])
 }

@@ -106,9 +106,9 @@ know nothing of the voucher.
 When a search's first request reaches a node, the node *holds* its latest version for that search.
 Every request gives the deadline, and the node's own timer ends the hold once that has passed. A
 held version is a whole copy of the list, shared by the searches that read it, so memory grows with
-the number of versions that are first read within one `--deadline`. If no search holds the last
-version, the node just makes the changes to it, which is much quicker. A search that has ended keeps
-only what will be printed for it.
+the number of versions that are first read within one `--deadline`. If few prices have changed,
+and no search holds the last version, the node just makes the changes to it, which is much quicker.
+A search that has ended keeps only what will be printed for it.
 
 The rules are in src/node.stet and src/search.stet, which use no clock or network.
 src/simulation.stet drives them. With three lists of a million unrelated prices, about 1.5% of the

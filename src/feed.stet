@@ -29,15 +29,18 @@ pub spec fn History.is_unchanged_between(self, from: Duration, to: Duration) -> 
 }
 
 // All the changes at one time make one version. `pending` has the earliest of them last. `updates`
-// has what they've done to the prices since it was last taken.
+// has what they've done since it was last taken, or none if that's over a quarter of the list, when
+// it's about as quick to sort the whole list again.
 pub type Feed {
   pub readonly prices: Prices,
   pub readonly version: Version = 0s,
   pub readonly history: ProofOnly<History>,
-  pub readonly updates: Updates = Updates(),
+  pub readonly updates: Updates? = Updates(),
   pending: List<Change>,
 }
-  claim every destination, price in @updates { @prices.get(destination) == price }
+  claim if @updates is some(updates) {
+    every destination, price in updates { @prices.get(destination) == price }
+  }
   claim @history.lists(@version, @prices)
   claim is_latest_first(@history.changes) and @pending.is_prefix_of(@history.changes)
   claim every index, change in @history.changes {
@@ -75,7 +78,8 @@ pub fn Feed.advance(edit self, now: Duration) {
       _ = @prices.swap_remove(next.destination)
     }
 
-    @updates[next.destination] = next.price
+    if edit @updates is some(updates) { updates[next.destination] = next.price }
+    if @updates is some(updates) and updates.size > @prices.size / 4 { @updates = none }
     @version = next.at
     _ = @pending.pop()
   }
@@ -84,16 +88,18 @@ pub fn Feed.advance(edit self, now: Duration) {
   proof splits_at(@history, @pending.size, max(now, @version), @prices)
 }
 
-// Each destination is in `updates` if it was before, or if its price has changed.
+// While there are `updates`, each destination is in them if it was before, or its price has
+// changed.
 pub spec fn Feed.notes_changes_since(self, earlier: Feed) -> Bool {
-  every destination: Destination {
-    @updates.has(destination)
-      or (not earlier.updates.has(destination)
+  updates = @updates else return true
+  earlier.updates is some(before) and every destination: Destination {
+    updates.has(destination)
+      or (not before.has(destination)
         and @prices.get(destination) == earlier.prices.get(destination))
   }
 }
 
-pub fn Feed.take_updates(edit self) -> Updates { replace(edit @updates, Updates()) }
+pub fn Feed.take_updates(edit self) -> Updates? { replace(edit @updates, some(Updates())) }
 
 // These prices are the list with all but the latest `count` changes made.
 spec fn History.lists_before(self, count: Size, prices: Prices) -> Bool {

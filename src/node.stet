@@ -15,7 +15,17 @@ pub fn Node.new(take prices: Prices, version: Version = 0s) -> Node {
 }
 
 // Versions only go up, so that no two lists ever have the same one.
-pub fn Node.publish(edit self, version: Version, updates: Updates) {
+pub fn Node.publish(edit self, version: Version, take prices: Prices) {
+  require version > @current.version
+
+  claim @current.version == version and identical(@current.list.prices, old prices)
+  claim identical(@holds, old @holds)
+
+  @current = Frozen.of(Edition { version, list: PriceList(prices) })
+}
+
+// This is much quicker than `publish`, if few prices have changed.
+pub fn Node.publish_updates(edit self, version: Version, updates: Updates) {
   require version > @current.version
 
   claim @current.version == version

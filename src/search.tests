@@ -1,7 +1,7 @@
 import random
 import ./messages { Lookup, Version }
 import ./node { Node }
-import ./price_list { Mark, PageQuery, Updates }
+import ./price_list { Mark, PageQuery }
 import ./samples { list_of, plain_ranking, totals }
 
 fn nodes() -> List<Node> {
@@ -79,21 +79,15 @@ test "a reply to another search is ignored" {
   expect later.views.all(view => view.is_silent())
 }
 
-// Replaces all of the node's prices, in its next version.
-fn publish_list(edit node: Node, prices: Prices) {
-  var updates = Updates()
-  for destination, _ in node.current.list.prices { updates[destination] = none }
-  for destination, price in prices { updates[destination] = price }
-  node.publish(node.current.version + 1ms, updates)
-}
-
 // Searches while Oslo's hotel becomes dear after the first round, in this many changes.
 fn search_across(changes: Int) -> (Version?, List<(i128, Text)>) {
   var search = new_search(), sources = nodes()
   opening = search.step(0s)
   for request in opening { sources[request.id.node].hold_for(request, 0s) }
   answer_all(edit search, sources, opening)
-  for _ in 0..changes { publish_list(edit sources[1], list_of("Oslo 99, Baku 60")) }
+  for change in 1..=changes {
+    sources[1].publish(change * 1ms, list_of("Oslo 99, Baku 60"))
+  }
 
   winners = finish(edit search, sources)
   (search.views[1].version, winners)
@@ -228,7 +222,7 @@ test "whatever is lost, late or changed, a search asks for nothing that's too de
       1 => if changes_left > 0 {
         changes_left -= 1
         edit node = sources[rng.below(node_count)]
-        publish_list(edit node, random_list(edit rng, dearest))
+        node.publish(node.current.version + 1ms, random_list(edit rng, dearest))
       }
       2..=5 => if rng.choice(requests.last_items(4)) is some(request) {
         sources[request.id.node].hold_for(request, now)

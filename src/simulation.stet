@@ -39,7 +39,9 @@ fn is_earlier(a: Scheduled, b: Scheduled) -> Bool {
 type Host { source: Source, node: Node }
   claim is_from(@node.current, @source.feed.history)
   claim @node.current.version <= @source.feed.version
-  claim is_updated(@source.feed.prices, @node.current.list.prices, @source.feed.updates)
+  claim if @source.feed.updates is some(updates) {
+    is_updated(@source.feed.prices, @node.current.list.prices, updates)
+  }
   claim every _, hold in @node.holds {
     is_from(hold.edition, @source.feed.history) and hold.edition.version <= @source.feed.version
   }
@@ -81,7 +83,11 @@ fn Host.answer(edit self, request: Request, now: Duration) -> Reply {
   edit feed = @source.feed
   feed.advance(now)
   if feed.version > @node.current.version and not @node.holds.has(request.id.search) {
-    @node.publish(feed.version, feed.take_updates())
+    if feed.take_updates() is some(updates) {
+      @node.publish_updates(feed.version, updates)
+    } else {
+      @node.publish(feed.version, copy feed.prices)
+    }
   }
 
   @node.hold_for(request, now)

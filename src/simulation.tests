@@ -685,3 +685,38 @@ test "searches that have ended don't keep what they fetched" {
     expect run.traffic.entries > 1000 and entries_kept(run.search) <= 10 * nodes.size
   }
 }
+
+// The lists are long beside their changes, so a node usually updates one in place of replacing it.
+test "searches each add up one version of each list, while a few prices change at a time" (
+  deadline: Millis,
+  top: FewPlaces,
+  seed: Int,
+) {
+  var rng = random.new(seed), versions = List<List<Prices>>(), nodes = List<Source>()
+  for _ in 0..2 {
+    var lists: List<Prices> = [Prices()], changes = List<Change>()
+    for place in 0..20 { lists[0]["d{place}"] = rng.below(9) }
+    for turn in 1..40 {
+      var prices = lists[turn - 1]
+      destination = "d{rng.below(24)}"
+      _ = prices.swap_remove(destination)
+      if rng.below(4) > 0 { prices[destination] = rng.below(9) }
+      changes.push(Change { at: turn * 30ms, destination, price: prices.get(destination) })
+      lists.push(prices)
+    }
+
+    nodes.push(Source { feed: Feed(lists[0], changes) })
+    versions.push(lists)
+  }
+
+  // With a short deadline, some versions are let go before the next is read, and others aren't.
+  conditions = Conditions { loss: 10, repeat: 30, min_delay: 0s, max_delay: 10ms, seed }
+  starts: List<Elapsed> = List.filled_by(8, _ => rng.below(1200) * 1ms)
+  for run in simulate_searches(nodes, Setup { ..setup(top, conditions, deadline * 1ms), starts }) {
+    read =
+      List.filled_by(2, node => versions[node][(run.search.views[node].version else 0s) / 30ms])
+    ranking = run.outcome().ranking
+    expect totals(ranking.settled)
+      == plain_ranking(read, if ranking.is_certain { top } else { ranking.settled.size })
+  }
+}

@@ -145,9 +145,9 @@ Versions:
 Time:
 - Every search ends by its deadline, and before that only if it's certain. Until then, it asks for
   more whenever it has all its answers or a retry is due.
-- A plan that's reused asks just what planning again would.
-- Once it has ended, it keeps no requests, and no more of each node's prices than it has places.
-  That the memory really is freed is only measured by hand.
+- A retry that reuses a plan asks just what planning again would.
+- A search that has ended keeps no requests, and no more of each node's prices than `--top`. That
+  the memory really is freed is only measured by hand.
 
 What's fetched, judged by what the search knows as it asks, and leaving out the silent sellers that
 it plans without:

@@ -200,7 +200,7 @@ pub fn plan(
     }
   }
 
-  // While one of the places is open, there's always something to ask.
+  // While the ranking isn't certain, there's always something to ask.
   claim if parts.size > 0 and result is some(questions) { asks_something(questions) }
 
   // A silent seller might offer anything, so little could be ruled out if it were counted.

@@ -56,8 +56,8 @@ for prices in 'rand() * 1000' '(n == 0 ? 2 * i : 15000 - i) / 100'; do
   done
 done
 
-# Prices that change before each search don't make it slow, whether they're raised, cut, withdrawn or
-# new. Each case is how many change a minute, and an awk expression for change i's name and price.
+# Prices that change before each search don't make it slow, whether they're raised, cut, withdrawn
+# or new. Each case is how many change a minute, and awk for change i's name and price.
 make_lists 50000 'rand() * 1000'
 searches=$(seq -f '--at %gm' 40)
 unchanged=$(cost n?.csv $searches)

@@ -59,14 +59,18 @@ test "a silent node's prices, and so the totals, are unknown" with scenarios {
 test "a short deadline keeps the places that were settled" with scenarios {
   with_lists(() => {
     write_file("hotels.csv", "destination,price\nOslo,10.25\nRome,20\nBaku,50\n")
-    result = trips("--top 2 --deadline 30ms")
-    expect result.exit_code == 1
-    expect result.stdout.lines()[..4] == [
-      "Search at 0s: NOT CERTAIN at the 30ms deadline, with 1 place settled",
-      "    destination  flights   hotels    total",
-      "1.  Oslo          110.50    10.25   120.75",
-      "2?  Baku          100.00  unknown  unknown",
-    ]
+    expect trips("--top 2 --deadline 30ms") == CommandResult {
+      exit_code: 1,
+      stdout: """
+        Search at 0s: NOT CERTAIN at the 30ms deadline, with 1 place settled
+            destination  flights   hotels    total
+        1.  Oslo          110.50    10.25   120.75
+        2?  Baku          100.00  unknown  unknown
+        Prices: flights as of 0s, hotels as of 0s
+        Traveled: 6 entries of 7 listed, and 2 lookups, in 8 messages
+
+        """,
+    }
   })
 }
 
@@ -1101,6 +1105,121 @@ test "an amount with more or fewer digits after its point, or an exponent, is re
         4.  Tokyo        1500.00  1500.00
         Prices: flights as of 0s
         Traveled: 4 entries of 4 listed, and 0 lookups, in 2 messages
+
+        """,
+    }
+  })
+}
+
+const two_flights = "destination,price\nBaku,100\nOslo,110.50\n"
+const two_hotels = "destination,price\nOslo,10.25\nBaku,50\n"
+
+test "a search that hears nothing says so, and counts its requests" with scenarios {
+  with_lists(() => {
+    write_file("flights.csv", two_flights)
+    write_file("hotels.csv", two_hotels)
+    expect trips("--loss 100 --deadline 400ms") == CommandResult {
+      exit_code: 1,
+      stdout: """
+        Search at 0s: NOT CERTAIN at the 400ms deadline, with 0 places settled
+        No trip was found in time.
+        Prices: flights silent, hotels silent
+        Traveled: 0 entries of 4 listed, and 0 lookups, in 6 messages
+
+        """,
+    }
+  })
+}
+
+test "a silent node isn't asked again if the deadline comes before the retry" with scenarios {
+  with_lists(() => {
+    write_file("flights.csv", two_flights)
+    write_file("hotels.csv", two_hotels)
+    expect trips("--silent hotels --deadline 100ms") == CommandResult {
+      exit_code: 1,
+      stdout: """
+        Search at 0s: NOT CERTAIN at the 100ms deadline, with 0 places settled
+            destination  flights   hotels    total
+        1?  Baku          100.00  unknown  unknown
+        2?  Oslo          110.50  unknown  unknown
+        Prices: flights as of 0s, hotels silent
+        Traveled: 2 entries of 4 listed, and 0 lookups, in 3 messages
+
+        """,
+    }
+  })
+}
+
+test "an empty list makes it certain that there's no trip, even with a silent node" with scenarios {
+  with_lists(() => {
+    write_file("flights.csv", "destination,price\n")
+    write_file("hotels.csv", two_hotels)
+    expect trips("--silent hotels") == CommandResult {
+      stdout: """
+        Search at 0s: certain, after 150ms
+        No destination is in every list.
+        Prices: flights as of 0s, hotels silent
+        Traveled: 0 entries of 2 listed, and 0 lookups, in 3 messages
+
+        """,
+    }
+  })
+}
+
+test "nodes whose files have the same name go by their paths" with scenarios {
+  with_lists(() => {
+    write_file("air/prices.csv", two_flights)
+    write_file("inn/prices.csv", two_hotels)
+    expect run_command("air/prices.csv inn/prices.csv --repeat 100 --max-delay 10ms")
+      == CommandResult {
+        stdout: """
+          Search at 0s: certain, after 20ms
+              destination  air/prices.csv  inn/prices.csv   total
+          1.  Oslo                 110.50           10.25  120.75
+          2.  Baku                 100.00           50.00  150.00
+          Prices: air/prices.csv as of 0s, inn/prices.csv as of 0s
+          Traveled: 8 entries of 4 listed, and 0 lookups, in 6 messages
+
+          """,
+      }
+  })
+}
+
+test "the search reads on to a dearer trip that wins by the voucher" with scenarios {
+  with_lists(() => {
+    write_file("flights.csv", "destination,price\nBaku,40\nOslo,60\nRiga,70\n")
+    write_file("hotels.csv", "destination,price\nBaku,120\nOslo,130\nRiga,135\n")
+    expect trips("--top 1 --voucher 50@200") == CommandResult {
+      stdout: """
+        Search at 0s: certain, after 60ms
+            destination  flights  hotels  voucher   total
+        1.  Riga           70.00  135.00   -50.00  155.00
+        Prices: flights as of 0s, hotels as of 0s
+        Traveled: 6 entries of 6 listed, and 0 lookups, in 12 messages
+
+        """,
+    }
+  })
+}
+
+test "searches are printed in the order of --at, and not of their times" with scenarios {
+  with_lists(() => {
+    write_file("flights.csv", "destination,price\nBaku,100\nOslo,110\n")
+    write_file("hotels.csv", "destination,price,as_of\nBaku,10,\nOslo,50,\nOslo,5,1s\n")
+    expect trips("--top 1 --deadline 30ms --at 2s --at 0s") == CommandResult {
+      exit_code: 1,
+      stdout: """
+        Search at 2s: NOT CERTAIN at the 30ms deadline, with 0 places settled
+            destination  flights   hotels    total
+        1?  Baku          100.00  unknown  unknown
+        Prices: flights as of 0s, hotels as of 1s
+        Traveled: 4 entries of 4 listed, and 2 lookups, in 8 messages
+
+        Search at 0s: certain, after 20ms
+            destination  flights  hotels   total
+        1.  Baku          100.00   10.00  110.00
+        Prices: flights as of 0s, hotels as of 0s
+        Traveled: 2 entries of 4 listed, and 0 lookups, in 4 messages
 
         """,
     }

@@ -181,13 +181,13 @@ pub fn left_out(views: [View], parts: [Part]) -> List<Size> {
 }
 
 // Returns a question for each node, which may be empty, or none if the ranking is certain.
-// `overdue` has the nodes that were asked for a page, and haven't sent it.
+// `overdue_pages` has the nodes that were asked for a page, and haven't sent it.
 pub fn plan(
   views: [View],
   parts: [Part],
   voucher: Voucher?,
   top: Top,
-  overdue: [Size],
+  overdue_pages: [Size],
 ) -> List<Question>? {
   claim if result is none { standings(views, parts, voucher).is_certain(top) }
   claim if standings(views, parts, voucher) returns full {
@@ -209,7 +209,7 @@ pub fn plan(
   known = standings(views, going_on, voucher)
   if silent.is_empty() {
     if known.is_certain(top) { return none }
-    return plan_round(views, parts, voucher, known, top, overdue)
+    return plan_round(views, parts, voucher, known, top, overdue_pages)
   }
 
   // No place can be settled, so the standings with the silent sellers only matter once every trip
@@ -219,7 +219,7 @@ pub fn plan(
     return none
   }
 
-  var questions = plan_round(views, going_on, voucher, known, top, overdue)
+  var questions = plan_round(views, going_on, voucher, known, top, overdue_pages)
 
   // Once there's a cutoff, a threshold is enough to bring it back, and no price has to travel.
   count = if find_cutoff(known.trips, voucher, top) is none { top } else { 0 }
@@ -236,7 +236,7 @@ fn plan_round(
   voucher: Voucher?,
   known: Standings,
   top: Top,
-  overdue: [Size],
+  overdue_pages: [Size],
 ) -> List<Question> {
   proved require known.is_from(views, parts, voucher) and are_unmixed(views, parts)
 
@@ -266,7 +266,7 @@ fn plan_round(
     // others read on while a page is overdue, or they'd send their whole lists if its node is
     // silent.
     gap = cutoff.map(last => Total(highest_sum(last.least, voucher) - horizon.spend))
-    var pages = next_pages(views, parts, overdue, top, gap)
+    var pages = next_pages(views, parts, overdue_pages, top, gap)
     if pages.is_empty() and contenders.is_empty() {
       everyone: List<Size> = List.filled_by(views.size, node => node)
       prove every node in 0..views.size { everyone[node] == node and everyone.has(node) }

@@ -12,10 +12,10 @@ fn plan_for(
   views: [View],
   parts: [Part],
   top: Top,
-  overdue: [Size] = [],
+  overdue_pages: [Size] = [],
   voucher: Voucher? = none,
 ) -> List<Question> {
-  plan(views, parts, voucher, top, overdue) else panic("the ranking is certain")
+  plan(views, parts, voucher, top, overdue_pages) else panic("the ranking is certain")
 }
 
 test "each node is first asked for its best few" {
@@ -65,9 +65,9 @@ test "the nodes share the gap between their thresholds and the cutoff" {
   expect plan_for(views, apart(2), 1).map(question => question.page?.ceiling) == [140, 50]
 
   // While a page is overdue, only its node reads on, so it has the whole gap.
-  expect plan_for(views, apart(2), 1, overdue: [1]).map(question => question.page?.ceiling)
+  expect plan_for(views, apart(2), 1, overdue_pages: [1]).map(question => question.page?.ceiling)
     == [none, 80]
-  expect plan_for(views, apart(2), 1, overdue: [1])[0] == Question {}
+  expect plan_for(views, apart(2), 1, overdue_pages: [1])[0] == Question {}
 }
 
 // The least that a trip could cost, if this node's price for it were `price`.
@@ -159,12 +159,12 @@ test "an offer that isn't sure yet can set the cutoff" {
 }
 
 // Baku costs 120, and the two parts' thresholds add up to 40.
-fn page_ceilings(overdue: [Size]) -> List<Total?> {
+fn page_ceilings(overdue_pages: [Size]) -> List<Total?> {
   lists =
     [20, 60, 61, 20].map(least => list_of("Oslo {least}, Baku {if least == 20 { 60 } else { 90 }}"))
   about_baku = Question { lookups: [Lookup { destination: "Baku" }] }
   views = lists.map(prices => answered(view_of(prices, 0), Node(prices), about_baku))
-  plan_for(views, rivals(views), 1, overdue).map(question => question.page?.ceiling)
+  plan_for(views, rivals(views), 1, overdue_pages).map(question => question.page?.ceiling)
 }
 
 test "the parts share the gap, and a seller that's beyond its part's share isn't asked" {
@@ -180,7 +180,7 @@ test "an overdue page that no longer matters doesn't stop the others from readin
     view_of(list_of("Baku 2, Oslo 3"), 1),
   ]
 
-  expect plan_for(views, rivals(views), 2, overdue: [0]).map(asked => asked.page is not none)
+  expect plan_for(views, rivals(views), 2, overdue_pages: [0]).map(asked => asked.page is not none)
     == [false, true, true]
 }
 
@@ -275,25 +275,28 @@ fn expect_none_wasted(
 fn follow_plan(market: Market, voucher: Voucher?, top: Top, seed: Int) {
   lists = market_lists(market)
   parts = market_parts(market)
-  var rng = random.new(seed), views = lists.map(_ => View()), overdue = List<Size>(), rounds = 0
+  var rng = random.new(seed)
+  var views = lists.map(_ => View())
+  var overdue_pages = List<Size>()
+  var rounds = 0
   while not rank(views, parts, voucher, top).is_certain {
     rounds += 1
     expect rounds <= 30
 
-    questions = plan_for(views, parts, top, overdue, voucher)
+    questions = plan_for(views, parts, top, overdue_pages, voucher)
     expect questions.any(question => question != Question {})
     for node, question in questions {
       expect_none_wasted(views, parts, voucher, top, node, question)
     }
 
     // In the first ten rounds, a third of the questions go unanswered.
-    overdue.clear()
+    overdue_pages.clear()
     for node, question in questions {
       if question == Question {} { continue }
       if rounds > 10 or rng.below(3) > 0 {
         views[node] = answered(views[node], Node(lists[node]), question)
       } else if question.page is not none {
-        overdue.push(node)
+        overdue_pages.push(node)
       }
     }
   }

@@ -2,12 +2,13 @@
 // passes it each reply, calls `step` after that and at `wakes_at`, and sends what `step` returns.
 import ./bounds { Trip }
 import ./feed { History }
-import ./messages { Question, Reply, Request, RequestId }
+import ./messages { Reply, Request }
 import ./offers { Bidding, are_true_of, bidding }
 import ./parts { Part, all_parts, are_all_parts }
 import ./plan { Top, asks_something, is_worth_asking, left_out, plan }
 import ./price_list { Destination, Prices }
 import ./ranking { Ranking, rank, standings }
+import ./requests { Requests, are_requests_for }
 import ./view { View }
 import ./voucher { Voucher }
 
@@ -50,11 +51,7 @@ pub type Search {
   pub readonly heard: ProofOnly<List<View>>,
   pub readonly parts: List<Part>,
   pub readonly outcome: Outcome? = none,
-  unanswered: Map<Size, Request> = Map(),  // There's at most one for each node.
-  planned_for: List<Size>? = none,         // The last plan's overdue pages, until a reply comes.
-  unawaited: List<Size> = [],              // These are asked, but the round doesn't wait for them.
-  requests_made: Size = 0,
-  round_started: Duration,
+  requests: Requests,
   retry_at: Duration,
 }
   claim are_all_parts(@parts, @terms.named_parts, @views.size)
@@ -89,29 +86,18 @@ pub type Search {
     outcome.ranking.is_certain or outcome.took >= @terms.deadline
   }
 
-  claim every node, request in @unanswered { request.id.search == @id and request.id.node == node }
+  claim @requests.search == @id and @requests.ends_by == @started + @terms.deadline
 
   // Until a reply comes, the unanswered requests are just what planning again would ask.
-  claim if @outcome is none and @planned_for is some(overdue) {
-    plan(@views, @parts, @terms.voucher, @terms.top, overdue) is some(questions)
-      and are_requests_for(@unanswered, questions)
-      and every _, request in @unanswered { request.ends_by == @started + @terms.deadline }
+  claim if @outcome is none and @requests.planned_overdue_pages is some(overdue_pages) {
+    plan(@views, @parts, @terms.voucher, @terms.top, overdue_pages) is some(questions)
+      and are_requests_for(@requests.unanswered, questions)
   }
 
   // Once it has ended, what it keeps doesn't grow with what it asked for or fetched.
   claim if @outcome is not none {
-    @unanswered.is_empty() and every view in @views { view.quotes.size <= @terms.top }
+    @requests.unanswered.is_empty() and every view in @views { view.quotes.size <= @terms.top }
   }
-
-// There's a request for each question that isn't empty, and no other.
-spec fn are_requests_for(requests: Map<Size, Request>, questions: [Question]) -> Bool {
-  (every node, request in requests {
-    node < questions.size and identical(request.question, questions[node])
-  })
-    and every node, question in questions {
-      requests.has(node) == (question.page is not none or not question.lookups.is_empty())
-    }
-}
 
 // Each view is true of one list: what its node's history lists at the version that the view names.
 pub spec fn Search.is_true_of(self, histories: [History]) -> Bool {
@@ -147,7 +133,7 @@ pub fn Search.new(id: Size, node_count: Size, terms: Terms, now: Duration) -> Se
     heard: proof_only(views),
     views,
     parts: all_parts(terms.named_parts, node_count),
-    round_started: now,
+    requests: Requests(id, now + terms.deadline, now),
     retry_at: now,
   }
 }
@@ -184,8 +170,7 @@ pub fn Search.receive(edit self, reply: Reply) {
   if reply.id.search != @id or @outcome is not none { return }
   @views[reply.id.node].learn(reply)
   @heard = proof_only(@views)
-  @planned_for = none
-  if @unanswered.get(reply.id.node)?.id == reply.id { _ = @unanswered.swap_remove(reply.id.node) }
+  @requests.note_reply(reply.id)
 }
 
 pub fn Search.wakes_at(self) -> Duration {
@@ -209,7 +194,7 @@ pub fn Search.step(edit self, now: Duration) -> List<Request> {
   // It's never idle: when it's woken, or has had all its answers, it either ends or asks for more.
   claim if @views.size > 0
       and @outcome is none
-      and (now >= (old self).wakes_at() or (old self).has_its_answers()) {
+      and (now >= (old self).wakes_at() or (old @requests).are_answered()) {
     not result.is_empty()
   }
 
@@ -231,11 +216,11 @@ pub fn Search.step(edit self, now: Duration) -> List<Request> {
   }
 
   // Waiting costs nothing: if it has no news, it doesn't look at the trips again.
-  claim if now < @started + @terms.deadline and old @planned_for == (old self).overdue_pages() {
+  claim if now < @started + @terms.deadline and not (old @requests).have_news() {
     standings never called
   }
 
-  if @outcome is not none or not (@has_its_answers() or now >= @wakes_at()) { return [] }
+  if @outcome is not none or not (@requests.are_answered() or now >= @wakes_at()) { return [] }
 
   if now >= @started + @terms.deadline {
     @end(now)
@@ -243,56 +228,18 @@ pub fn Search.step(edit self, now: Duration) -> List<Request> {
   }
 
   // Planning takes time for every trip that has been mentioned, so it's only done if there's news.
-  unsent_pages = @overdue_pages()
-  if @planned_for != unsent_pages {
-    @plan_again(unsent_pages, now)
-    if @outcome is not none { return [] }
+  if @requests.have_news() {
+    overdue_pages = @requests.overdue_pages()
+    questions = plan(@views, @parts, @terms.voucher, @terms.top, overdue_pages) else {
+      @end(now)
+      return []
+    }
+
+    @requests.follow_plan(questions, left_out(@views, @parts), now)
   }
 
-  // The longer a round has been waiting, the less often it asks again.
-  @retry_at = now + max(@terms.retry, (now - @round_started) / 4)
-  @unanswered.values()
-}
-
-fn Search.overdue_pages(self) -> List<Size> {
-  @unanswered.filter_map((node, sent) => sent.question.page.map(_ => node))
-}
-
-// Replaces the unanswered requests with a new plan's, or ends the search if it's certain.
-fn Search.plan_again(edit self, take unsent_pages: List<Size>, now: Duration) {
-  proved require @outcome is none
-
-  claim identical(@heard, old @heard) and @terms == old @terms and @started == old @started
-  claim @id == old @id and @wakes_at() == (old self).wakes_at()
-  claim if @outcome is some(outcome) {
-    outcome.ranking.is_certain and outcome.took == now - @started
-  } else {
-    @planned_for is not none
-  }
-
-  questions = plan(@views, @parts, @terms.voucher, @terms.top, unsent_pages) else return @end(now)
-
-  // An overdue request isn't sent again as it was, since the cutoff may have fallen. If it still
-  // has a purpose, it keeps its number, so that a slow reply counts.
-  @planned_for = none
-  var overdue = replace(edit @unanswered, Map())
-  overdue.retain((node, sent) => is_followed_up(sent.question, questions[node]))
-  spec planned = questions
-  for node, question in take questions {
-    invariant are_requests_for(@unanswered, planned[..node]) and @planned_for is none
-    invariant every _, request in @unanswered { request.ends_by == @started + @terms.deadline }
-
-    if question == Question {} { continue }
-    id = overdue.get(node)?.id else @new_request_id(node)
-    @unanswered[node] = Request { id, ends_by: @started + @terms.deadline, question }
-  }
-
-  @planned_for = unsent_pages
-
-  // Silent sellers are only waited for once there's nobody else to ask.
-  @unawaited = left_out(@views, @parts)
-  if @has_its_answers() { @unawaited.clear() }
-  if overdue.all((node, _) => @unawaited.has(node)) { @round_started = now }
+  @retry_at = @requests.next_retry(@terms.retry, now)
+  @requests.unanswered.values()
 }
 
 // Settles the outcome, and frees all else that the search asked for or fetched.
@@ -308,7 +255,7 @@ fn Search.end(edit self, now: Duration) {
   ranking = rank(@views, @parts, @terms.voucher, @terms.top)
   biddings = biddings_for(ranking.settled + ranking.provisional, @views, @parts)
   @outcome = Outcome { ranking, biddings, took: now - @started }
-  @unanswered = Map()
+  @requests = Requests(@id, @started + @terms.deadline, now)
   for edit view in @views { view.forget_prices() }
 }
 
@@ -323,18 +270,6 @@ fn biddings_for(trips: [Trip], views: [View], parts: [Part]) -> Biddings {
   }
 
   biddings
-}
-
-fn Search.has_its_answers(self) -> Bool { @unanswered.all((node, _) => @unawaited.has(node)) }
-
-// Whether both ask for a page, or both for lookups.
-fn is_followed_up(sent: Question, next: Question) -> Bool {
-  if sent.page is none { not next.lookups.is_empty() } else { next.page is not none }
-}
-
-fn Search.new_request_id(edit self, node: Size) -> RequestId {
-  @requests_made += 1
-  RequestId { search: @id, node, number: @requests_made - 1 }
 }
 
 // `lists` has each node's complete list at the version that the search names, and any list at all

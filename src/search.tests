@@ -1,5 +1,5 @@
 import random
-import ./messages { Lookup, Version }
+import ./messages { Lookup, Question, Version }
 import ./node { Node }
 import ./price_list { Mark, PageQuery }
 import ./samples { list_of, plain_ranking, totals }

@@ -13,6 +13,8 @@ pub data Standings { trips: List<Trip>, horizon: Horizon? }
 // at the rest. The ranking is certain if there's no rest to guess at.
 pub data Ranking { settled: List<Trip>, provisional: List<Trip>, is_certain: Bool }
 
+pub spec fn Ranking.trips(self) -> [Trip] { @settled + @provisional }
+
 fn mentioned(views: [View]) -> Set<Destination> {
   claim every destination: Destination { result.has(destination) or is_unseen(views, destination) }
 

@@ -1,10 +1,11 @@
 // Words the result of a search for its reader.
 import unicode { Align }
 import ./bounds { Trip }
+import ./messages { Version }
+import ./outcome { Outcome }
 import ./price_list { Total }
-import ./search { Outcome, Search }
+import ./search { Search }
 import ./simulation { Run }
-import ./view { View }
 import ./voucher { Voucher, amount_off }
 
 pub fn money(cents: Total) -> Text { "{cents / 100}.{Int(cents % 100).zero_pad(2)}" }
@@ -15,7 +16,7 @@ pub fn report(run: Run, names: [Text]) -> Text {
   heading = "Search at {run.search.started}: {verdict(outcome)}\n"
   heading
     + ranking_table(outcome, run.search, names)
-    + versions(run.search.views, names)
+    + versions_line(outcome.versions, names)
     + traffic(run)
 }
 
@@ -92,16 +93,16 @@ fn price_cell(offered: Total?, is_sure: Bool) -> Text {
   if is_sure { money(cents) } else { "<={money(cents)}" }
 }
 
-fn versions(views: [View], names: [Text]) -> Text {
-  parts = List.filled_by(views.size, node => {
-    if views[node].version is some(version) {
+fn versions_line(versions: [Version?], names: [Text]) -> Text {
+  phrases = List.filled_by(versions.size, node => {
+    if versions[node] is some(version) {
       "{names[node]} as of {version}"
     } else {
       "{names[node]} silent"
     }
   })
 
-  "Prices: {parts.join(", ")}\n"
+  "Prices: {phrases.join(", ")}\n"
 }
 
 fn traffic(run: Run) -> Text {

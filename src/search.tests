@@ -1,5 +1,5 @@
 import random
-import ./messages { Lookup, Question, Version }
+import ./messages { Lookup, Question }
 import ./node { Node }
 import ./price_list { Mark, PageQuery }
 import ./samples { list_of, plain_ranking, totals }
@@ -12,6 +12,16 @@ fn new_search(id: Size = 0) -> Search {
   Search(id, 2, Terms { top: 1, deadline: 1s, retry: 100ms }, 0s)
 }
 
+fn Search.views(self) -> List<View> {
+  :asking(views, _) = @stage else panic("the search has ended")
+  views
+}
+
+fn Search.outcome(self) -> Outcome {
+  :ended(outcome) = @stage else panic("the search didn't end")
+  outcome
+}
+
 fn answer_all(edit search: Search, sources: [Node], requests: [Request]) {
   for request in requests { search.receive(sources[request.id.node].answer(request)) }
 }
@@ -22,7 +32,7 @@ fn finish(edit search: Search, sources: [Node]) -> List<(i128, Text)> {
     answer_all(edit search, sources, requests)
   }
 
-  outcome = search.outcome else panic("the search didn't end")
+  outcome = search.outcome()
   expect outcome.ranking.is_certain
   totals(outcome.ranking.settled)
 }
@@ -43,7 +53,7 @@ test "only the unanswered request is sent again, and not before it's overdue" {
 
 test "a request waits for a quarter of its round's time, once that's longer than the retry" {
   var search = new_search(), times = List<Duration>()
-  while search.outcome is none {
+  while not search.has_ended() {
     now = search.wakes_at()
     if not search.step(now).is_empty() { times.push(now) }
   }
@@ -63,20 +73,20 @@ test "a repeated reply doesn't pass for the answer to a later request" {
 
 test "a silent node makes the search end uncertain at its deadline" {
   var search = new_search(), now = 0s
-  while search.outcome is none {
+  while not search.has_ended() {
     requests = search.step(now)
     answer_all(edit search, nodes(), requests.filter(request => request.id.node == 0))
     now = search.wakes_at()
-    if search.outcome is none { expect search.views[0].quotes.size == 1 }
+    if not search.has_ended() { expect search.views()[0].quotes.size == 1 }
   }
 
-  expect search.outcome?.took == 1s and search.outcome?.ranking.is_certain == false
+  expect search.outcome().took == 1s and search.outcome().ranking.is_certain == false
 }
 
 test "a reply to another search is ignored" {
   var earlier = new_search(0), later = new_search(1)
   answer_all(edit later, nodes(), earlier.step(0s))
-  expect later.views.all(view => view.is_silent())
+  expect later.views().all(view => view.is_silent())
 }
 
 // Searches while Oslo's hotel becomes dear after the first round, in this many changes.
@@ -90,7 +100,7 @@ fn search_across(changes: Int) -> (Version?, List<(i128, Text)>) {
   }
 
   winners = finish(edit search, sources)
-  (search.views[1].version, winners)
+  (search.outcome().versions[1], winners)
 }
 
 test "a search keeps to the version that it started on" {
@@ -152,7 +162,7 @@ test "an overdue page is dropped once another list has ended, and its trips are 
 
 // The total and name of the last place, among the trips whose every price has been heard.
 fn plain_cutoff(search: Search) -> (i128, Text)? {
-  heard = search.views.map(view => {
+  heard = search.views().map(view => {
     var prices = Prices()
     for destination, quote in view.quotes {
       if quote is :exactly(price) { prices[destination] = price }
@@ -173,7 +183,7 @@ fn expect_none_too_dear(search: Search, request: Request, node: Node) {
     // A page is for the trips that nobody has mentioned, so it's judged by the thresholds alone.
     is_lookup = request.question.lookups.any(lookup => lookup.destination == destination)
     var least = i128(price)
-    for other, view in search.views {
+    for other, view in search.views() {
       if other == request.id.node { continue }
       match view.quote(if is_lookup { destination } else { "unseen" }) {
         :exactly(cents) | :at_least(cents) => least += cents
@@ -210,7 +220,7 @@ test "whatever is lost, late or changed, a search asks for nothing that's too de
   var sources = List.filled_by(node_count, _ => Node(random_list(edit rng, dearest)))
   var search = Search(0, node_count, Terms { top, deadline: 1000h, retry: 100ms }, now)
   var requests = List<Request>(), replies = List<Reply>()
-  while search.outcome is none {
+  while not search.has_ended() {
     for request in search.step(now) {
       expect_none_too_dear(search, request, sources[request.id.node])
       requests.push(request)
@@ -257,7 +267,7 @@ test "only the first round waits for a silent seller, until there's nobody else 
   expect search.step(209ms).is_empty() and asked(search.step(210ms)) == [2]
 
   _ = search.step(1s)
-  expect search.outcome?.ranking.provisional.map(trip => trip.offered) == [120]
+  expect search.outcome().ranking.provisional.map(trip => trip.offered) == [120]
 }
 
 test "a seller that answers late is counted, and the search becomes certain" {

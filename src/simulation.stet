@@ -5,8 +5,9 @@ import ./feed { Feed, History }
 import ./messages { Reply, Request, RequestId, Version }
 import ./network { Conditions, Elapsed, Network }
 import ./node { Edition, Node }
+import ./outcome { Outcome }
 import ./price_list { Prices, is_updated }
-import ./search { Outcome, Search, Terms, is_honest, outcome_is_right }
+import ./search { Search, Terms, are_lists_at, is_honest }
 
 // A silent source's node never answers.
 pub data Source { feed: Feed, is_silent: Bool = false }
@@ -21,7 +22,8 @@ pub data Traffic { entries: Size = 0, lookups: Size = 0, messages: Size = 0 }
 pub data Run { search: Search, traffic: Traffic = Traffic {}, listed: Size = 0 }
 
 pub fn Run.outcome(self) -> Outcome {
-  @search.outcome else panic("a run lasts until its search ends")
+  :ended(outcome) = @search.stage else panic("a run lasts until its search ends")
+  outcome
 }
 
 // `expire` is a node's own timer for the hold that this request began. It isn't a message.
@@ -148,11 +150,9 @@ pub fn simulate_searches(take sources: List<Source>, setup: Setup) -> List<Run> 
   // Whatever the network does and however the prices change, each search's ranking is right for one
   // version of each source's list: the one that it names.
   claim every run in result, lists: List<Prices> {
-    if run.search.names_versions_of(histories_of(old sources), lists)
-        and run.search.outcome is some(outcome) {
-      outcome.ranking.is_right(
-        lists, run.search.parts, run.search.terms.voucher, run.search.terms.top,
-      ) and outcome.ranking.has_true_offers(run.search.heard, run.search.parts, lists)
+    if run.search.stage is :ended(outcome)
+        and are_lists_at(outcome.versions, histories_of(old sources), lists) {
+      outcome.is_right(lists, run.search.parts, run.search.terms.voucher, run.search.terms.top)
     }
   }
 
@@ -167,7 +167,7 @@ pub fn simulate_searches(take sources: List<Source>, setup: Setup) -> List<Run> 
   claim result.map(run => run.search.started) == setup.starts
   claim every run in result { run.search.terms == setup.terms }
   claim every run in result {
-    run.search.outcome is some(outcome) and outcome.took <= setup.terms.deadline
+    run.search.stage is :ended(outcome) and outcome.took <= setup.terms.deadline
   }
 
   spec ordered = setup.starts.map(start => (start, setup.terms))
@@ -207,16 +207,6 @@ pub fn simulate_searches(take sources: List<Source>, setup: Setup) -> List<Run> 
 
     world.now = next.at
     world.handle(next.event)
-  }
-
-  prove every run in world.runs, lists: List<Prices> {
-    if run.search.names_versions_of(histories, lists) and run.search.outcome is some(outcome) {
-      outcome.ranking.is_right(
-        lists, run.search.parts, run.search.terms.voucher, run.search.terms.top,
-      ) and outcome.ranking.has_true_offers(run.search.heard, run.search.parts, lists)
-    }
-  } by {
-    outcome_is_right(run.search, histories, lists)
   }
 
   world.runs

@@ -58,7 +58,7 @@ test "a reply's entries count even if it's lost" {
   if is_answered {
     expect run.traffic == Traffic { entries: 2, messages: 2 }
   } else if is_asked {
-    expect run.search.views[0].is_silent() and run.traffic == Traffic { entries: 2, messages: 2 }
+    expect run.outcome().versions[0] is none and run.traffic == Traffic { entries: 2, messages: 2 }
   } else {
     expect run.traffic == Traffic { entries: 0, messages: 1 }
   }
@@ -66,7 +66,7 @@ test "a reply's entries count even if it's lost" {
 
 test "a reply's entries count even if it's sent or arrives after the deadline" {
   run = ask_once(Conditions {}, each(5ms, 15ms))
-  expect run.search.views[0].is_silent() and run.traffic == Traffic { entries: 2, messages: 2 }
+  expect run.outcome().versions[0] is none and run.traffic == Traffic { entries: 2, messages: 2 }
 }
 
 test "each reply that a node sends counts, and the network's own copies don't" {
@@ -261,13 +261,9 @@ test "overlapping searches each add up one version of each list, while the price
   overlapping = Setup { ..setup(top, conditions), starts: starts.map(start => start * 1ms) }
   for run in simulate_searches(changing_sources(worlds, period * 1ms), overlapping) {
     var lists = List<Prices>()
-    for node, view in run.search.views {
+    for node, read in run.outcome().versions {
       // If another list is enough to show that there are no trips, a node may not be waited for.
-      turn = if view.version is some(version) {
-        version / (period * 1ms)
-      } else {
-        worlds[node].size - 1
-      }
+      turn = if read is some(version) { version / (period * 1ms) } else { worlds[node].size - 1 }
 
       // No search uses prices that were replaced before it started.
       expect turn >= min(run.search.started / (period * 1ms), worlds[node].size - 1)
@@ -292,7 +288,7 @@ test "a node doesn't drop the version that's being read for one that nobody has 
   nodes = [Source { feed: Feed(flights, changes) }, Source { feed: Feed(hotels) }]
   run = simulate_searches(nodes, setup(1))[0]
   expect_exact(run, [flights, hotels])
-  expect run.search.views[0].version == 0s
+  expect run.outcome().versions[0] == 0s
 }
 
 type BriefDelay = Int where 1 <= it <= 100
@@ -308,7 +304,7 @@ test "no change of prices makes a lone search start again" (
   worlds = histories.map(small_lists).map(lists => List.filled_by(60, at => lists[at % lists.size]))
   conditions = Conditions { repeat: 30, min_delay: 0s, max_delay: delay * 1ms, seed }
   run = simulate_searches(changing_sources(worlds, period), setup(top, conditions))[0]
-  versions = run.search.views.map(view => view.version else 0s)
+  versions = run.outcome().versions.map(version => version else 0s)
   expect_exact(run, List.filled_by(3, node => worlds[node][versions[node] / period]))
 
   // Nothing is lost, so the first request reaches each node within one delay.
@@ -406,10 +402,13 @@ test "a search is as quick and as certain as if the prices that it reads never c
   run = simulate_searches(rush.sources(), lone)[0]
   worlds = rush.worlds()
   read = List.filled_by(3, node => {
-    worlds[node][(run.search.views[node].version else 0s) / (rush.period * 1ms)]
+    worlds[node][(run.outcome().versions[node] else 0s) / (rush.period * 1ms)]
   })
 
-  expect run.outcome() == simulate_searches(sources(read), lone)[0].outcome()
+  // The lists that never change have only their opening versions.
+  opening = run.outcome().versions.map(version => version.map(_ => 0s))
+  expect simulate_searches(sources(read), lone)[0].outcome()
+    == Outcome { ..run.outcome(), versions: opening }
 }
 
 // Runs the searches, and shows each event and the world to `watch` just before that's handled.
@@ -453,8 +452,8 @@ test "whatever is lost or repeated, a search is sent only the version that it fi
   })
 
   for id, run in ended.runs {
-    for node, view in run.search.views {
-      expect view.is_silent() or view.version == reached[(id, node)]
+    for node, version in run.outcome().versions {
+      expect version is none or version == reached[(id, node)]
     }
   }
 }
@@ -675,14 +674,14 @@ test "trips that lose the voucher to a cheaper offer are priced together, in few
   expect run.outcome().took <= 2 * 11 * 20ms
 }
 
-// How many prices and bounds a search has in its views.
-fn entries_kept(search: Search) -> Int { search.views.sum(view => view.quotes.size) }
+// How many prices and bounds a search that has ended still has.
+fn entries_kept(run: Run) -> Int { run.outcome().biddings.values().sum(known => known.size) }
 
 test "searches that have ended don't keep what they fetched" {
   var rng = random.new(1)
   nodes = sources(long_lists((_, _) => rng.below(100_000)))
   for run in simulate_searches(nodes, Setup { ..setup(10), starts: [1m, 2m, 3m] }) {
-    expect run.traffic.entries > 1000 and entries_kept(run.search) <= 10 * nodes.size
+    expect run.traffic.entries > 1000 and entries_kept(run) <= 10 * nodes.size
   }
 }
 
@@ -713,8 +712,7 @@ test "searches each add up one version of each list, while a few prices change a
   conditions = Conditions { loss: 10, repeat: 30, min_delay: 0s, max_delay: 10ms, seed }
   starts: List<Elapsed> = List.filled_by(8, _ => rng.below(1200) * 1ms)
   for run in simulate_searches(nodes, Setup { ..setup(top, conditions, deadline * 1ms), starts }) {
-    read =
-      List.filled_by(2, node => versions[node][(run.search.views[node].version else 0s) / 30ms])
+    read = List.filled_by(2, node => versions[node][(run.outcome().versions[node] else 0s) / 30ms])
     ranking = run.outcome().ranking
     expect totals(ranking.settled)
       == plain_ranking(read, if ranking.is_certain { top } else { ranking.settled.size })

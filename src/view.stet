@@ -72,13 +72,6 @@ pub fn View.learn(edit self, reply: Reply) {
   }
 }
 
-// Frees the prices, and keeps just the version that they came from.
-pub fn View.forget_prices(edit self) {
-  claim @version == old @version and @quotes.is_empty()
-
-  self = View { version: @version }
-}
-
 fn is_behind(mark: Mark, other: Mark) -> Bool { mark.is_before(other.price, other.name) }
 
 // Returns whichever of two true quotes says more.

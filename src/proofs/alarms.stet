@@ -21,7 +21,7 @@ spec fn keeps_alarms(before: [Scheduled], after: [Scheduled]) -> Bool {
 
 // The search has ended by its deadline, or else it will be woken when it asked to be.
 spec fn is_on_time(search: Search, id: Int, queue: [Scheduled]) -> Bool {
-  outcome = search.outcome else return has_alarm(queue, id, search.wakes_at())
+  :ended(outcome) = search.stage else return has_alarm(queue, id, search.wakes_at())
   outcome.took <= search.terms.deadline
 }
 
@@ -32,10 +32,10 @@ spec fn World.is_on_time(self) -> Bool {
 // No search is overdue, and only this event's can lack an alarm, since the event is that alarm.
 spec fn World.is_on_time_given(self, event: Event) -> Bool {
   every id, run in @runs {
-    (run.search.outcome is not none or @now <= run.search.wakes_at())
+    (run.search.has_ended() or @now <= run.search.wakes_at())
       and (is_on_time(run.search, id, @queue.items())
         or (is_alarm_for(event, id)
-          and run.search.outcome is none
+          and not run.search.has_ended()
           and run.search.wakes_at() == @now))
   }
 }

@@ -10,13 +10,14 @@ spec fn is_fresh(version: Version?, history: History, from: Duration, to: Durati
 
 // When the search ended, or none if it's still going.
 pub spec fn end_of(search: Search) -> Duration? {
-  search.outcome.map(outcome => search.started + outcome.took)
+  :ended(outcome) = search.stage else return none
+  search.started + outcome.took
 }
 
 // Each version that the search names was the latest at some moment from its start until that time.
 pub spec fn has_fresh_prices(search: Search, histories: [History], until: Duration) -> Bool {
-  histories.size == search.views.size and every node, view in search.views {
-    is_fresh(view.version, histories[node], search.started, until)
+  histories.size == search.versions().size and every node, version in search.versions() {
+    is_fresh(version, histories[node], search.started, until)
   }
 }
 

@@ -30,8 +30,8 @@ spec fn has_timely_holds(
 }
 
 spec fn reads_held_versions(search: Search, hosts: [Host], now: Duration) -> Bool {
-  now > search.started + search.terms.deadline or every node, view in search.views {
-    view.is_silent() or view.version == held_version(hosts, node, search.id)
+  now > search.started + search.terms.deadline or every node, version in search.versions() {
+    version is none or version == held_version(hosts, node, search.id)
   }
 }
 
@@ -57,8 +57,10 @@ spec fn keeps_to_holds(
 spec fn is_of_version_read(queued: Scheduled, runs: [Run]) -> Bool {
   :reply(reply) = queued.event else return true
   run = runs.get(reply.id.search) else return true
-  read = run.search.views.get(reply.id.node)?.version else return true
-  reply.version == read or queued.at > run.search.started + run.search.terms.deadline
+  read = run.search.versions().get(reply.id.node) else return true
+  read is none
+    or read == reply.version
+    or queued.at > run.search.started + run.search.terms.deadline
 }
 
 // No search has to choose between what it has fetched and what it's sent next.

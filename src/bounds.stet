@@ -7,7 +7,7 @@ import ./voucher { Voucher, after_voucher, highest_total, lowest_total, total_fo
 
 // A trip's spend is what its parts add up to, and its total is that less any voucher that it earns.
 // Until every part's price and seller are sure, `least` is only a lower bound on the total, and
-// `least_spend` on the spend. Once each part has an offer, `offered` is the sum of the best ones.
+// `least_spend` on the spend. Once each part has an offer, `offered` is the spend on the best ones.
 pub data Trip {
   destination: Destination,
   least: Total,
@@ -26,8 +26,8 @@ pub fn Trip.precedes(self, other: Trip) -> Bool {
 
 // What the best offers come to after the voucher, or none if a part has no offer yet.
 pub fn Trip.offered_total(self, voucher: Voucher?) -> Total? {
-  claim if @offered is some(sum) {
-    result is some(total) and total == after_voucher(sum, voucher)
+  claim if @offered is some(spend) {
+    result is some(total) and total == after_voucher(spend, voucher)
   } else {
     result is none
   }
@@ -39,8 +39,8 @@ pub fn Trip.offered_total(self, voucher: Voucher?) -> Total? {
 // That's what's offered, unless a cheaper offer could lose it the voucher.
 pub fn Trip.at_worst(self, voucher: Voucher?) -> Trip? {
   claim (result is none) == (@offered is none)
-  claim if result is some(trip) and @offered is some(sum) {
-    trip.destination == @destination and trip.least == highest_total(@least_spend, sum, voucher)
+  claim if result is some(trip) and @offered is some(spend) {
+    trip.destination == @destination and trip.least == highest_total(@least_spend, spend, voucher)
   }
 
   Trip { ..self, least: highest_total(@least_spend, try @offered, voucher), is_priced: true }
@@ -74,11 +74,11 @@ pub spec fn full_total(
 pub spec fn Trip.is_true_of(self, lists: [Prices], parts: [Part], voucher: Voucher?) -> Bool {
   spend = full_spend(lists, parts, @destination)
   total = full_total(lists, parts, voucher, @destination)
-  if @offered is some(sum) {
+  if @offered is some(most) {
     is_offered(lists, parts, @destination)
-      and @least_spend <= spend <= sum
+      and @least_spend <= spend <= most
       and @least <= total
-      and ((@least_spend == sum and @least == total) or not @is_priced)
+      and ((@least_spend == most and @least == total) or not @is_priced)
   } else {
     not @is_priced
       and (not is_offered(lists, parts, @destination)
@@ -96,9 +96,9 @@ pub spec fn best_price(views: [View], part: Part, destination: Destination) -> C
 
 // What's offered is the sum of the best offers, once each part has one.
 pub spec fn Trip.adds_up(self, views: [View], parts: [Part]) -> Bool {
-  if @offered is some(sum) {
+  if @offered is some(spend) {
     (every part in parts { best_price(views, part, @destination) is not none })
-      and sum == parts.sum(part => best_price(views, part, @destination) else 0)
+      and spend == parts.sum(part => best_price(views, part, @destination) else 0)
   } else {
     any part in parts { best_price(views, part, @destination) is none }
   }
@@ -168,8 +168,8 @@ pub fn estimate(
   for part in parts {
     known = try bidding(views, part, destination)
     spend += known.least
-    offered = if offered is some(sum) and known.best is some(offer) {
-      sum + offer.price
+    offered = if offered is some(so_far) and known.best is some(offer) {
+      so_far + offer.price
     } else {
       none
     }
@@ -278,7 +278,7 @@ pub fn horizon(views: [View], parts: [Part], voucher: Voucher?) -> Horizon? {
     if mark.name > name { name = mark.name }
   }
 
-  // If a higher sum can have the same total, a trip with any name can.
+  // If a higher spend can have the same total, a trip with any name can.
   total = lowest_total(spend, voucher)
   if lowest_total(spend + 1, voucher) == total { name = "" }
   Horizon { spend, total, name }

@@ -718,9 +718,9 @@ fn checked_trips(
       }
     }
 
-    if voucher is some(terms) and total is some(sum) and sum >= terms.minimum {
-      expect cells.pop() == "-{amount(terms.off)}"
-      total = sum - terms.off
+    if voucher is some(given) and total is some(sum) and sum >= given.minimum {
+      expect cells.pop() == "-{amount(given.off)}"
+      total = sum - given.off
     }
 
     expect cells == [total.map(sum => "{mark}{amount(sum)}") else "unknown"]
@@ -746,7 +746,7 @@ fn check_runs_with_rivals(voucher: Voucher?, top: Int, seed: Int) {
     nodes = "n0.csv n1.csv n2.csv n3.csv n4.csv --part rooms=n3,n1 --part flights=n2,n4,n0"
     searches = "--top {top} --at 0ms --at 50ms --at 120ms --seed={seed}"
     network = "--loss 20 --repeat 30 --max-delay 80ms --retry 60ms"
-    offer = voucher.map(terms => "--voucher {amount(terms.off)}@{amount(terms.minimum)}") else ""
+    offer = voucher.map(given => "--voucher {amount(given.off)}@{amount(given.minimum)}") else ""
     for limit in ["--deadline 1h", "--deadline 200ms", "--deadline 1h --silent n4"] {
       result = run_command("{nodes} {searches} {network} {offer} {limit}")
       reports = result.stdout.split_text("\n\n").list()

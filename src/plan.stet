@@ -11,7 +11,7 @@ import ./parts { Part }
 import ./price_list { Destination, Mark, PageQuery, Total, is_within }
 import ./ranking { Standings, standings }
 import ./view { View }
-import ./voucher { Voucher, after_voucher, highest_sum, within_reach }
+import ./voucher { Voucher, after_voucher, highest_spend, within_reach }
 
 pub type Top = Int where it >= 1
 
@@ -23,7 +23,7 @@ pub spec fn cutoff_among(trips: [Trip], voucher: Voucher?, top: Top) -> Trip? {
 // A trip whose parts add up to `least` or more could have a total of `most` or less.
 pub spec fn could_come_to(most: Int, least: Int, voucher: Voucher?) -> Bool {
   least <= most
-    or (voucher is some(terms) and after_voucher(max(least, terms.minimum), voucher) <= most)
+    or (voucher is some(given) and after_voucher(max(least, given.minimum), voucher) <= most)
 }
 
 // The voucher, unless the trip has an offer for every part, and they add up to too little.
@@ -33,9 +33,9 @@ pub spec fn earnable(
   voucher: Voucher?,
   destination: Destination,
 ) -> Voucher? {
-  terms = try voucher
+  given = try voucher
   falls_short = (every part in parts { best_price(views, part, destination) is not none })
-    and parts.sum(part => best_price(views, part, destination) else 0) < terms.minimum
+    and parts.sum(part => best_price(views, part, destination) else 0) < given.minimum
   if falls_short { none } else { voucher }
 }
 
@@ -265,7 +265,7 @@ fn plan_round(
     // Pricing the contenders may lower the cutoff, so that comes before reading further. Nor do the
     // others read on while a page is overdue, or they'd send their whole lists if its node is
     // silent.
-    gap = cutoff.map(last => Total(highest_sum(last.least, voucher) - horizon.spend))
+    gap = cutoff.map(last => Total(highest_spend(last.least, voucher) - horizon.spend))
     var pages = next_pages(views, parts, overdue_pages, top, gap)
     if pages.is_empty() and contenders.is_empty() {
       everyone: List<Size> = List.filled_by(views.size, node => node)
@@ -387,7 +387,7 @@ fn need(
   if known.is_sure { return none }
   ceiling = cutoff.map(last => {
     most = if trip.destination <= last.destination { last.least } else { last.least - 1 }
-    spend = highest_sum(most, within_reach(voucher, trip.offered))
+    spend = highest_spend(most, within_reach(voucher, trip.offered))
     Total(known.least + (spend - trip.least_spend))
   })
 

@@ -218,13 +218,14 @@ fn least_of_others(views: [View], parts: [Part], node: Size, destination: Str) -
   })
 }
 
-// The total of each sum from `least` to `most`. With no `most`, it goes on past any small voucher.
+// The total of each spend from `least` to `most`. With no `most`, it goes on past any small
+// voucher.
 fn totals_between(least: i128, most: i128?, voucher: Voucher?) -> List<i128> {
-  sums = List.filled_by(Int((most else (least + 10)) - least) + 1, step => least + step)
-  sums.map(sum => if voucher is some(terms) and sum >= terms.minimum {
-    sum - terms.off
+  spends = List.filled_by(Int((most else (least + 10)) - least) + 1, step => least + step)
+  spends.map(spend => if voucher is some(given) and spend >= given.minimum {
+    spend - given.off
   } else {
-    sum
+    spend
   })
 }
 

@@ -63,7 +63,7 @@ pub fn plain_ranking(lists: [Prices], top: Size, voucher: Voucher? = none) -> Li
     if not lists.all(prices => prices.has(destination)) { continue }
     var total: i128 = 0
     for prices in lists { total += prices[destination] }
-    if voucher is some(terms) and total >= terms.minimum { total -= terms.off }
+    if voucher is some(given) and total >= given.minimum { total -= given.off }
     ranked.push((total, destination))
   }
 

@@ -1,69 +1,73 @@
-// What a voucher does to a trip's total. A higher sum can have a lower total, so the bounds on a
-// total aren't just the totals of the bounds on its sum.
+// What a voucher does to a trip's total. A trip's spend is what its parts add up to. A higher spend
+// can have a lower total, so the bounds on a total aren't just the totals of those on its spend.
 import ./price_list { Cents, Total }
 
 // A trip whose parts add up to `minimum` or more costs `off` less.
 pub data Voucher { off: Cents, minimum: Cents } where 0 < off <= minimum
 
-// The total of a trip whose parts add up to this sum.
-pub spec fn after_voucher(sum: Int, voucher: Voucher?) -> Int {
-  if voucher is some(terms) and sum >= terms.minimum { sum - terms.off } else { sum }
+// The total of a trip with this spend.
+pub spec fn after_voucher(spend: Int, voucher: Voucher?) -> Int {
+  if voucher is some(given) and spend >= given.minimum { spend - given.off } else { spend }
 }
 
-pub fn amount_off(sum: Total, voucher: Voucher?) -> Cents {
-  claim sum - result == after_voucher(sum, voucher)
+pub fn amount_off(spend: Total, voucher: Voucher?) -> Cents {
+  claim spend - result == after_voucher(spend, voucher)
 
-  terms = voucher else return 0
-  if sum < terms.minimum { 0 } else { terms.off }
+  given = voucher else return 0
+  if spend < given.minimum { 0 } else { given.off }
 }
 
-pub fn total_for(sum: Total, voucher: Voucher?) -> Total {
-  claim result == after_voucher(sum, voucher)
+pub fn total_for(spend: Total, voucher: Voucher?) -> Total {
+  claim result == after_voucher(spend, voucher)
 
   // The voucher comes off once at most, and nobody is paid to travel.
-  claim result >= 0 and (result == sum or sum - result == voucher?.off)
+  claim result >= 0 and (result == spend or spend - result == voucher?.off)
 
-  sum - amount_off(sum, voucher)
+  spend - amount_off(spend, voucher)
 }
 
-// The voucher, unless the parts are known to add up to no more than a sum that falls short of it.
+// The voucher, unless the most that the spend can be falls short of it.
 pub fn within_reach(voucher: Voucher?, most: Total?) -> Voucher? {
-  if voucher is some(terms) and most is some(sum) and sum < terms.minimum { none } else { voucher }
+  if voucher is some(given) and most is some(spend) and spend < given.minimum {
+    none
+  } else {
+    voucher
+  }
 }
 
-// The lowest total of any sum from `least` up.
+// The lowest total of any spend from `least` up.
 pub fn lowest_total(least: Total, voucher: Voucher?) -> Total {
-  claim every sum: Int { sum < least or result <= after_voucher(sum, voucher) }
+  claim every spend: Int { spend < least or result <= after_voucher(spend, voucher) }
   claim result == after_voucher(least, voucher)
-    or (voucher is some(terms)
-      and least < terms.minimum
-      and result == after_voucher(terms.minimum, voucher))
+    or (voucher is some(given)
+      and least < given.minimum
+      and result == after_voucher(given.minimum, voucher))
 
-  terms = voucher else return least
-  min(least, max(least, terms.minimum) - terms.off)
+  given = voucher else return least
+  min(least, max(least, given.minimum) - given.off)
 }
 
-// The highest total of any sum from `least` to `most`.
+// The highest total of any spend from `least` to `most`.
 pub fn highest_total(least: Total, most: Total, voucher: Voucher?) -> Total {
-  claim every sum: Int {
-    sum < least or sum > most or after_voucher(sum, voucher) <= result
+  claim every spend: Int {
+    spend < least or spend > most or after_voucher(spend, voucher) <= result
   }
 
   claim result == after_voucher(most, voucher)
-    or (voucher is some(terms)
-      and least < terms.minimum <= most
-      and result == after_voucher(terms.minimum - 1, voucher))
+    or (voucher is some(given)
+      and least < given.minimum <= most
+      and result == after_voucher(given.minimum - 1, voucher))
 
   total = total_for(most, voucher)
-  terms = voucher else return total
-  if least < terms.minimum <= most { max(total, terms.minimum - 1) } else { total }
+  given = voucher else return total
+  if least < given.minimum <= most { max(total, given.minimum - 1) } else { total }
 }
 
-// The most that the parts can add up to, if the total is to be no more than this.
-pub fn highest_sum(total: Total, voucher: Voucher?) -> Total {
+// The most that the spend can be, if the total is to be no more than this.
+pub fn highest_spend(total: Total, voucher: Voucher?) -> Total {
   claim after_voucher(result, voucher) == total
-  claim every sum: Int { sum <= result or after_voucher(sum, voucher) > total }
+  claim every spend: Int { spend <= result or after_voucher(spend, voucher) > total }
 
-  terms = voucher else return total
-  if total + terms.off >= terms.minimum { total + terms.off } else { total }
+  given = voucher else return total
+  if total + given.off >= given.minimum { total + given.off } else { total }
 }

@@ -3,7 +3,7 @@ import ./offers { are_true_of, bidding, cheapest_price, has_silent_seller, least
 import ./parts { Part }
 import ./price_list { Cents, Destination, Mark, Prices, Total }
 import ./view { View }
-import ./voucher { Voucher, after_voucher, highest_total, lowest_total, total_for, within_reach }
+import ./voucher { Voucher, after_voucher, lowest_total, total_for, within_reach }
 
 // A trip's spend is what its parts add up to, and its total is that less any voucher that it earns.
 // Until every part's price and seller are sure, `least` is only a lower bound on the total, and
@@ -35,21 +35,14 @@ pub fn Trip.offered_total(self, voucher: Voucher?) -> Total? {
   total_for(try @offered, voucher)
 }
 
-// The trip at the highest total that it could turn out to have, or none if a part has no offer yet.
-// That's what's offered, unless a cheaper offer could lose it the voucher.
-pub fn Trip.at_worst(self, voucher: Voucher?) -> Trip? {
-  claim (result is none) == (@offered is none)
-  claim if result is some(trip) and @offered is some(spend) {
-    trip.destination == @destination and trip.least == highest_total(@least_spend, spend, voucher)
-  }
-
-  Trip { ..self, least: highest_total(@least_spend, try @offered, voucher), is_priced: true }
+pub fn Trip.beats_unseen(self, unseen: Horizon?) -> Bool {
+  comes_before_unseen(@least, @destination, unseen)
 }
 
-// Whether the trip comes before every destination that no node has mentioned.
-pub fn Trip.beats_unseen(self, unseen: Horizon?) -> Bool {
+// Whether this total and name come before every destination that no node has mentioned.
+pub fn comes_before_unseen(total: Total, destination: Destination, unseen: Horizon?) -> Bool {
   limit = unseen else return true
-  @least < limit.total or (@least == limit.total and @destination <= limit.name)
+  total < limit.total or (total == limit.total and destination <= limit.name)
 }
 
 pub spec fn is_offered(lists: [Prices], parts: [Part], destination: Destination) -> Bool {

@@ -4,10 +4,10 @@ import io
 import printf
 import system
 import unicode
+import ./cutoff { Top }
 import ./list_file
 import ./network { Conditions, Elapsed, Percent }
 import ./parts { Part, all_parts }
-import ./plan { Top }
 import ./price_list { Cents }
 import ./report { report }
 import ./search { Patience, Terms, fits_the_clock }

@@ -5,6 +5,7 @@ part proofs/questions
 import ./bounds {
   Horizon, Trip, best_price, estimate, frontier, horizon, is_ruled_out, least_spend, threshold,
 }
+import ./cutoff { Cutoff, Top, could_win, cutoff_among, cutoff_follows_open_place, find_cutoff }
 import ./messages { Lookup, Question, Quote }
 import ./offers { Offer, bidding, has_silent_seller, is_best_heard, least_price, quote_from }
 import ./parts { Part }
@@ -12,13 +13,6 @@ import ./price_list { Destination, Mark, PageQuery, Total, is_within }
 import ./ranking { Standings, standings }
 import ./view { View }
 import ./voucher { Voucher, after_voucher, highest_spend, within_reach }
-
-pub type Top = Int where it >= 1
-
-// The last place among the trips that have an offer for every part, if there are enough of them.
-pub spec fn cutoff_among(trips: [Trip], voucher: Voucher?, top: Top) -> Trip? {
-  in_order(trips.filter_map(trip => trip.at_worst(voucher))).get(top - 1)
-}
 
 // A trip whose parts add up to `least` or more could have a total of `most` or less.
 pub spec fn could_come_to(most: Int, least: Int, voucher: Voucher?) -> Bool {
@@ -47,12 +41,12 @@ pub spec fn is_useful_lookup(
   views: [View],
   parts: [Part],
   voucher: Voucher?,
-  cutoff: Trip,
+  cutoff: Cutoff,
 ) -> Bool {
   ceiling = asked.ceiling else return false
   others = least_spend(views, parts, asked.destination)
     - (least_price(views, part, asked.destination) else 0)
-  most = if asked.destination <= cutoff.destination { cutoff.least } else { cutoff.least - 1 }
+  most = if asked.destination <= cutoff.destination { cutoff.most } else { cutoff.most - 1 }
   not is_ruled_out(views, parts, asked.destination)
     and could_come_to(most, others + ceiling, earnable(views, parts, voucher, asked.destination))
 }
@@ -76,12 +70,12 @@ pub spec fn is_useful_page(
   views: [View],
   parts: [Part],
   voucher: Voucher?,
-  cutoff: Trip,
+  cutoff: Cutoff,
 ) -> Bool {
   ceiling = asked.ceiling else return false
   others = parts.sum(each => threshold(views, each) else 0) - (threshold(views, part) else 0)
   (every each in parts { threshold(views, each) is not none })
-    and could_come_to(cutoff.least, others + ceiling, voucher)
+    and could_come_to(cutoff.most, others + ceiling, voucher)
 }
 
 // A lookup by the seller with this turn is for an offer that could matter.
@@ -92,7 +86,7 @@ pub spec fn could_matter(
   views: [View],
   parts: [Part],
   voucher: Voucher?,
-  cutoff: Trip?,
+  cutoff: Cutoff?,
 ) -> Bool {
   would_outbid(asked, turn, part, views)
     and not (cutoff is some(last)
@@ -107,7 +101,7 @@ pub spec fn is_useful(
   views: [View],
   parts: [Part],
   voucher: Voucher?,
-  cutoff: Trip?,
+  cutoff: Cutoff?,
 ) -> Bool {
   (every asked in question.lookups {
     any part in parts {
@@ -252,20 +246,21 @@ fn plan_round(
   cutoff = find_cutoff(known.trips, voucher, top)
   contenders = known.trips.filter(trip => not trip.is_priced and could_win(trip, cutoff))
 
-  // The trip in any open place is a contender, or else the cutoff doesn't beat the unseen ones.
+  // The trip in any open place is a contender, or else the cutoff doesn't rule out the unseen ones.
   prove if cutoff is some(last) {
-    top <= known.trips.size and every trip in known.trips[..top] { not last.precedes(trip) }
+    top <= known.trips.size and every trip in known.trips[..top] { not last.rules_out(trip) }
   } by {
     if cutoff is some(last) { cutoff_follows_open_place(known.trips, voucher, top, last) }
   }
 
   var questions = ask_for_prices(views, parts, voucher, contenders, cutoff)
 
-  if known.horizon is some(horizon) and not (cutoff is some(last) and last.beats_unseen(horizon)) {
+  if known.horizon is some(horizon)
+      and not (cutoff is some(last) and last.rules_out_unseen(horizon)) {
     // Pricing the contenders may lower the cutoff, so that comes before reading further. Nor do the
     // others read on while a page is overdue, or they'd send their whole lists if its node is
     // silent.
-    gap = cutoff.map(last => Total(highest_spend(last.least, voucher) - horizon.spend))
+    gap = cutoff.map(last => Total(highest_spend(last.most, voucher) - horizon.spend))
     var pages = next_pages(views, parts, overdue_pages, top, gap)
     if pages.is_empty() and contenders.is_empty() {
       everyone: List<Size> = List.filled_by(views.size, node => node)
@@ -280,33 +275,13 @@ fn plan_round(
   questions
 }
 
-// No trip can win unless it beats this one, or is it. There's none until enough can be bought.
-// Each counts at its worst, so that the cutoff doesn't rise when a trip loses its voucher.
-fn find_cutoff(trips: [Trip], voucher: Voucher?, top: Top) -> Trip? {
-  claim result == cutoff_among(trips, voucher, top)
-
-  in_order(trips.filter_map(trip => trip.at_worst(voucher))).get(top - 1)
-}
-
-fn in_order(take trips: List<Trip>) -> List<Trip> {
-  claim is_permutation(result, old trips)
-  claim every i in 0..result.size, j in i + 1..result.size { not result[j].precedes(result[i]) }
-
-  trips.sort_with((a, b) => a.precedes(b))
-  trips
-}
-
-fn could_win(trip: Trip, cutoff: Trip?) -> Bool {
-  if cutoff is some(last) { not last.precedes(trip) } else { true }
-}
-
 // Asks each seller for the offers that could change these trips.
 fn ask_for_prices(
   views: [View],
   parts: [Part],
   voucher: Voucher?,
   trips: [Trip],
-  cutoff: Trip?,
+  cutoff: Cutoff?,
 ) -> List<Question> {
   proved require are_unmixed(views, parts)
   proved require every trip in trips {
@@ -366,7 +341,7 @@ fn need(
   parts: ProofOnly<List<Part>>,
   voucher: Voucher?,
   trip: Trip,
-  cutoff: Trip?,
+  cutoff: Cutoff?,
 ) -> Need? {
   claim (result is not none) == (bidding(views, part, trip.destination)?.is_sure == false)
   claim if result is some(wanted)
@@ -386,7 +361,7 @@ fn need(
   known = try bidding(views, part, trip.destination)
   if known.is_sure { return none }
   ceiling = cutoff.map(last => {
-    most = if trip.destination <= last.destination { last.least } else { last.least - 1 }
+    most = if trip.destination <= last.destination { last.most } else { last.most - 1 }
     spend = highest_spend(most, within_reach(voucher, trip.offered))
     Total(known.least + (spend - trip.least_spend))
   })

@@ -1,10 +1,11 @@
 // The rules that the asker follows during one search. It uses no clock and no network: its driver
 // passes it each reply, calls `step` after that and at `wakes_at`, and sends what `step` returns.
+import ./cutoff { Top }
 import ./feed { History }
 import ./messages { Reply, Request, Version }
 import ./outcome { Outcome }
 import ./parts { Part, all_parts, are_all_parts }
-import ./plan { Top, is_worth_asking, left_out, plan }
+import ./plan { is_worth_asking, left_out, plan }
 import ./price_list { Prices }
 import ./ranking { standings }
 import ./requests { Requests, are_requests_for }

@@ -16,7 +16,7 @@ spec fn Need.is_fair(
   part: Part,
   parts: [Part],
   voucher: Voucher?,
-  cutoff: Trip?,
+  cutoff: Cutoff?,
 ) -> Bool {
   asked = Lookup { destination: @destination, ceiling: @ceiling }
   is_best_heard(@best, views, part.sellers, @destination)
@@ -70,35 +70,4 @@ spec fn is_within_gap(page: PageQuery, node: Size, part: Part, views: [View], ga
 spec fn is_read_by(part: Part, readers: [Size], views: [View]) -> Bool {
   threshold(views, part) is not none
     and every seller in part.sellers { seller >= views.size or readers.has(seller) }
-}
-
-// Each of the first `top` trips has a bound that doesn't come after the cutoff.
-proof fn cutoff_follows_open_place(trips: [Trip], voucher: Voucher?, top: Top, last: Trip) {
-  require every i in 0..trips.size, j in i + 1..trips.size { trips[i].precedes(trips[j]) }
-  require every trip in trips {
-    trip.least <= (trip.at_worst(voucher)?.least else trip.least)
-  }
-
-  require cutoff_among(trips, voucher, top) == last
-
-  claim top <= trips.size and every trip in trips[..top] { not last.precedes(trip) }
-
-  offered = trips.filter_map(trip => trip.at_worst(voucher))
-  sorted = in_order(offered)
-  prove every trip in sorted[..top] { not last.precedes(trip) }
-  count_join(sorted[..top], sorted[top..], trip => not last.precedes(trip))
-  permutation_filter(sorted, offered, trip => not last.precedes(trip))
-  prove offered.count(trip => not last.precedes(trip)) >= top
-  offers_follow_bounds(trips, voucher, last)
-  count_range(trips[top - 1..], trip => not last.precedes(trip))
-  prove not last.precedes(trips[top - 1])
-}
-
-proof fn offers_follow_bounds(trips: [Trip], voucher: Voucher?, last: Trip) {
-  require every trip in trips {
-    trip.least <= (trip.at_worst(voucher)?.least else trip.least)
-  }
-
-  claim trips.filter_map(trip => trip.at_worst(voucher)).count(trip => not last.precedes(trip))
-    <= trips.count(trip => not last.precedes(trip))
 }

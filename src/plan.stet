@@ -8,41 +8,13 @@ import ./bounds {
 import ./cutoff { Cutoff, Top, could_win, cutoff_among, cutoff_follows_open_place, find_cutoff }
 import ./messages { Lookup, Question, Quote }
 import ./offers { Offer, bidding, has_silent_seller, is_best_heard, least_price, quote_from }
+import ./pages { read_on, repeat_pages }
 import ./parts { Part }
 import ./price_list { Destination, Mark, PageQuery, Total, is_within }
 import ./ranking { Standings, standings }
+import ./silent_sellers { answering, are_unmixed, left_out }
 import ./view { View }
 import ./voucher { Voucher, after_voucher, highest_spend, within_reach }
-
-// Leaves the silent sellers out of each part that has a seller that answers.
-pub fn answering(views: [View], parts: [Part]) -> List<Part> {
-  claim result.size == parts.size and are_unmixed(views, result)
-  claim if are_unmixed(views, parts) { identical(result, parts) }
-  claim every index, part in parts {
-    every seller in part.sellers {
-      views[seller].is_silent() or result[index].sellers.has(seller)
-    }
-  }
-
-  parts.map(part => without_silent(views, part))
-}
-
-fn without_silent(views: [View], part: Part) -> Part {
-  claim if are_unmixed(views, [part]) { identical(result, part) }
-
-  heard = part.sellers.filter(seller => not views[seller].is_silent())
-  if heard.is_empty() { part } else { Part { ..part, sellers: heard } }
-}
-
-// The silent sellers that the search goes on without.
-pub fn left_out(views: [View], parts: [Part]) -> List<Size> {
-  claim if result.is_empty() { are_unmixed(views, parts) }
-  claim result.is_empty() or any part in parts { has_silent_seller(views, part) }
-
-  parts
-    .filter(part => part.sellers.any(seller => not views[seller].is_silent()))
-    .flat_map(part => part.sellers.filter(seller => views[seller].is_silent()))
-}
 
 // Returns a question for each node, which may be empty, or none if the ranking is certain.
 // `overdue_pages` has the nodes that were asked for a page, and haven't sent it.
@@ -67,7 +39,6 @@ pub fn plan(
   // While the ranking isn't certain, there's always something to ask.
   claim if parts.size > 0 and result is some(questions) { asks_something(questions) }
 
-  // A silent seller might offer anything, so little could be ruled out if it were counted.
   going_on = answering(views, parts)
   silent = left_out(views, parts)
   known = standings(views, going_on, voucher)
@@ -127,18 +98,12 @@ fn plan_round(
 
   if known.horizon is some(horizon)
       and not (cutoff is some(last) and last.rules_out_unseen(horizon)) {
-    // Pricing the contenders may lower the cutoff, so that comes before reading further. Nor do the
-    // others read on while a page is overdue, or they'd send their whole lists if its node is
-    // silent.
     gap = cutoff.map(last => Total(highest_spend(last.most, voucher) - horizon.spend))
-    var pages = next_pages(views, parts, overdue_pages, top, gap)
-    if pages.is_empty() and contenders.is_empty() {
-      everyone: List<Size> = List.filled_by(views.size, node => node)
-      prove every node in 0..views.size { everyone[node] == node and everyone.has(node) }
-      prove if parts.size > 0 { is_read_by(parts[0], everyone, views) }
-      pages = next_pages(views, parts, everyone, top, gap)
-    }
 
+    // While a page is overdue, no other node reads on, or they'd send their whole lists if its node
+    // is silent. Nor does any while there are contenders, since pricing them may lower the cutoff.
+    var pages = repeat_pages(views, parts, overdue_pages, top, gap)
+    if pages.is_empty() and contenders.is_empty() { pages = read_on(views, parts, top, gap) }
     for (node, page) in pages { questions[node] = Question { page } }
   }
 
@@ -252,53 +217,4 @@ fn lookup(view: View, turn: Size, wanted: Need) -> Lookup? {
   }
 
   if is_within(least, ceiling) { Lookup { destination: wanted.destination, ceiling } } else { none }
-}
-
-// Unseen trips are ruled out once the parts' thresholds have risen by more than `gap` in all. That
-// happens if the sellers of each part that reads on send what's within its share of that.
-fn next_pages(
-  views: [View],
-  parts: [Part],
-  readers: [Size],
-  top: Top,
-  gap: Total?,
-) -> List<(Size, PageQuery)> {
-  claim every (node, page) in result {
-    any part in parts { is_within_gap(page, node, part, views, gap) }
-  }
-
-  claim if any part in parts { is_read_by(part, readers, views) } { not result.is_empty() }
-
-  reading = parts.filter(part => part.sellers.any(seller => readers.has(seller)))
-  var pages = List<(Size, PageQuery)>()
-  for at, part in reading {
-    invariant if any earlier in reading[..at] { is_read_by(earlier, readers, views) } {
-      not pages.is_empty()
-    }
-
-    lowest = frontier(views, part) else continue
-    ceiling = gap.map(amount => Total(lowest.price + amount / reading.size))
-    for turn, seller in part.sellers {
-      invariant if any earlier in part.sellers[..turn] {
-        readers.has(earlier) and views.get(earlier)?.frontier?.price == lowest.price
-      } {
-        not pages.is_empty()
-      }
-
-      if readers.has(seller) and next_page(views[seller], top, ceiling) is some(page) {
-        pages.push((seller, page))
-      }
-    }
-  }
-
-  pages
-}
-
-// An early cutoff is often far too high. So a page at most doubles what the node has sent, which
-// lets the cutoff fall before the rest is asked for.
-fn next_page(view: View, top: Top, ceiling: Total?) -> PageQuery? {
-  from = try view.frontier
-  if not is_within(from.price, ceiling) { return none }
-  count = max(top, view.quotes.count((_, quote) => quote is :exactly(_)))
-  PageQuery { from, count, ceiling }
 }

@@ -5,10 +5,11 @@ import ./feed { History }
 import ./messages { Reply, Request, Version }
 import ./outcome { Outcome }
 import ./parts { Part, all_parts, are_all_parts }
-import ./plan { is_worth_asking, left_out, plan }
+import ./plan { is_worth_asking, plan }
 import ./price_list { Prices }
 import ./ranking { standings }
 import ./requests { Requests, are_requests_for }
+import ./silent_sellers { left_out }
 import ./view { View }
 import ./voucher { Voucher }
 

@@ -132,14 +132,6 @@ pub spec fn asks_something(questions: [Question]) -> Bool {
   any question in questions { question.page is not none or not question.lookups.is_empty() }
 }
 
-// No part has both a silent seller and one that has answered.
-spec fn are_unmixed(views: [View], parts: [Part]) -> Bool {
-  every part in parts {
-    not has_silent_seller(views, part)
-      or every seller in part.sellers { views.get(seller)?.is_silent() != false }
-  }
-}
-
 spec fn Need.is_fair(
   self,
   views: [View],
@@ -183,21 +175,4 @@ spec fn adds_lookups(before: [Question], after: [Question], part: Part, needs: [
       }
     }
   }
-}
-
-spec fn is_within_gap(page: PageQuery, node: Size, part: Part, views: [View], gap: Total?) -> Bool {
-  part.sellers.has(node)
-    and if gap is some(amount) {
-      page.ceiling is some(most)
-        and threshold(views, part) is some(least)
-        and most <= least + amount
-    } else {
-      true
-    }
-}
-
-// The part has more to send, and all its sellers are among the readers.
-spec fn is_read_by(part: Part, readers: [Size], views: [View]) -> Bool {
-  threshold(views, part) is not none
-    and every seller in part.sellers { seller >= views.size or readers.has(seller) }
 }

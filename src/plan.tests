@@ -1,7 +1,7 @@
 import random
-import ./messages { Request, RequestId }
+import ./messages { Lookup, Request, RequestId }
 import ./node { Node }
-import ./price_list { Mark, Prices }
+import ./price_list { Prices }
 import ./ranking { rank }
 import ./samples {
   Market, SmallVoucher, SmallWorld, apart, list_of, market_lists, market_parts, plain_offer,

@@ -5,8 +5,9 @@ import ./feed { History }
 import ./messages { Reply, Request, Version }
 import ./outcome { Outcome }
 import ./parts { Part, all_parts, are_all_parts }
-import ./plan { is_worth_asking, plan }
+import ./plan { plan }
 import ./price_list { Prices }
+import ./proofs/questions { is_worth_asking }
 import ./ranking { standings }
 import ./requests { Requests, are_requests_for }
 import ./silent_sellers { left_out }

@@ -1,6 +1,15 @@
 // Terms for the claims that a plan asks for nothing that's useless, and that it asks for something
 // while a place is open.
-part of plan
+import ../bounds { best_price, is_ruled_out, least_spend, threshold }
+import ../cutoff { Cutoff, Top, cutoff_among }
+import ../messages { Lookup, Question }
+import ../offers { least_price, quote_from }
+import ../parts { Part }
+import ../price_list { Destination, PageQuery }
+import ../ranking { standings }
+import ../silent_sellers { answering }
+import ../view { View }
+import ../voucher { Voucher, after_voucher }
 
 // A trip whose parts add up to `least` or more could have a total of `most` or less.
 pub spec fn could_come_to(most: Int, least: Int, voucher: Voucher?) -> Bool {
@@ -130,49 +139,4 @@ pub spec fn is_worth_asking(
 
 pub spec fn asks_something(questions: [Question]) -> Bool {
   any question in questions { question.page is not none or not question.lookups.is_empty() }
-}
-
-spec fn Need.is_fair(
-  self,
-  views: [View],
-  part: Part,
-  parts: [Part],
-  voucher: Voucher?,
-  cutoff: Cutoff?,
-) -> Bool {
-  asked = Lookup { destination: @destination, ceiling: @ceiling }
-  is_best_heard(@best, views, part.sellers, @destination)
-    and not (cutoff is some(last)
-      and not is_useful_lookup(asked, part, views, parts, voucher, last))
-}
-
-spec fn Need.is_open_to(self, quote: Quote, turn: Int) -> Bool {
-  :at_least(least) = quote else return false
-  is_within(least, @ceiling) and not (@best is some(rival) and not rival.loses_to(least, turn))
-}
-
-spec fn Need.can_be_met(self, views: [View], part: Part) -> Bool {
-  any turn, seller in part.sellers { @is_open_to(quote_from(views, seller, @destination), turn) }
-}
-
-// Any price that the lookup fetches from the seller with this turn would matter.
-spec fn Need.is_met_by(self, asked: Lookup, turn: Int) -> Bool {
-  asked.destination == @destination
-    and if asked.ceiling is some(most) {
-      not (@ceiling is some(limit) and most > limit)
-        and not (@best is some(rival) and not rival.loses_to(most, turn))
-    } else {
-      @ceiling is none and @best is none
-    }
-}
-
-// Nothing has been added but lookups by this part's sellers, for these needs.
-spec fn adds_lookups(before: [Question], after: [Question], part: Part, needs: [Need]) -> Bool {
-  after.size == before.size and every node, question in after {
-    question.page == before[node].page and every asked in question.lookups {
-      before[node].lookups.has(asked) or any turn, seller in part.sellers {
-        seller == node and any wanted in needs { wanted.is_met_by(asked, turn) }
-      }
-    }
-  }
 }

@@ -144,12 +144,6 @@ pub spec fn Ranking.has_true_offers(self, views: [View], parts: [Part], lists: [
     and every trip in @provisional { trip.has_true_offers(views, parts, lists) }
 }
 
-pub spec fn has_offered_first(trips: [Trip]) -> Bool {
-  every i in 0..trips.size, j in i + 1..trips.size {
-    trips[i].offered is not none or trips[j].offered is none
-  }
-}
-
 // A total that's shown comes before an unknown one, and otherwise the lower total or bound does.
 pub spec fn is_better_guess(a: Trip, b: Trip, voucher: Voucher?) -> Bool {
   match (a.offered_total(voucher), b.offered_total(voucher)) {
@@ -227,20 +221,18 @@ pub fn rank(views: [View], parts: [Part], voucher: Voucher?, top: Count) -> Rank
     }
   }
 
-  // A total is right even where its place is a guess, and an unknown one is never guessed ahead of
-  // it.
+  // A total is right even where its place is a guess.
   claim every lists: List<Prices> {
     if are_true_of(views, lists) {
       every trip in result.provisional { trip.is_true_of(lists, parts, voucher) }
     }
   }
 
-  claim has_offered_first(result.provisional)
   claim every lists: List<Prices> {
     if are_true_of(views, lists) { result.has_true_offers(views, parts, lists) }
   }
 
-  // The guesses are the best of the trips that aren't settled, in order.
+  // The guesses are the best of the trips that aren't settled, in order, with unknown totals last.
   claim are_in_order(result.provisional, voucher)
   claim every trip in result.settled { not result.provisional.has(trip) }
   claim every trip in standings(views, parts, voucher).trips {
@@ -276,7 +268,7 @@ fn best_guess(trips: [Trip], voucher: Voucher?, count: Count) -> List<Trip> {
 
   claim result.size == min(count, trips.size)
   claim every trip in result { trips.has(trip) }
-  claim has_offered_first(result) and are_in_order(result, voucher)
+  claim are_in_order(result, voucher)
   claim every trip in trips { is_guessed_or_beaten(trip, result, voucher, count) }
 
   guess = trips.sorted_by(

@@ -2,8 +2,10 @@
 import unicode { Align }
 import ./bounds { Trip }
 import ./messages { Version }
+import ./offers { Bidding }
 import ./outcome { Outcome }
 import ./price_list { Total }
+import ./ranking { Ranking }
 import ./search { Search }
 import ./simulation { Run }
 import ./voucher { Voucher, amount_off }
@@ -26,60 +28,83 @@ fn verdict(outcome: Outcome) -> Text {
   "NOT CERTAIN at the {outcome.took} deadline, with {settled.with_noun("place", "places")} settled"
 }
 
-fn ranking_table(outcome: Outcome, search: Search, names: [Text]) -> Text {
-  var rows = List<List<Text>>()
-  for trip in outcome.ranking.settled {
-    rows.push(row("{rows.size + 1}.", trip, outcome, search, names))
+// `price` and `seller` hold a part's position among the search's parts.
+type Column = place | destination | price(Size) | seller(Size) | voucher(Voucher) | total
+
+fn columns_for(search: Search) -> List<Column> {
+  var columns: List<Column> = [:place, :destination]
+  for at, part in search.parts {
+    columns.push(:price(at))
+    if part.name is not none { columns.push(:seller(at)) }
   }
 
-  for trip in outcome.ranking.provisional {
-    rows.push(row("{rows.size + 1}?", trip, outcome, search, names))
-  }
-
-  if rows.is_empty() {
-    return if not outcome.ranking.is_certain {
-      "No trip was found in time.\n"
-    } else if search.terms.named_parts.is_empty() {
-      "No destination is in every list.\n"
-    } else {
-      "No destination has every part.\n"
-    }
-  }
-
-  var heading: List<Text> = ["", "destination"], alignments: List<Align> = [:right, :left]
-  for part in search.parts {
-    heading.push(part.heading(names))
-    alignments.push(:right)
-    if part.name is not none {
-      heading.push("from")
-      alignments.push(:left)
-    }
-  }
-
-  if search.terms.voucher is not none {
-    heading.push("voucher")
-    alignments.push(:right)
-  }
-
-  heading.push("total")
-  alignments.push(:right)
-  rows.insert(0, heading)
-  unicode.format_table(rows, alignments)
+  if search.terms.voucher is some(voucher) { columns.push(:voucher(voucher)) }
+  columns.push(:total)
+  columns
 }
 
-fn row(place: Str, trip: Trip, outcome: Outcome, search: Search, names: [Text]) -> List<Text> {
-  var cells: List<Text> = [place, trip.destination]
-  for at, part in search.parts {
-    known = outcome.biddings[trip.destination][at]
-    cells.push(price_cell(known.best.map(offer => Total(offer.price)), known.is_sure))
-    if part.name is not none {
-      cells.push(if known.best is some(offer) { names[part.sellers[offer.turn]] } else { "" })
+fn Column.heading(self, search: Search, names: [Text]) -> Text {
+  match self {
+    :place => ""
+    :destination => "destination"
+    :price(at) => search.parts[at].heading(names)
+    :seller(_) => "from"
+    :voucher(_) => "voucher"
+    :total => "total"
+  }
+}
+
+fn Column.alignment(self) -> Align {
+  match self {
+    :destination | :seller(_) => :left
+    :place | :price(_) | :voucher(_) | :total => :right
+  }
+}
+
+// A place in the ranking, such as "1." or "2?", with its trip and what's known of each part.
+type Row { place: Text, trip: read Trip, biddings: [Bidding] }
+
+fn Column.cell(self, row: Row, search: Search, names: [Text]) -> Text {
+  match self {
+    :place => row.place
+    :destination => row.trip.destination
+    :price(at) => {
+      known = row.biddings[at]
+      price_cell(known.best.map(offer => Total(offer.price)), known.is_sure)
+    }
+    :seller(at) =>
+      row.biddings[at].best.map(offer => names[search.parts[at].sellers[offer.turn]]) else ""
+    :voucher(voucher) => voucher_cell(row.trip, voucher)
+    :total => price_cell(row.trip.offered_total(search.terms.voucher), row.trip.is_priced)
+  }
+}
+
+fn ranking_table(outcome: Outcome, search: Search, names: [Text]) -> Text {
+  ranking = outcome.ranking
+  if ranking.settled.is_empty() and ranking.provisional.is_empty() {
+    return why_no_trips(ranking, search)
+  }
+
+  columns = columns_for(search)
+  var lines: List<List<Text>> = [columns.map(column => column.heading(search, names))]
+  for (trips, mark) in [(ranking.settled[..], "."), (ranking.provisional[..], "?")] {
+    for trip in trips {
+      row = Row { place: "{lines.size}{mark}", trip, biddings: outcome.biddings[trip.destination] }
+      lines.push(columns.map(column => column.cell(row, search, names)))
     }
   }
 
-  if search.terms.voucher is some(voucher) { cells.push(voucher_cell(trip, voucher)) }
-  cells.push(price_cell(trip.offered_total(search.terms.voucher), trip.is_priced))
-  cells
+  unicode.format_table(lines, columns.map(column => column.alignment()))
+}
+
+fn why_no_trips(ranking: Ranking, search: Search) -> Text {
+  if not ranking.is_certain {
+    "No trip was found in time.\n"
+  } else if search.terms.named_parts.is_empty() {
+    "No destination is in every list.\n"
+  } else {
+    "No destination has every part.\n"
+  }
 }
 
 fn voucher_cell(trip: Trip, voucher: Voucher) -> Text {

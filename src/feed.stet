@@ -1,6 +1,7 @@
 // A node's prices as they change over simulated time.
 import ./messages { Version }
-import ./price_list { Cents, Destination, Prices, Updates }
+import ./price_list { Cents, Destination, Prices }
+import ./revision { Backlog, Revision }
 
 // With no price, the destination is taken off the list.
 pub data Change { at: Duration, destination: Destination, price: Cents? } where at > 0s
@@ -28,17 +29,15 @@ pub spec fn History.is_unchanged_between(self, from: Duration, to: Duration) -> 
   every change in @changes { not (from < change.at <= to) }
 }
 
-// All the changes at one time make one version. `pending` has the earliest of them last. `updates`
-// has what they've done since it was last taken, or none if that's over a quarter of the list, when
-// it's about as quick to sort the whole list again.
+// All the changes at one time make one version. `pending` has the earliest of them last.
 pub type Feed {
   pub readonly prices: Prices,
   pub readonly version: Version = 0s,
   pub readonly history: ProofOnly<History>,
-  pub readonly updates: Updates? = Updates(),
+  pub readonly backlog: Backlog = Backlog(),
   pending: List<Change>,
 }
-  claim if @updates is some(updates) {
+  claim if @backlog is :noted(updates) {
     every destination, price in updates { @prices.get(destination) == price }
   }
   claim @history.lists(@version, @prices)
@@ -78,8 +77,7 @@ pub fn Feed.advance(edit self, now: Duration) {
       _ = @prices.swap_remove(next.destination)
     }
 
-    if edit @updates is some(updates) { updates[next.destination] = next.price }
-    if @updates is some(updates) and updates.size > @prices.size / 4 { @updates = none }
+    @backlog.note(next.destination, next.price, @prices.size)
     @version = next.at
     _ = @pending.pop()
   }
@@ -88,18 +86,18 @@ pub fn Feed.advance(edit self, now: Duration) {
   proof splits_at(@history, @pending.size, max(now, @version), @prices)
 }
 
-// While there are `updates`, each destination is in them if it was before, or its price has
-// changed.
+// Unless there are too many changes, the backlog has each destination that it had before, and each
+// whose price has changed.
 pub spec fn Feed.notes_changes_since(self, earlier: Feed) -> Bool {
-  updates = @updates else return true
-  earlier.updates is some(before) and every destination: Destination {
+  :noted(updates) = @backlog else return true
+  earlier.backlog is :noted(before) and every destination: Destination {
     updates.has(destination)
       or (not before.has(destination)
         and @prices.get(destination) == earlier.prices.get(destination))
   }
 }
 
-pub fn Feed.take_updates(edit self) -> Updates? { replace(edit @updates, some(Updates())) }
+pub fn Feed.take_revision(edit self) -> Revision { @backlog.take_revision(@prices) }
 
 // These prices are the list with all but the latest `count` changes made.
 spec fn History.lists_before(self, count: Size, prices: Prices) -> Bool {

@@ -1,7 +1,8 @@
 // The rules that a node with prices follows. It holds one version of them for each search, from the
 // first request until the deadline, so nothing that happens meanwhile affects that search.
 import ./messages { Lookup, Question, Quote, Quotes, Reply, Request, Version }
-import ./price_list { Cents, Destination, PriceList, Prices, Span, Total, Updates, is_updated }
+import ./price_list { Cents, Destination, PriceList, Prices, Span, Total }
+import ./revision { Revision }
 
 pub data Edition { version: Version, list: PriceList }
 
@@ -15,28 +16,22 @@ pub fn Node.new(take prices: Prices, version: Version = 0s) -> Node {
 }
 
 // Versions only go up, so that no two lists ever have the same one.
-pub fn Node.publish(edit self, version: Version, take prices: Prices) {
-  require version > @current.version
-
-  claim @current.version == version and identical(@current.list.prices, old prices)
-  claim identical(@holds, old @holds)
-
-  @current = Frozen.of(Edition { version, list: PriceList(prices) })
-}
-
-// This is much quicker than `publish`, if few prices have changed.
-pub fn Node.publish_updates(edit self, version: Version, updates: Updates) {
+pub fn Node.publish(edit self, version: Version, take revision: Revision) {
   require version > @current.version
 
   claim @current.version == version
-    and is_updated(@current.list.prices, old @current.list.prices, updates)
+    and (old revision).turns(old @current.list.prices, @current.list.prices)
   claim identical(@holds, old @holds)
 
-  // This copies the list first if a search holds it.
-  @current.edit_value(edition => {
-    edition.version = version
-    edition.list.update(updates)
-  })
+  match take revision {
+    :whole_list(prices) => @current = Frozen.of(Edition { version, list: PriceList(prices) })
+
+    // This copies the list first if a search holds it.
+    :updates(updates) => @current.edit_value(edition => {
+      edition.version = version
+      edition.list.update(updates)
+    })
+  }
 }
 
 // Holds the current edition for the request's search, unless one is held already or it's too late.

@@ -48,7 +48,7 @@ test "each search goes on with its version, however many follow it" {
   var node = Node(only_rome(300))
   for search in 0..5 {
     node.hold_for(request(Question {}, search), search * 1s)
-    node.publish((search + 1) * 1s, only_rome(301 + search))
+    node.publish((search + 1) * 1s, :whole_list(only_rome(301 + search)))
     node.hold_for(request(Question {}, search), (search + 1) * 1s)
   }
 

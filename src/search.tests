@@ -96,7 +96,7 @@ fn search_across(changes: Int) -> (Version?, List<(i128, Text)>) {
   for request in opening { sources[request.id.node].hold_for(request, 0s) }
   answer_all(edit search, sources, opening)
   for change in 1..=changes {
-    sources[1].publish(change * 1ms, list_of("Oslo 99, Baku 60"))
+    sources[1].publish(change * 1ms, :whole_list(list_of("Oslo 99, Baku 60")))
   }
 
   winners = finish(edit search, sources)
@@ -232,7 +232,7 @@ test "whatever is lost, late or changed, a search asks for nothing that's too de
       1 => if changes_left > 0 {
         changes_left -= 1
         edit node = sources[rng.below(node_count)]
-        node.publish(node.current.version + 1ms, random_list(edit rng, dearest))
+        node.publish(node.current.version + 1ms, :whole_list(random_list(edit rng, dearest)))
       }
       2..=5 => if rng.choice(requests.last_items(4)) is some(request) {
         sources[request.id.node].hold_for(request, now)

@@ -41,7 +41,7 @@ fn is_earlier(a: Scheduled, b: Scheduled) -> Bool {
 type Host { source: Source, node: Node }
   claim is_from(@node.current, @source.feed.history)
   claim @node.current.version <= @source.feed.version
-  claim if @source.feed.updates is some(updates) {
+  claim if @source.feed.backlog is :noted(updates) {
     is_updated(@source.feed.prices, @node.current.list.prices, updates)
   }
   claim every _, hold in @node.holds {
@@ -85,11 +85,7 @@ fn Host.answer(edit self, request: Request, now: Duration) -> Reply {
   edit feed = @source.feed
   feed.advance(now)
   if feed.version > @node.current.version and not @node.holds.has(request.id.search) {
-    if feed.take_updates() is some(updates) {
-      @node.publish_updates(feed.version, updates)
-    } else {
-      @node.publish(feed.version, copy feed.prices)
-    }
+    @node.publish(feed.version, feed.take_revision())
   }
 
   @node.hold_for(request, now)

@@ -3,25 +3,26 @@
 import csv
 import time
 import unicode
+import ./amount { BadAmount, parse_amount }
 import ./feed { Change, Feed }
 import ./price_list { Cents, Destination, Prices }
 
-type Money = Decimal(2)
+pub type Mistake = bad_header | no_destination | bad_price(BadAmount) | bad_time | repeated
 
-pub table Mistake | message: Str {
-  bad_header      | "the first line has to name the columns destination and price"
-  no_destination  | "the destination is blank"
-  bad_price       | "a price is an amount such as 89 or 89.50, with no fraction of a cent"
-  unclear_point   | "a point before three digits could mark thousands, so write 1500 or 1.50"
-  negative_price  | "a price can't be negative"
-  bad_time        | "as_of is a time such as 500ms or 2s"
-  repeated        | "this destination already has a price at that time"
+fn Mistake.message(self) -> Str {
+  match self {
+    :bad_header => "the first line has to name the columns destination and price"
+    :no_destination => "the destination is blank"
+    :bad_price(reason) => reason.message
+    :bad_time => "as_of is a time such as 500ms or 2s"
+    :repeated => "this destination already has a price at that time"
+  }
 }
 
 pub data BadRow { line: Size, mistake: Mistake }
 
 BadRow is Shown {
-  fn text(self) -> Text { "line {@line}: {@mistake.message}" }
+  fn text(self) -> Text { "line {@line}: {@mistake.message()}" }
 }
 
 type Rows { opening: Prices = Prices(), changes: Map<(Duration, Destination), Cents?> = Map() }
@@ -71,13 +72,8 @@ fn cell(row: csv.Reader, column: Str) -> Str {
   unicode.trim(row.get(column) else panic("the header was checked"))
 }
 
-pub fn parse_price(text: Str) -> Cents {
-  if text.cut_last('.').1 is some(end) and end.size == 3 and end.bytes.all(c => c.is_digit()) {
-    fail Mistake.unclear_point
-  }
-
-  amount = Money.read(text) else fail Mistake.bad_price
-  Cents.of(amount.units) else fail Mistake.negative_price
+fn parse_price(text: Str) -> Cents {
+  parse_amount(text) catch reason { fail Mistake.bad_price(reason) }
 }
 
 fn parse_time(text: Str) -> Duration {

@@ -31,11 +31,11 @@ fn mistake_in(rows: Str) -> BadRow? {
 test "a mistake is refused, with its line" {
   expect mistake_in(" ,2") == BadRow { line: 3, mistake: :no_destination }
   expect mistake_in("Oslo,2\nBaku,2") == BadRow { line: 4, mistake: :repeated }
-  expect mistake_in("Oslo,-0.01")?.mistake == :negative_price
+  expect mistake_in("Oslo,-0.01")?.mistake == :bad_price(:negative)
   expect mistake_in("Oslo,{each("", "free", "1.0050", "92233720368547758.08")}")?.mistake
-    == :bad_price
+    == :bad_price(:malformed)
   expect mistake_in("Oslo,{each("1.005", ".500", "1.000.000", "-1.500")}")?.mistake
-    == :unclear_point
+    == :bad_price(:unclear_point)
   expect parse(each("", "Baku,1\n")) fails BadRow { line: 1, mistake: :bad_header }
 }
 

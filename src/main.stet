@@ -4,6 +4,7 @@ import io
 import printf
 import system
 import unicode
+import ./amount { parse_amount }
 import ./cutoff { Top }
 import ./list_file
 import ./network { Conditions, Elapsed, Percent }
@@ -148,7 +149,7 @@ fn read_voucher(option: Str) -> Voucher {
 }
 
 fn read_amount(text: Str, option: Str) -> Cents {
-  list_file.parse_price(unicode.trim(text)) catch mistake {
+  parse_amount(unicode.trim(text)) catch mistake {
     fail BadInput { message: "--voucher {option}: {mistake.message}" }
   }
 }

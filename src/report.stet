@@ -1,5 +1,6 @@
 // Words the result of a search for its reader.
 import unicode { Align }
+import ./amount { money }
 import ./bounds { Trip }
 import ./messages { Version }
 import ./offers { Bidding }
@@ -9,8 +10,6 @@ import ./ranking { Ranking }
 import ./search { Search }
 import ./simulation { Run }
 import ./voucher { Voucher, amount_off }
-
-pub fn money(cents: Total) -> Text { "{cents / 100}.{Int(cents % 100).zero_pad(2)}" }
 
 // `names` has a name for each node.
 pub fn report(run: Run, names: [Text]) -> Text {
@@ -136,5 +135,3 @@ fn traffic(run: Run) -> Text {
   messages = run.traffic.messages.with_noun("message", "messages")
   "Traveled: {entries} of {run.listed.with_commas()} listed, and {lookups}, in {messages}\n"
 }
-
-expect money(0) == "0.00" and money(5) == "0.05" and money(123_450) == "1234.50"

@@ -2,8 +2,10 @@
 import random
 import time
 import server/scenarios { CommandResult, read_file, run_command, write_file }
+import ./input/list_file
 import ./price_list { Prices }
 import ./samples { plain_offer, plain_ranking, plain_trips }
+import ./simulation { Source }
 
 fn with_lists(scene: fn()) {
   files: [(Str, [u8])] = [
@@ -107,22 +109,6 @@ test "a search that would outlast the simulated clock is refused" with scenarios
     expect trips("--at 320255973h --deadline 30m --loss 100").stdout.contains("the 1800s deadline")
   })
 }
-
-expect node_names(["a/cars.csv", "b/cars.csv", "b/hotels.csv", "boats"])
-  == ["a/cars.csv", "b/cars.csv", "hotels", "boats"]
-
-expect node_names(["cars.csv", "old/cars.csv", "cars.csv.csv"])
-  == ["cars.csv", "old/cars.csv", "cars.csv.csv"]
-
-type PathPart = Int where 0 <= it <= 2
-
-test "different paths give different names" (parts: List<(PathPart, PathPart)>) {
-  folders = ["", "a/", "b/"]
-  paths = Set.of(parts.map(((folder, endings)) => "{folders[folder]}x{".csv".repeat(endings)}"))
-  expect Set.of(node_names(paths.keys())).size == paths.size
-}
-
-expect node_names(["ca\nrs.csv"]) == ["ca\u{fffd}rs"]
 
 test "a search keeps its prices when they change, and the next one gets the new ones"
     with scenarios {
@@ -949,8 +935,6 @@ test "a list that's named --voucher isn't a second voucher" with scenarios {
     expect trips("--voucher 50@200 -- --voucher").stdout.contains("-50.00  170.75")
   })
 }
-
-expect read_voucher(" 1.5000 @ 2e2 ") == Voucher { off: 150, minimum: 20_000 }
 
 // An accented letter as one character, and as a letter and a combining accent.
 const composed_krakow = "Krak\u{f3}w"

@@ -3,9 +3,9 @@
 import csv
 import time
 import unicode
-import ./amount { BadAmount, parse_amount }
-import ./feed { Change, Feed }
-import ./price_list { Cents, Destination, Prices }
+import ../amount { BadAmount, parse_amount }
+import ../feed { Change, Feed }
+import ../price_list { Cents, Destination, Prices }
 
 pub type Mistake = bad_header | no_destination | bad_price(BadAmount) | bad_time | repeated
 

@@ -1,4 +1,4 @@
-import ./samples { list_of }
+import ../samples { list_of }
 
 test "prices are read to the cent" {
   expect parse("destination,price\nBaku,89\nOslo,0.1\nRome,0\n").prices

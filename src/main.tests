@@ -4,7 +4,7 @@ import time
 import server/scenarios { CommandResult, read_file, run_command, write_file }
 import ./input/list_file
 import ./price_list { Prices }
-import ./samples { plain_offer, plain_ranking, plain_trips }
+import ./samples { FewPlaces, plain_offer, plain_ranking, plain_trips }
 import ./simulation { Source }
 
 fn with_lists(scene: fn()) {
@@ -294,8 +294,6 @@ fn expect_true_report(printed: Str, files: [List<Row>], top: Int, start: Duratio
   is_certain = lines[0].starts_with("Search at {start}: certain")
   expect settled == if is_certain { expected[..] } else { expected.first_items(settled.size) }
 }
-
-type FewPlaces = Int where 1 <= it <= 6
 
 test "from files to output, each price shown is the one listed at the version that's named" (
   top: FewPlaces,
@@ -759,8 +757,10 @@ test "from files to output, each offer shown is its seller's, and the cheapest u
   check_runs_with_rivals(none, top, seed)
 }
 
+type PriceSteps = Int where 1 <= it <= 6
+
 test "from files to output, the voucher comes off just the trips whose offers earn it" (
-  amounts: (FewPlaces, FewPlaces),
+  amounts: (PriceSteps, PriceSteps),
   top: FewPlaces,
   seed: Int,
 ) with scenarios {

@@ -4,8 +4,9 @@ import ./node { Node }
 import ./price_list { Prices }
 import ./ranking { rank }
 import ./samples {
-  Market, SmallVoucher, SmallWorld, apart, list_of, market_lists, market_parts, plain_offer,
-  plain_ranking, plain_trips, small_lists, small_voucher, totals, view_of,
+  FewPlaces, Market, SmallVoucher, SmallWorld, apart, heard, least_of_others, list_of, market_lists,
+  market_parts, plain_offer, plain_ranking, plain_trips, small_lists, small_voucher, totals,
+  view_of,
 }
 
 fn plan_for(
@@ -70,22 +71,6 @@ test "the nodes share the gap between their thresholds and the cutoff" {
   expect plan_for(views, apart(2), 1, overdue_pages: [1])[0] == Question {}
 }
 
-// The least that a trip could cost, if this node's price for it were `price`.
-fn least_with(views: [View], node: Size, price: Int, destination: Str) -> i128 {
-  var total = i128(price)
-  for other, view in views {
-    if other == node { continue }
-    match view.quote(destination) {
-      :exactly(cents) | :at_least(cents) => total += cents
-      :unlisted => panic("a trip that's ruled out was asked about")
-    }
-  }
-
-  total
-}
-
-type FewPlaces = Int where 1 <= it <= 4
-
 test "following the plan ends in certainty, and asks for nothing that's too dear to win" (
   world: SmallWorld,
   top: FewPlaces,
@@ -103,13 +88,13 @@ test "following the plan ends in certainty, and asks for nothing that's too dear
       for node, question in questions {
         for asked in question.lookups {
           ceiling = asked.ceiling else panic("a lookup has no ceiling")
-          dearest = least_with(views, node, Int(ceiling), asked.destination)
+          dearest = ceiling + least_of_others(views, parts, node, asked.destination)
           expect (dearest, asked.destination) < (last.least, last.destination)
         }
 
         if question.page is some(page) {
           ceiling = page.ceiling else panic("a page has no ceiling")
-          expect least_with(views, node, Int(ceiling), "unseen") <= last.least
+          expect ceiling + least_of_others(views, parts, node, "unseen") <= last.least
         }
       }
     }
@@ -192,30 +177,6 @@ test "a silent seller is still asked when it couldn't beat a free offer" {
     expect plan_for(views, rivals(views), top)
       == [Question {}, Question { page: PageQuery { from: Mark {}, count } }, Question {}]
   }
-}
-
-// The prices that each node has sent.
-fn heard(views: [View]) -> List<Prices> {
-  views.map(view => {
-    var prices = Prices()
-    for destination, quote in view.quotes {
-      if quote is :exactly(price) { prices[destination] = price }
-    }
-
-    prices
-  })
-}
-
-// The least that the parts that this node doesn't sell could add up to.
-fn least_of_others(views: [View], parts: [Part], node: Size, destination: Str) -> Int {
-  parts.filter(part => not part.sellers.has(node)).sum(part => {
-    bounds = part.sellers.filter_map(seller => match views[seller].quote(destination) {
-      :exactly(cents) | :at_least(cents) => cents
-      :unlisted => none
-    })
-
-    bounds.min() else panic("a trip that's ruled out was asked about")
-  })
 }
 
 // The total of each spend from `least` to `most`. With no `most`, it goes on past any small

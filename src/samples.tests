@@ -48,6 +48,9 @@ pub fn small_lists(world: SmallWorld) -> List<Prices> {
   })
 }
 
+// How many places a search is asked for. It can be more than a small world has trips.
+pub type FewPlaces = Int where 1 <= it <= 7
+
 // A voucher whose minimum spend is among the sums of small prices.
 type SmallAmount = Int where 1 <= it <= 9
 pub type SmallVoucher = (SmallAmount, SmallAmount)
@@ -126,4 +129,28 @@ pub fn totals(trips: [Trip]) -> List<(i128, Text)> {
   var pairs = List<(i128, Text)>()
   for trip in trips { pairs.push((trip.least, trip.destination)) }
   pairs
+}
+
+// The prices that each node has sent.
+pub fn heard(views: [View]) -> List<Prices> {
+  views.map(view => {
+    var prices = Prices()
+    for destination, quote in view.quotes {
+      if quote is :exactly(price) { prices[destination] = price }
+    }
+
+    prices
+  })
+}
+
+// The least that the parts that this node doesn't sell could add up to.
+pub fn least_of_others(views: [View], parts: [Part], node: Size, destination: Str) -> Int {
+  parts.filter(part => not part.sellers.has(node)).sum(part => {
+    bounds = part.sellers.filter_map(seller => match views[seller].quote(destination) {
+      :exactly(cents) | :at_least(cents) => cents
+      :unlisted => none
+    })
+
+    bounds.min() else panic("a trip that's ruled out was asked about")
+  })
 }

@@ -2,7 +2,7 @@ import random
 import ./messages { Lookup, Question }
 import ./node { Node }
 import ./price_list { Mark, PageQuery }
-import ./samples { list_of, plain_ranking, totals }
+import ./samples { FewPlaces, heard, least_of_others, list_of, plain_ranking, totals }
 
 fn nodes() -> List<Node> {
   [Node(list_of("Baku 100, Oslo 110, Rome 900")), Node(list_of("Oslo 10, Baku 50, Rome 900"))]
@@ -162,16 +162,7 @@ test "an overdue page is dropped once another list has ended, and its trips are 
 
 // The total and name of the last place, among the trips whose every price has been heard.
 fn plain_cutoff(search: Search) -> (i128, Text)? {
-  heard = search.views().map(view => {
-    var prices = Prices()
-    for destination, quote in view.quotes {
-      if quote is :exactly(price) { prices[destination] = price }
-    }
-
-    prices
-  })
-
-  plain_ranking(heard, search.terms.top).get(search.terms.top - 1)
+  plain_ranking(heard(search.views()), search.terms.top).get(search.terms.top - 1)
 }
 
 // Checks each price that the node would send for this request against what the search knows now.
@@ -182,15 +173,8 @@ fn expect_none_too_dear(search: Search, request: Request, node: Node) {
 
     // A page is for the trips that nobody has mentioned, so it's judged by the thresholds alone.
     is_lookup = request.question.lookups.any(lookup => lookup.destination == destination)
-    var least = i128(price)
-    for other, view in search.views() {
-      if other == request.id.node { continue }
-      match view.quote(if is_lookup { destination } else { "unseen" }) {
-        :exactly(cents) | :at_least(cents) => least += cents
-        :unlisted => panic("a trip that's ruled out was asked about")
-      }
-    }
-
+    about = if is_lookup { destination[..] } else { "unseen" }
+    least = price + least_of_others(search.views(), search.parts, request.id.node, about)
     expect least < cutoff or (least == cutoff and (destination < last or not is_lookup))
   }
 }
@@ -204,7 +188,6 @@ fn random_list(edit rng: random.Rng, dearest: Int) -> Prices {
   prices
 }
 
-type FewPlaces = Int where 1 <= it <= 3
 type FewNodes = Int where 2 <= it <= 3
 type FewChanges = Int where 0 <= it <= 9
 type Dearest = Int where 2 <= it <= 40

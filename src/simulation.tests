@@ -4,8 +4,8 @@ import ./feed { Change }
 import ./network { Percent }
 import ./parts { Part }
 import ./samples {
-  Market, SmallVoucher, SmallWorld, list_of, market_lists, market_parts, plain_offer, plain_ranking,
-  plain_trips, small_lists, small_voucher, totals,
+  FewPlaces, Market, SmallVoucher, SmallWorld, list_of, market_lists, market_parts, plain_offer,
+  plain_ranking, plain_trips, small_lists, small_voucher, totals,
 }
 import ./price_list { Prices }
 import ./report { report }
@@ -96,7 +96,6 @@ test "the entries that were listed are counted when each search starts" {
   expect runs.map(run => run.listed) == [1, 2]
 }
 
-type FewPlaces = Int where 1 <= it <= 7
 type Millis = Int where 0 <= it <= 600
 type Survivable = Int where 0 <= it <= 30
 
@@ -324,10 +323,12 @@ test "replies that arrive just as a retry is due aren't asked for again" {
     == Traffic { entries: 2, messages: 4 }
 }
 
+type FewMillis = Int where 1 <= it <= 7
+
 test "a deadline or a retry that leaves no time to spare changes nothing" (
   world: SmallWorld,
   top: FewPlaces,
-  spread: FewPlaces,
+  spread: FewMillis,
   seed: Int,
 ) {
   nodes = sources(small_lists(world))

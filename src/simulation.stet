@@ -166,6 +166,18 @@ pub fn simulate_searches(take sources: List<Source>, setup: Setup) -> List<Run> 
     run.search.stage is :ended(outcome) and outcome.took <= setup.terms.deadline
   }
 
+  var world = World(sources, setup)
+  world.run((_, _) => {})
+  world.runs
+}
+
+// A host for each source, and a search that's due at each start.
+fn World.new(take sources: List<Source>, setup: Setup) -> World {
+  proved require every source in sources { source.feed.version == 0s }
+
+  claim identical(result.histories, histories_of(old sources)) and result.is_on_time()
+  claim orders(result.runs) == setup.starts.map(start => (start, setup.terms))
+
   spec ordered = setup.starts.map(start => (start, setup.terms))
   spec histories = histories_of(sources)
   var hosts = List<Host>()
@@ -197,15 +209,24 @@ pub fn simulate_searches(take sources: List<Source>, setup: Setup) -> List<Run> 
     world.schedule(start, :start(id))
   }
 
-  while world.queue.pop(is_earlier) is some(next) {
-    invariant orders(world.runs) == ordered and world.is_on_time()
-    invariant identical(world.histories, histories)
+  world
+}
 
-    world.now = next.at
-    world.handle(next.event)
+// Handles every event in turn, and shows each to `watch` first, for a test to check.
+fn World.run(edit self, watch: fn(Event, World)) {
+  proved require @is_on_time()
+
+  claim identical(@histories, old @histories) and orders(@runs) == orders(old @runs)
+  claim @is_on_time() and @queue.items().is_empty()
+
+  while @queue.pop(is_earlier) is some(next) {
+    invariant orders(@runs) == orders(old @runs) and @is_on_time()
+    invariant identical(@histories, old @histories)
+
+    @now = next.at
+    watch(next.event, self)
+    @handle(next.event)
   }
-
-  world.runs
 }
 
 fn World.handle(edit self, event: Event) {

@@ -412,29 +412,6 @@ test "a search is as quick and as certain as if the prices that it reads never c
     == Outcome { ..run.outcome(), versions: opening }
 }
 
-// Runs the searches, and shows each event and the world to `watch` just before that's handled.
-fn watch_searches(nodes: [Source], plan: Setup, watch: fn(Event, World)) -> World {
-  var world = World {
-    hosts: nodes.map(source => Host { source, node: Node(source.feed.prices) }),
-    runs: List.filled_by(plan.starts.size, id => Run {
-      search: Search(id, nodes.size, plan.terms, plan.starts[id]),
-    }),
-    network: Network(plan.conditions),
-    histories: proof_only(histories_of(nodes)),
-    starts: proof_only(plan.starts),
-    deadline: proof_only(plan.terms.deadline),
-  }
-
-  for id, start in plan.starts { world.schedule(start, :start(id)) }
-  while world.queue.pop(is_earlier) is some(next) {
-    world.now = next.at
-    watch(next.event, world)
-    world.handle(next.event)
-  }
-
-  world
-}
-
 test "whatever is lost or repeated, a search is sent only the version that it first reached" (
   rush: Rush,
   seed: Int,
@@ -442,17 +419,18 @@ test "whatever is lost or repeated, a search is sent only the version that it fi
   plan = rush.faulty_setup(seed)
   period = rush.period * 1ms
   var reached = Map<(Size, Size), Version>()
-  ended = watch_searches(rush.sources(), plan, (event, world) => {
+  var world = World(rush.sources(), plan)
+  world.run((event, before) => {
     if event is :request(request) {
-      _ = reached.get_or_insert((request.id.search, request.id.node), world.now / period * period)
+      _ = reached.get_or_insert((request.id.search, request.id.node), before.now / period * period)
     }
 
-    if event is :reply(reply) and world.now <= plan.starts[reply.id.search] + plan.terms.deadline {
+    if event is :reply(reply) and before.now <= plan.starts[reply.id.search] + plan.terms.deadline {
       expect reply.version == reached[(reply.id.search, reply.id.node)]
     }
   })
 
-  for id, run in ended.runs {
+  for id, run in world.runs {
     for node, version in run.outcome().versions {
       expect version is none or version == reached[(id, node)]
     }
@@ -464,15 +442,16 @@ test "a node holds a version for a search only until its deadline, though it hea
   seed: Int,
 ) {
   plan = rush.faulty_setup(seed)
-  ended = watch_searches(rush.sources(), plan, (_, world) => {
-    for host in world.hosts {
+  var world = World(rush.sources(), plan)
+  world.run((_, before) => {
+    for host in before.hosts {
       for id, _ in host.node.holds {
-        expect world.now <= plan.starts[id] + plan.terms.deadline + 1us
+        expect before.now <= plan.starts[id] + plan.terms.deadline + 1us
       }
     }
   })
 
-  expect ended.hosts.all(host => host.node.holds.is_empty())
+  expect world.hosts.all(host => host.node.holds.is_empty())
 }
 
 test "a request that arrives after the deadline is answered from the latest prices" {

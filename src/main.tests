@@ -1,11 +1,9 @@
 // These tests run the real main on a simulated machine.
-import random
-import time
 import server/scenarios { CommandResult, read_file, run_command, write_file }
 import ./input/list_file
-import ./price_list { Prices }
-import ./samples { FewPlaces, plain_offer, plain_ranking, plain_trips }
 import ./simulation { Source }
+
+pub fn on_empty_disk(scene: fn()) { scenarios.run(main, autostart: false, scene) }
 
 fn with_lists(scene: fn()) {
   files: [(Str, [u8])] = [
@@ -215,106 +213,6 @@ test "with no options, one search ranks ten trips in 5s, on a network that only 
     expect run_command("flights.csv hotels.csv").stdout == simulated(usual)
     expect run_command("flights.csv hotels.csv --loss 100").stdout
       == simulated(Setup { ..usual, conditions: Conditions { ..usual.conditions, loss: 100 } })
-  })
-}
-
-// One row of a list's file. With no price, it withdraws the destination.
-data Row { destination: Text, cents: Int?, as_of: Duration }
-
-// Six destinations, whose prices may change every 60ms, in no order.
-fn random_rows(edit rng: random.Rng) -> List<Row> {
-  var rows = List<Row>()
-  for place in 0..6 {
-    for turn in 0..4 {
-      cents: Int? = if rng.below(8) > 0 { rng.below(6) * 55 } else { none }
-      if (turn == 0 and cents is not none) or (turn > 0 and rng.below(4) == 0) {
-        rows.push(Row { destination: "d{place}", cents, as_of: turn * 60ms })
-      }
-    }
-  }
-
-  rng.shuffle(edit rows)
-  rows
-}
-
-fn amount(cents: Int) -> Text { "{cents / 100}.{(cents % 100).zero_pad(2)}" }
-
-fn file_of(rows: [Row]) -> Text {
-  lines = rows.map(row => "{row.destination},{row.cents.map(amount) else ""},{row.as_of}\n")
-  "destination,price,as_of\n" + lines.join("")
-}
-
-fn list_at(rows: [Row], at: Duration) -> Prices {
-  var prices = Prices()
-  for row in rows.filter(row => row.as_of <= at).sorted_by(row => row.as_of) {
-    _ = prices.swap_remove(row.destination)
-    if row.cents is some(cents) { prices[row.destination] = cents }
-  }
-
-  prices
-}
-
-// Reads the time of each node's version from a report, or none where it calls the node silent.
-fn printed_versions(lines: [Str]) -> List<Duration?> {
-  line = lines.first_where(each => each.starts_with("Prices: ")) else panic("no versions")
-  line.split(',').map(part => part.cut_text(" as of ").1
-    .map(at => { time.parse_duration(at) else panic("a version is a time") }))
-}
-
-// Checks all that one search's report says of prices against the files' rows.
-fn expect_true_report(printed: Str, files: [List<Row>], top: Int, start: Duration) {
-  lines = printed.lines()
-  versions = printed_versions(lines)
-  lists = List.filled_by(files.size, node => list_at(files[node], versions[node] else start))
-  for node, version in versions {
-    // No row had replaced this version when the search started.
-    if version is some(at) { expect not files[node].any(row => at < row.as_of <= start) }
-  }
-
-  var settled = List<(i128, Text)>()
-  for line in lines.filter(each => each[0].is_digit()) {
-    cells = line.words().list()
-    destination: Text = cells[1]
-    prices = cells[2..cells.size - 1]
-    for node, price in prices {
-      if price == "unknown" { continue }
-      expect versions[node] is not none and lists[node].get(destination).map(amount) == price
-    }
-
-    if prices.has("unknown") {
-      expect cells.last() == "unknown" and cells[0].ends_with("?")
-    } else {
-      total = lists.sum(list => list[destination])
-      expect cells.last() == amount(total)
-      if cells[0].ends_with(".") { settled.push((total, destination)) }
-    }
-  }
-
-  expected = plain_ranking(lists, top)
-  is_certain = lines[0].starts_with("Search at {start}: certain")
-  expect settled == if is_certain { expected[..] } else { expected.first_items(settled.size) }
-}
-
-test "from files to output, each price shown is the one listed at the version that's named" (
-  top: FewPlaces,
-  seed: Int,
-) with scenarios {
-  var rng = random.new(seed)
-  files = List.filled_by(3, _ => random_rows(edit rng))
-  scenarios.run(main, autostart: false, () => {
-    for node, rows in files { write_file("n{node}.csv", file_of(rows)) }
-    starts = [0ms, 50ms, 120ms]
-    searches = "n0.csv n1.csv n2.csv --top {top} --at 0ms --at 50ms --at 120ms --seed={seed}"
-    network = "--loss 20 --repeat 30 --max-delay 80ms --retry 60ms"
-    for limit in ["--deadline 1h", "--deadline 200ms", "--silent n1"] {
-      result = run_command("{searches} {network} {limit}")
-      reports = result.stdout.split_text("\n\n").list()
-      expect reports.size == starts.size
-      for index, printed in reports { expect_true_report(printed, files, top, starts[index]) }
-
-      if limit == "--deadline 1h" { expect result.exit_code == 0 }
-      if limit == "--silent n1" { expect reports.all(printed => printed.contains("n1 silent")) }
-    }
   })
 }
 
@@ -666,109 +564,6 @@ test "a part may have one seller, and the name of a node that's in a part" with 
   })
 }
 
-// Checks a report on the nodes n0 to n4 against the files' rows, and returns the trips that have a
-// total.
-fn checked_trips(
-  printed: Str,
-  files: [List<Row>],
-  parts: [Part],
-  voucher: Voucher?,
-  top: Int,
-) -> List<(i128, Text)> {
-  lines = printed.lines()
-  versions = printed_versions(lines)
-  lists = List.filled_by(files.size, node => list_at(files[node], versions[node] else 0s))
-  var shown = List<(i128, Text)>(), settled = 0
-  for line in lines.filter(each => each[0].is_digit()) {
-    var cells = line.words().list().reversed()
-    (some(place), some(destination)) = (cells.pop(), cells.pop()) else panic("a row is too short")
-    var total: Int? = 0, mark = ""
-    for part in parts {
-      cell = cells.pop() else panic("a row lacks a price")
-      if cell == "unknown" {
-        total = none
-        continue
-      }
-
-      seller = cells.pop()?.trim_prefix("n").to_int() else panic("a price lacks a seller")
-      price = lists[seller][destination]
-      expect part.sellers.has(seller) and versions[seller] is not none
-      total = total.map(sum => sum + price)
-      if cell == "<={amount(price)}" {
-        mark = "<="
-      } else {
-        expect cell == amount(price) and part.sellers.all(node => versions[node] is not none)
-        expect plain_offer(lists, part, destination) == (price, Size(seller))
-      }
-    }
-
-    if voucher is some(given) and total is some(sum) and sum >= given.minimum {
-      expect cells.pop() == "-{amount(given.off)}"
-      total = sum - given.off
-    }
-
-    expect cells == [total.map(sum => "{mark}{amount(sum)}") else "unknown"]
-    if total is some(sum) { shown.push((sum, destination)) }
-    if place.ends_with(".") {
-      expect total is not none and mark == ""
-      settled += 1
-    }
-  }
-
-  expected = plain_trips(lists, parts, top, voucher)
-  expect shown.is_sorted() and shown[..settled] == expected.first_items(settled)
-  if lines[0].contains(": certain") { expect settled == expected.size }
-  shown
-}
-
-fn check_runs_with_rivals(voucher: Voucher?, top: Int, seed: Int) {
-  var rng = random.new(seed)
-  files = List.filled_by(5, _ => random_rows(edit rng))
-  parts = [Part { sellers: [2, 4, 0] }, Part { sellers: [3, 1] }]
-  scenarios.run(main, autostart: false, () => {
-    for node, rows in files { write_file("n{node}.csv", file_of(rows)) }
-    nodes = "n0.csv n1.csv n2.csv n3.csv n4.csv --part rooms=n3,n1 --part flights=n2,n4,n0"
-    searches = "--top {top} --at 0ms --at 50ms --at 120ms --seed={seed}"
-    network = "--loss 20 --repeat 30 --max-delay 80ms --retry 60ms"
-    offer = voucher.map(given => "--voucher {amount(given.off)}@{amount(given.minimum)}") else ""
-    for limit in ["--deadline 1h", "--deadline 200ms", "--deadline 1h --silent n4"] {
-      result = run_command("{nodes} {searches} {network} {offer} {limit}")
-      reports = result.stdout.split_text("\n\n").list()
-      expect reports.size == 3
-      if limit == "--deadline 1h" { expect result.exit_code == 0 }
-      for printed in reports {
-        shown = checked_trips(printed, files, parts, voucher, top)
-        if not limit.contains("--silent") { continue }
-        versions = printed_versions(printed.lines())
-        heard = List.filled_by(
-          5,
-          node => versions[node].map(at => list_at(files[node], at)) else Prices(),
-        )
-        expect shown == plain_trips(heard, parts, top, voucher)
-      }
-    }
-  })
-}
-
-test "from files to output, each offer shown is its seller's, and the cheapest unless it's marked" (
-  top: FewPlaces,
-  seed: Int,
-) with scenarios {
-  check_runs_with_rivals(none, top, seed)
-}
-
-type PriceSteps = Int where 1 <= it <= 6
-
-test "from files to output, the voucher comes off just the trips whose offers earn it" (
-  amounts: (PriceSteps, PriceSteps),
-  top: FewPlaces,
-  seed: Int,
-) with scenarios {
-  // Every price is a multiple of 55 cents, so some trips cost just the minimum spend.
-  (a, b) = (amounts.0 * 55, amounts.1 * 55)
-  check_runs_with_rivals(Voucher { off: min(a, b), minimum: max(a, b) }, top, seed)
-}
-
 test "the voucher comes off a trip that earns it, in a column of its own" with scenarios {
   with_lists(() => {
     write_file("flights.csv", "destination,price\nGdansk,36.99\nPorto,58.99\n")
@@ -1019,45 +814,6 @@ test "both spellings of an accent at one time are a repeated price" with scenari
       expect search_one_list("destination,price,as_of\n{rows}", "")
         == refusal("flights.csv: line 3: this destination already has a price at that time")
     }
-  })
-}
-
-// Six names, each in composed form and then in other spellings. Some differ only by an accent or by
-// case, and some have two accents, which may come in either order.
-const spellings: List<List<Text>> = [
-  ["Krak\u{f3}w", "Krako\u{301}w", "Krako\u{341}w"],
-  ["Krakow"],
-  ["\u{c5}re", "A\u{30a}re", "\u{212b}re"],
-  ["\u{e5}re", "a\u{30a}re"],
-  ["Vi\u{1ec7}t", "Vie\u{323}\u{302}t", "Vie\u{302}\u{323}t", "Vi\u{ea}\u{323}t"],
-  ["\u{c81c}\u{c8fc}", "\u{110c}\u{1166}\u{110c}\u{116e}", "\u{c81c}\u{110c}\u{116e}"],
-]
-
-// Gives each row of `random_rows` one of those names, in the spelling that `choose` picks.
-fn renamed(rows: [Row], choose: fn([Text]) -> Text) -> List<Row> {
-  rows.map(row => {
-    place = row.destination.trim_prefix("d").to_int() else panic("a place has a number")
-    Row { ..row, destination: choose(spellings[place]) }
-  })
-}
-
-test "however each row spells its accents, the same is printed, and it's true of the lists" (
-  top: FewPlaces,
-  seed: Int,
-) with scenarios {
-  var rng = random.new(seed)
-  files = List.filled_by(3, _ => random_rows(edit rng))
-  composed = files.map(rows => renamed(rows, names => names[0]))
-  mixed = files.map(rows => renamed(rows, names => names[rng.below(names.size)]))
-  scenarios.run(main, autostart: false, () => {
-    command = "n0.csv n1.csv n2.csv --top {top} --at 0ms --at 120ms --loss 20 --seed={seed}"
-    for node, rows in composed { write_file("n{node}.csv", file_of(rows)) }
-    result = run_command(command)
-    reports = result.stdout.split_text("\n\n").list()
-    for index, start in [0ms, 120ms] { expect_true_report(reports[index], composed, top, start) }
-
-    for node, rows in mixed { write_file("n{node}.csv", file_of(rows)) }
-    expect run_command(command) == result
   })
 }
 

@@ -5,12 +5,13 @@ import ./simulation { Source }
 
 pub fn on_empty_disk(scene: fn()) { scenarios.run(main, autostart: false, scene) }
 
-fn with_lists(scene: fn()) {
-  files: [(Str, [u8])] = [
-    ("flights.csv", "destination,price\nBaku,100\nOslo,110.50\nRome,900\nLima,950\n"),
-    ("hotels.csv", "destination,price\nOslo,10.25\nBaku,50\nRome,900\n"),
-  ]
+const four_flights = "destination,price\nBaku,100\nOslo,110.50\nRome,900\nLima,950\n"
+const three_hotels = "destination,price\nOslo,10.25\nBaku,50\nRome,900\n"
+const two_flights = "destination,price\nBaku,100\nOslo,110.50\n"
+const two_hotels = "destination,price\nOslo,10.25\nBaku,50\n"
 
+fn with_lists(scene: fn()) {
+  files: [(Str, [u8])] = [("flights.csv", four_flights), ("hotels.csv", three_hotels)]
   scenarios.run(main, autostart: false, files: files, scene)
 }
 
@@ -57,7 +58,8 @@ test "a silent node's prices, and so the totals, are unknown" with scenarios {
 }
 
 test "a short deadline keeps the places that were settled" with scenarios {
-  with_lists(() => {
+  on_empty_disk(() => {
+    write_file("flights.csv", four_flights)
     write_file("hotels.csv", "destination,price\nOslo,10.25\nRome,20\nBaku,50\n")
     expect trips("--top 2 --deadline 30ms") == CommandResult {
       exit_code: 1,
@@ -110,7 +112,9 @@ test "a search that would outlast the simulated clock is refused" with scenarios
 
 test "a search keeps its prices when they change, and the next one gets the new ones"
     with scenarios {
-  with_lists(() => {
+  on_empty_disk(() => {
+    write_file("flights.csv", four_flights)
+
     // The first search has heard from the hotels, but not of Baku, when both prices change.
     write_file(
       "hotels.csv",
@@ -136,7 +140,9 @@ test "a search keeps its prices when they change, and the next one gets the new 
 }
 
 test "it exits with 0 only if every search is certain" with scenarios {
-  with_lists(() => {
+  on_empty_disk(() => {
+    write_file("flights.csv", four_flights)
+
     // From 1s on, the cheapest flight and hotel differ, and there's no time to look them up.
     write_file("hotels.csv", "destination,price,as_of\nBaku,10,\nOslo,50,\nOslo,5,1s\n")
     for (starts, verdicts, exit_code) in [
@@ -200,7 +206,7 @@ test "each option reaches the simulation as it was given" with scenarios {
 
 test "with no options, one search ranks ten trips in 5s, on a network that only delays"
     with scenarios {
-  with_lists(() => {
+  on_empty_disk(() => {
     rows = List.filled_by(11, place => "d{place},{place}\n").join("")
     for name in ["flights", "hotels"] { write_file("{name}.csv", "destination,price\n{rows}") }
 
@@ -223,7 +229,7 @@ fn search_one_list(text: Str, starts: Str) -> CommandResult {
 }
 
 test "a price under the heading \"as of\" isn't ranked before its time" with scenarios {
-  with_lists(() => {
+  on_empty_disk(() => {
     expect search_one_list("destination,price,as of\nOslo,50,\nRiga,20,10s\n", "--at 0s --at 20s")
       == CommandResult {
         stdout: """
@@ -246,7 +252,7 @@ test "a price under the heading \"as of\" isn't ranked before its time" with sce
 }
 
 test "a price under the heading As-Of replaces the earlier one" with scenarios {
-  with_lists(() => {
+  on_empty_disk(() => {
     list = "Airline,Destination,Price,As-Of\nSK,Oslo,50,\nSK,Oslo,45,10s\nBT,Riga,48,\n"
     expect search_one_list(list, "--at 0s --at 20s") == CommandResult {
       stdout: """
@@ -270,7 +276,7 @@ test "a price under the heading As-Of replaces the earlier one" with scenarios {
 }
 
 test "a heading that only begins with \"as of\" is ignored" with scenarios {
-  with_lists(() => {
+  on_empty_disk(() => {
     list = "destination,price,AsOf,as of late\nOslo,50,,dear\nRiga,20,10s,cheap\n"
     expect search_one_list(list, "--at 0s") == CommandResult {
       stdout: """
@@ -286,7 +292,7 @@ test "a heading that only begins with \"as of\" is ignored" with scenarios {
 }
 
 test "two spellings of as_of are refused, as a repeated heading is" with scenarios {
-  with_lists(() => {
+  on_empty_disk(() => {
     repeated = search_one_list("destination,price,as_of,AS_OF\nOslo,50,,\n", "")
     expect repeated.exit_code == 2 and repeated.stdout == ""
     expect repeated.stderr.starts_with("trips: flights.csv: ")
@@ -306,7 +312,7 @@ fn write_ten_trips(cork_hotel: Int, flight_changes: Str, hotel_changes: Str = ""
 }
 
 test "later searches don't make an earlier one miss its deadline" with scenarios {
-  with_lists(() => {
+  on_empty_disk(() => {
     write_ten_trips(cork_hotel: 95, flight_changes: "Rome,111,12ms\nRome,112,17ms\n")
     expect trips("--top 1 --deadline 90ms --at 0ms --at 5ms --at 10ms") == CommandResult {
       stdout: """
@@ -334,7 +340,7 @@ test "later searches don't make an earlier one miss its deadline" with scenarios
 }
 
 test "each of several searches ranks the prices that it first reached" with scenarios {
-  with_lists(() => {
+  on_empty_disk(() => {
     write_ten_trips(
       cork_hotel: 45,
       flight_changes: "Cork,99,12ms\nRome,10,17ms\nRome,,22ms\n",
@@ -383,7 +389,7 @@ test "each of several searches ranks the prices that it first reached" with scen
 }
 
 test "a search's own retries don't move it to later prices" with scenarios {
-  with_lists(() => {
+  on_empty_disk(() => {
     write_ten_trips(cork_hotel: 45, flight_changes: "Cork,99,130ms\nRome,10,190ms\nRome,,250ms\n")
     slow = "--min-delay 100ms --max-delay 100ms --retry 60ms"
     expect run_command("flights.csv hotels.csv --top 2 --at 0ms {slow}") == CommandResult {
@@ -412,14 +418,14 @@ fn write_two_airlines() {
   )
 }
 
-fn with_two_airlines(options: Str) -> CommandResult {
+fn airline_trips(options: Str) -> CommandResult {
   run_command("ryanair.csv wizz.csv hotels.csv --max-delay 10ms {options}")
 }
 
 test "a part costs its cheapest offer, and the table names the seller" with scenarios {
-  with_lists(() => {
+  on_empty_disk(() => {
     write_two_airlines()
-    expect with_two_airlines("--part flights=ryanair,wizz") == CommandResult {
+    expect airline_trips("--part flights=ryanair,wizz") == CommandResult {
       stdout: """
         Search at 0s: certain, after 20ms
             destination  flights  from     hotels   total
@@ -436,7 +442,7 @@ test "a part costs its cheapest offer, and the table names the seller" with scen
 }
 
 test "parts are in the order of their lists, and ties in the order of --part" with scenarios {
-  with_lists(() => {
+  on_empty_disk(() => {
     write_file("inns.csv", "destination,price\nOslo,80.00\nRome,70.00\n")
     write_file("ryanair.csv", "destination,price\nOslo,30.00\nBaku,20.00\n")
     write_file("lodges.csv", "destination,price\nOslo,80.00\nBaku,95.00\n")
@@ -457,43 +463,42 @@ test "parts are in the order of their lists, and ties in the order of --part" wi
 }
 
 test "each seller has its own version" with scenarios {
-  with_lists(() => {
+  on_empty_disk(() => {
     write_file("ryanair.csv", "destination,price,as_of\nOslo,50.00,\nRiga,60.00,\nRiga,,20s\n")
     write_file("wizz.csv", "destination,price,as_of\nOslo,20.00,\nOslo,,10s\nRiga,65.00,10s\n")
     write_file("hotels.csv", "destination,price\nOslo,100.00\nRiga,80.00\n")
-    expect with_two_airlines("--part flights=ryanair,wizz --at 0s --at 15s --at 30s")
-      == CommandResult {
-        stdout: """
-          Search at 0s: certain, after 20ms
-              destination  flights  from     hotels   total
-          1.  Oslo           20.00  wizz     100.00  120.00
-          2.  Riga           60.00  ryanair   80.00  140.00
-          Prices: ryanair as of 0s, wizz as of 0s, hotels as of 0s
-          Traveled: 5 entries of 5 listed, and 0 lookups, in 6 messages
+    expect airline_trips("--part flights=ryanair,wizz --at 0s --at 15s --at 30s") == CommandResult {
+      stdout: """
+        Search at 0s: certain, after 20ms
+            destination  flights  from     hotels   total
+        1.  Oslo           20.00  wizz     100.00  120.00
+        2.  Riga           60.00  ryanair   80.00  140.00
+        Prices: ryanair as of 0s, wizz as of 0s, hotels as of 0s
+        Traveled: 5 entries of 5 listed, and 0 lookups, in 6 messages
 
-          Search at 15s: certain, after 20ms
-              destination  flights  from     hotels   total
-          1.  Riga           60.00  ryanair   80.00  140.00
-          2.  Oslo           50.00  ryanair  100.00  150.00
-          Prices: ryanair as of 0s, wizz as of 10s, hotels as of 0s
-          Traveled: 5 entries of 5 listed, and 0 lookups, in 6 messages
+        Search at 15s: certain, after 20ms
+            destination  flights  from     hotels   total
+        1.  Riga           60.00  ryanair   80.00  140.00
+        2.  Oslo           50.00  ryanair  100.00  150.00
+        Prices: ryanair as of 0s, wizz as of 10s, hotels as of 0s
+        Traveled: 5 entries of 5 listed, and 0 lookups, in 6 messages
 
-          Search at 30s: certain, after 20ms
-              destination  flights  from     hotels   total
-          1.  Riga           65.00  wizz      80.00  145.00
-          2.  Oslo           50.00  ryanair  100.00  150.00
-          Prices: ryanair as of 20s, wizz as of 10s, hotels as of 0s
-          Traveled: 4 entries of 4 listed, and 0 lookups, in 6 messages
+        Search at 30s: certain, after 20ms
+            destination  flights  from     hotels   total
+        1.  Riga           65.00  wizz      80.00  145.00
+        2.  Oslo           50.00  ryanair  100.00  150.00
+        Prices: ryanair as of 20s, wizz as of 10s, hotels as of 0s
+        Traveled: 4 entries of 4 listed, and 0 lookups, in 6 messages
 
-          """,
-      }
+        """,
+    }
   })
 }
 
 test "a silent seller's rivals' offers are shown, and marked" with scenarios {
-  with_lists(() => {
+  on_empty_disk(() => {
     write_two_airlines()
-    expect with_two_airlines("--part flights=ryanair,wizz --silent wizz --deadline 100ms")
+    expect airline_trips("--part flights=ryanair,wizz --silent wizz --deadline 100ms")
       == CommandResult {
         exit_code: 1,
         stdout: """
@@ -513,11 +518,11 @@ test "a silent seller's rivals' offers are shown, and marked" with scenarios {
 }
 
 test "with --part, a trip needs every part and not every list" with scenarios {
-  with_lists(() => {
+  on_empty_disk(() => {
     write_file("ryanair.csv", "destination,price\nOslo,50.00\n")
     write_file("wizz.csv", "destination,price\nRiga,20.00\n")
     write_file("hotels.csv", "destination,price\nRome,70.00\nBaku,60.00\n")
-    expect with_two_airlines("--part flights=ryanair,wizz") == CommandResult {
+    expect airline_trips("--part flights=ryanair,wizz") == CommandResult {
       stdout: """
         Search at 0s: certain, after 20ms
         No destination has every part.
@@ -530,7 +535,7 @@ test "with --part, a trip needs every part and not every list" with scenarios {
 }
 
 test "a bad --part is refused, and the culprit is named" with scenarios {
-  with_lists(() => {
+  on_empty_disk(() => {
     write_two_airlines()
     nodes = "only ryanair, wizz, hotels"
     for (option, problem) in [
@@ -542,30 +547,29 @@ test "a bad --part is refused, and the culprit is named" with scenarios {
       ("flights=", "the part has no nodes"),
       ("flights", "the part has no nodes"),
     ] {
-      expect with_two_airlines("--part {option}") == refusal("--part {option}: {problem}")
+      expect airline_trips("--part {option}") == refusal("--part {option}: {problem}")
     }
 
-    expect with_two_airlines("--part flights=ryanair,wizz --part rooms=hotels,wizz")
+    expect airline_trips("--part flights=ryanair,wizz --part rooms=hotels,wizz")
       == refusal("--part rooms=hotels,wizz: wizz is given twice")
     for options in ["--part hotels=ryanair,wizz", "--part hotels=wizz --part hotels=hotels"] {
-      expect with_two_airlines(options) == refusal("--part: two parts are named hotels")
+      expect airline_trips(options) == refusal("--part: two parts are named hotels")
     }
   })
 }
 
 test "a part may have one seller, and the name of a node that's in a part" with scenarios {
-  with_lists(() => {
+  on_empty_disk(() => {
     write_two_airlines()
-    expect with_two_airlines("--part hotels=wizz,ryanair --part wizz=hotels").stdout.lines()[1..3]
-      == [
-        "    destination  hotels  from       wizz  from     total",
-        "1.  Gdansk        29.99  wizz     107.50  hotels  137.49",
-      ]
+    expect airline_trips("--part hotels=wizz,ryanair --part wizz=hotels").stdout.lines()[1..3] == [
+      "    destination  hotels  from       wizz  from     total",
+      "1.  Gdansk        29.99  wizz     107.50  hotels  137.49",
+    ]
   })
 }
 
 test "the voucher comes off a trip that earns it, in a column of its own" with scenarios {
-  with_lists(() => {
+  on_empty_disk(() => {
     write_file("flights.csv", "destination,price\nGdansk,36.99\nPorto,58.99\n")
     write_file("hotels.csv", "destination,price\nGdansk,107.50\nPorto,160.00\n")
     expect trips("--voucher 50@200") == CommandResult {
@@ -583,7 +587,7 @@ test "the voucher comes off a trip that earns it, in a column of its own" with s
 }
 
 test "trips are ranked by their totals after the voucher, and then by name" with scenarios {
-  with_lists(() => {
+  on_empty_disk(() => {
     write_file("flights.csv", "destination,price\nOslo,40.00\nRiga,40.00\nBaku,30.00\nRome,30.00\n")
     write_file(
       "hotels.csv",
@@ -606,7 +610,7 @@ test "trips are ranked by their totals after the voucher, and then by name" with
 }
 
 test "a voucher can make a trip free" with scenarios {
-  with_lists(() => {
+  on_empty_disk(() => {
     write_file("flights.csv", "destination,price\nOslo,10.00\nRiga,20.00\n")
     write_file("hotels.csv", "destination,price\nOslo,15.50\nRiga,80.00\n")
     expect trips("--voucher 25.5@25.50") == CommandResult {
@@ -624,11 +628,11 @@ test "a voucher can make a trip free" with scenarios {
 }
 
 test "a part is its cheapest offer, even where a dearer one would earn the voucher" with scenarios {
-  with_lists(() => {
+  on_empty_disk(() => {
     write_file("ryanair.csv", "destination,price\nGdansk,51.00\nPorto,70.00\n")
     write_file("wizz.csv", "destination,price\nGdansk,49.00\nPorto,75.00\n")
     write_file("hotels.csv", "destination,price\nGdansk,150.00\nPorto,180.00\n")
-    expect with_two_airlines("--part flights=ryanair,wizz --voucher 50@200") == CommandResult {
+    expect airline_trips("--part flights=ryanair,wizz --voucher 50@200") == CommandResult {
       stdout: """
         Search at 0s: certain, after 20ms
             destination  flights  from     hotels  voucher   total
@@ -643,11 +647,11 @@ test "a part is its cheapest offer, even where a dearer one would earn the vouch
 }
 
 test "a marked total has the voucher taken off, and an unknown one stays unknown" with scenarios {
-  with_lists(() => {
+  on_empty_disk(() => {
     write_file("ryanair.csv", "destination,price\nGdansk,36.99\nPorto,58.99\n")
     write_file("wizz.csv", "destination,price\nGdansk,29.99\nZurich,61.00\n")
     write_file("hotels.csv", "destination,price\nGdansk,107.50\nPorto,210.00\nZurich,300.00\n")
-    expect with_two_airlines(
+    expect airline_trips(
       "--part flights=ryanair,wizz --voucher 50@200 --silent wizz --deadline 100ms"
     )
       == CommandResult {
@@ -668,11 +672,11 @@ test "a marked total has the voucher taken off, and an unknown one stays unknown
 
 test "a marked total earns the voucher by its offers, though a silent seller's would lose it"
     with scenarios {
-  with_lists(() => {
+  on_empty_disk(() => {
     write_file("ryanair.csv", "destination,price\nGdansk,51.00\n")
     write_file("wizz.csv", "destination,price\nGdansk,49.00\n")
     write_file("hotels.csv", "destination,price\nGdansk,150.00\n")
-    result = with_two_airlines("--part flights=ryanair,wizz --voucher 50@200 --silent wizz")
+    result = airline_trips("--part flights=ryanair,wizz --voucher 50@200 --silent wizz")
     expect result.stdout.lines()[2]
       == "1?  Gdansk       <=51.00  ryanair  150.00   -50.00  <=151.00"
   })
@@ -680,7 +684,8 @@ test "a marked total earns the voucher by its offers, though a silent seller's w
 
 test "unknown totals are ordered by the least that they could cost with the voucher"
     with scenarios {
-  with_lists(() => {
+  on_empty_disk(() => {
+    write_file("hotels.csv", three_hotels)
     write_file("flights.csv", "destination,price\nRome,140\nOslo,160\nBaku,199\nApia,201\n")
     expect trips("--voucher 50@200 --silent hotels").stdout.lines()[1..6] == [
       "    destination  flights   hotels  voucher    total",
@@ -736,7 +741,7 @@ const composed_krakow = "Krak\u{f3}w"
 const combining_krakow = "Krako\u{301}w"
 
 test "a trip isn't lost when two lists write its accent differently" with scenarios {
-  with_lists(() => {
+  on_empty_disk(() => {
     write_file("flights.csv", "destination,price\n{composed_krakow},10\nOslo,90\n")
     write_file("hotels.csv", "destination,price\n{combining_krakow},10\nOslo,90\n")
     expect trips("") == CommandResult {
@@ -755,7 +760,7 @@ test "a trip isn't lost when two lists write its accent differently" with scenar
 
 test "names are shown and tied in composed form, and case and missing accents count"
     with scenarios {
-  with_lists(() => {
+  on_empty_disk(() => {
     write_file("flights.csv", "destination,price\nE\u{301}vora,30\nFaro,20\nParis,1\nKrakow,1\n")
     write_file(
       "hotels.csv",
@@ -776,39 +781,38 @@ test "names are shown and tied in composed form, and case and missing accents co
 }
 
 test "either spelling of an accent changes or withdraws a price" with scenarios {
-  with_lists(() => {
+  on_empty_disk(() => {
     write_file("ryanair.csv", "destination,price\n{composed_krakow},40\n")
     changes = "{composed_krakow},25,10s\n{combining_krakow},,20s\n"
     write_file("wizz.csv", "destination,price,as_of\n{combining_krakow},30,\n{changes}")
     write_file("hotels.csv", "destination,price\n{composed_krakow},100\n")
-    expect with_two_airlines("--part flights=ryanair,wizz --at 0s --at 10s --at 20s")
-      == CommandResult {
-        stdout: """
-          Search at 0s: certain, after 20ms
-              destination  flights  from  hotels   total
-          1.  Krak\u{f3}w         30.00  wizz  100.00  130.00
-          Prices: ryanair as of 0s, wizz as of 0s, hotels as of 0s
-          Traveled: 3 entries of 3 listed, and 0 lookups, in 6 messages
+    expect airline_trips("--part flights=ryanair,wizz --at 0s --at 10s --at 20s") == CommandResult {
+      stdout: """
+        Search at 0s: certain, after 20ms
+            destination  flights  from  hotels   total
+        1.  Krak\u{f3}w         30.00  wizz  100.00  130.00
+        Prices: ryanair as of 0s, wizz as of 0s, hotels as of 0s
+        Traveled: 3 entries of 3 listed, and 0 lookups, in 6 messages
 
-          Search at 10s: certain, after 20ms
-              destination  flights  from  hotels   total
-          1.  Krak\u{f3}w         25.00  wizz  100.00  125.00
-          Prices: ryanair as of 0s, wizz as of 10s, hotels as of 0s
-          Traveled: 3 entries of 3 listed, and 0 lookups, in 6 messages
+        Search at 10s: certain, after 20ms
+            destination  flights  from  hotels   total
+        1.  Krak\u{f3}w         25.00  wizz  100.00  125.00
+        Prices: ryanair as of 0s, wizz as of 10s, hotels as of 0s
+        Traveled: 3 entries of 3 listed, and 0 lookups, in 6 messages
 
-          Search at 20s: certain, after 20ms
-              destination  flights  from     hotels   total
-          1.  Krak\u{f3}w         40.00  ryanair  100.00  140.00
-          Prices: ryanair as of 0s, wizz as of 20s, hotels as of 0s
-          Traveled: 2 entries of 2 listed, and 0 lookups, in 6 messages
+        Search at 20s: certain, after 20ms
+            destination  flights  from     hotels   total
+        1.  Krak\u{f3}w         40.00  ryanair  100.00  140.00
+        Prices: ryanair as of 0s, wizz as of 20s, hotels as of 0s
+        Traveled: 2 entries of 2 listed, and 0 lookups, in 6 messages
 
-          """,
-      }
+        """,
+    }
   })
 }
 
 test "both spellings of an accent at one time are a repeated price" with scenarios {
-  with_lists(() => {
+  on_empty_disk(() => {
     for as_of in ["", "10s"] {
       rows = "{composed_krakow},10,{as_of}\n{combining_krakow},12,{as_of}\n"
       expect search_one_list("destination,price,as_of\n{rows}", "")
@@ -833,7 +837,7 @@ test "a price with a dot for thousands is refused, in a list or a voucher" with 
 }
 
 test "an amount with more or fewer digits after its point, or an exponent, is read" with scenarios {
-  with_lists(() => {
+  on_empty_disk(() => {
     list = "destination,price\nTokyo,1.5e3\nLima,1500\nRiga,1.5000\nOslo,1.50\n"
     expect search_one_list(list, "") == CommandResult {
       stdout: """
@@ -851,11 +855,8 @@ test "an amount with more or fewer digits after its point, or an exponent, is re
   })
 }
 
-const two_flights = "destination,price\nBaku,100\nOslo,110.50\n"
-const two_hotels = "destination,price\nOslo,10.25\nBaku,50\n"
-
 test "a search that hears nothing says so, and counts its requests" with scenarios {
-  with_lists(() => {
+  on_empty_disk(() => {
     write_file("flights.csv", two_flights)
     write_file("hotels.csv", two_hotels)
     expect trips("--loss 100 --deadline 400ms") == CommandResult {
@@ -872,7 +873,7 @@ test "a search that hears nothing says so, and counts its requests" with scenari
 }
 
 test "a silent node isn't asked again if the deadline comes before the retry" with scenarios {
-  with_lists(() => {
+  on_empty_disk(() => {
     write_file("flights.csv", two_flights)
     write_file("hotels.csv", two_hotels)
     expect trips("--silent hotels --deadline 100ms") == CommandResult {
@@ -891,7 +892,7 @@ test "a silent node isn't asked again if the deadline comes before the retry" wi
 }
 
 test "an empty list makes it certain that there's no trip, even with a silent node" with scenarios {
-  with_lists(() => {
+  on_empty_disk(() => {
     write_file("flights.csv", "destination,price\n")
     write_file("hotels.csv", two_hotels)
     expect trips("--silent hotels") == CommandResult {
@@ -907,7 +908,7 @@ test "an empty list makes it certain that there's no trip, even with a silent no
 }
 
 test "nodes whose files have the same name go by their paths" with scenarios {
-  with_lists(() => {
+  on_empty_disk(() => {
     write_file("air/prices.csv", two_flights)
     write_file("inn/prices.csv", two_hotels)
     expect run_command("air/prices.csv inn/prices.csv --repeat 100 --max-delay 10ms")
@@ -926,7 +927,7 @@ test "nodes whose files have the same name go by their paths" with scenarios {
 }
 
 test "the search reads on to a dearer trip that wins by the voucher" with scenarios {
-  with_lists(() => {
+  on_empty_disk(() => {
     write_file("flights.csv", "destination,price\nBaku,40\nOslo,60\nRiga,70\n")
     write_file("hotels.csv", "destination,price\nBaku,120\nOslo,130\nRiga,135\n")
     expect trips("--top 1 --voucher 50@200") == CommandResult {
@@ -943,7 +944,7 @@ test "the search reads on to a dearer trip that wins by the voucher" with scenar
 }
 
 test "searches are printed in the order of --at, and not of their times" with scenarios {
-  with_lists(() => {
+  on_empty_disk(() => {
     write_file("flights.csv", "destination,price\nBaku,100\nOslo,110\n")
     write_file("hotels.csv", "destination,price,as_of\nBaku,10,\nOslo,50,\nOslo,5,1s\n")
     expect trips("--top 1 --deadline 30ms --at 2s --at 0s") == CommandResult {

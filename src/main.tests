@@ -1,4 +1,5 @@
-// These tests run the real main on a simulated machine.
+// These tests run the real main on a simulated machine. This file has the helpers for that, and the
+// tests of the options. main_tests/ has the rest, by subject.
 import server/scenarios { CommandResult, read_file, run_command, write_file }
 import ./input/list_file
 import ./simulation { Source }
@@ -34,66 +35,81 @@ pub fn refusal(message: Str) -> CommandResult {
   CommandResult { exit_code: 2, stderr: "trips: {message}\n" }
 }
 
-test "it prints the ranking, its certainty and the traffic" with scenarios {
-  with_lists(() => {
-    expect trips("--top 2") == CommandResult {
-      stdout: """
-        Search at 0s: certain, after 20ms
-            destination  flights  hotels   total
-        1.  Oslo          110.50   10.25  120.75
-        2.  Baku          100.00   50.00  150.00
-        Prices: flights as of 0s, hotels as of 0s
-        Traveled: 4 entries of 7 listed, and 0 lookups, in 4 messages
+// What the command should print for this setup, without its options having been read.
+fn simulated(setup: Setup) -> Text {
+  names: List<Text> = ["flights", "hotels"]
+  var sources = List<Source>()
+  for name in names {
+    text = read_file("{name}.csv") else panic("the scene has both lists")
+    sources.push(Source { feed: list_file.parse(text) })
+  }
 
-        """,
-    }
-  })
+  simulate_searches(sources, setup).map(run => report(run, names)).join("\n")
 }
 
-test "a silent node's prices, and so the totals, are unknown" with scenarios {
-  with_lists(() => {
-    expect trips("--top 2 --silent hotels --deadline 200ms") == CommandResult {
-      exit_code: 1,
-      stdout: """
-        Search at 0s: NOT CERTAIN at the 200ms deadline, with 0 places settled
-            destination  flights   hotels    total
-        1?  Baku          100.00  unknown  unknown
-        2?  Oslo          110.50  unknown  unknown
-        Prices: flights as of 0s, hotels silent
-        Traveled: 2 entries of 7 listed, and 0 lookups, in 4 messages
-
-        """,
-    }
-  })
-}
-
-test "a short deadline keeps the places that were settled" with scenarios {
+test "with no options, one search ranks ten trips in 5s, on a network that only delays"
+    with scenarios {
   on_empty_disk(() => {
-    write_file("flights.csv", four_flights)
-    write_file("hotels.csv", "destination,price\nOslo,10.25\nRome,20\nBaku,50\n")
-    expect trips("--top 2 --deadline 30ms") == CommandResult {
-      exit_code: 1,
-      stdout: """
-        Search at 0s: NOT CERTAIN at the 30ms deadline, with 1 place settled
-            destination  flights   hotels    total
-        1.  Oslo          110.50    10.25   120.75
-        2?  Baku          100.00  unknown  unknown
-        Prices: flights as of 0s, hotels as of 0s
-        Traveled: 6 entries of 7 listed, and 2 lookups, in 8 messages
+    rows = List.filled_by(11, place => "d{place},{place}\n").join("")
+    for name in ["flights", "hotels"] { write_file("{name}.csv", "destination,price\n{rows}") }
 
-        """,
+    usual = Setup {
+      starts: [0s],
+      terms: Terms { top: 10, deadline: 5s, retry: 150ms },
+      conditions: Conditions { min_delay: 10ms, max_delay: 50ms },
+    }
+
+    expect run_command("flights.csv hotels.csv").stdout == simulated(usual)
+    expect run_command("flights.csv hotels.csv --loss 100").stdout
+      == simulated(Setup { ..usual, conditions: Conditions { ..usual.conditions, loss: 100 } })
+  })
+}
+
+test "each option reaches the simulation as it was given" with scenarios {
+  with_lists(() => {
+    for seed in -2..3 {
+      search = "--top 1 --at 7ms --at 3ms --deadline 400ms --retry 45ms"
+      network = "--loss 35 --repeat 60 --min-delay 4ms --max-delay 33ms --seed={seed}"
+      expect run_command("flights.csv hotels.csv {search} {network}").stdout == simulated(Setup {
+        starts: [7ms, 3ms],
+        terms: Terms { top: 1, deadline: 400ms, retry: 45ms },
+        conditions: Conditions { loss: 35, repeat: 60, min_delay: 4ms, max_delay: 33ms, seed },
+      })
     }
   })
 }
 
-test "no trips, and no news of any, are told apart" with scenarios {
+test "with --repeat, requests arrive twice and are answered twice" with scenarios {
   with_lists(() => {
-    unheard = trips("--loss 100")
-    expect unheard.exit_code == 1 and unheard.stdout.contains("No trip was found in time.")
+    expect trips("--top 2 --repeat 100").stdout.lines().last()
+      == "Traveled: 8 entries of 7 listed, and 0 lookups, in 6 messages"
+  })
+}
 
-    write_file("hotels.csv", "destination,price\nNuuk,1\n")
-    disjoint = trips("")
-    expect disjoint.exit_code == 0 and disjoint.stdout.contains("No destination is in every list.")
+test "the same --seed gives the same run, and others give other runs" with scenarios {
+  with_lists(() => {
+    runs = List.filled_by(6, turn => run_command("flights.csv hotels.csv --seed {turn / 2}").stdout)
+    expect runs[0] == runs[1] and runs[2] == runs[3] and runs[4] == runs[5]
+    expect Set.of(runs).size == 3
+  })
+}
+
+test "nodes whose files have the same name go by their paths" with scenarios {
+  on_empty_disk(() => {
+    write_file("air/prices.csv", two_flights)
+    write_file("inn/prices.csv", two_hotels)
+    expect run_command("air/prices.csv inn/prices.csv --repeat 100 --max-delay 10ms")
+      == CommandResult {
+        stdout: """
+          Search at 0s: certain, after 20ms
+              destination  air/prices.csv  inn/prices.csv   total
+          1.  Oslo                 110.50           10.25  120.75
+          2.  Baku                 100.00           50.00  150.00
+          Prices: air/prices.csv as of 0s, inn/prices.csv as of 0s
+          Traveled: 8 entries of 4 listed, and 0 lookups, in 6 messages
+
+          """,
+      }
   })
 }
 
@@ -117,183 +133,5 @@ test "a search that would outlast the simulated clock is refused" with scenarios
   with_lists(() => {
     expect trips("--at 0s --at 320255973h --deadline 2h --loss 100").exit_code == 2
     expect trips("--at 320255973h --deadline 30m --loss 100").stdout.contains("the 1800s deadline")
-  })
-}
-
-test "it exits with 0 only if every search is certain" with scenarios {
-  on_empty_disk(() => {
-    write_file("flights.csv", four_flights)
-
-    // From 1s on, the cheapest flight and hotel differ, and there's no time to look them up.
-    write_file("hotels.csv", "destination,price,as_of\nBaku,10,\nOslo,50,\nOslo,5,1s\n")
-    for (starts, verdicts, exit_code) in [
-      ("--at 0s --at 500ms", "certain certain", 0),
-      ("--at 0s --at 2s", "certain NOT", 1),
-      ("--at 2s --at 0s", "NOT certain", 1),
-      ("--at 0s --at 2s --at 500ms", "certain NOT certain", 1),
-      ("--at 2s --at 3s", "NOT NOT", 1),
-    ] {
-      result = trips("--top 1 --deadline 30ms {starts}")
-      headings = result.stdout.lines().filter(line => line.starts_with("Search at"))
-      expect headings
-          .map(line => if line.contains("NOT CERTAIN") { "NOT" } else { "certain" })
-          .join(" ")
-        == verdicts
-      expect result.exit_code == exit_code
-    }
-  })
-}
-
-test "with --repeat, requests arrive twice and are answered twice" with scenarios {
-  with_lists(() => {
-    expect trips("--top 2 --repeat 100").stdout.lines().last()
-      == "Traveled: 8 entries of 7 listed, and 0 lookups, in 6 messages"
-  })
-}
-
-test "the same --seed gives the same run, and others give other runs" with scenarios {
-  with_lists(() => {
-    runs = List.filled_by(6, turn => run_command("flights.csv hotels.csv --seed {turn / 2}").stdout)
-    expect runs[0] == runs[1] and runs[2] == runs[3] and runs[4] == runs[5]
-    expect Set.of(runs).size == 3
-  })
-}
-
-// What the command should print for this setup, without its options having been read.
-fn simulated(setup: Setup) -> Text {
-  names: List<Text> = ["flights", "hotels"]
-  var sources = List<Source>()
-  for name in names {
-    text = read_file("{name}.csv") else panic("the scene has both lists")
-    sources.push(Source { feed: list_file.parse(text) })
-  }
-
-  simulate_searches(sources, setup).map(run => report(run, names)).join("\n")
-}
-
-test "each option reaches the simulation as it was given" with scenarios {
-  with_lists(() => {
-    for seed in -2..3 {
-      search = "--top 1 --at 7ms --at 3ms --deadline 400ms --retry 45ms"
-      network = "--loss 35 --repeat 60 --min-delay 4ms --max-delay 33ms --seed={seed}"
-      expect run_command("flights.csv hotels.csv {search} {network}").stdout == simulated(Setup {
-        starts: [7ms, 3ms],
-        terms: Terms { top: 1, deadline: 400ms, retry: 45ms },
-        conditions: Conditions { loss: 35, repeat: 60, min_delay: 4ms, max_delay: 33ms, seed },
-      })
-    }
-  })
-}
-
-test "with no options, one search ranks ten trips in 5s, on a network that only delays"
-    with scenarios {
-  on_empty_disk(() => {
-    rows = List.filled_by(11, place => "d{place},{place}\n").join("")
-    for name in ["flights", "hotels"] { write_file("{name}.csv", "destination,price\n{rows}") }
-
-    usual = Setup {
-      starts: [0s],
-      terms: Terms { top: 10, deadline: 5s, retry: 150ms },
-      conditions: Conditions { min_delay: 10ms, max_delay: 50ms },
-    }
-
-    expect run_command("flights.csv hotels.csv").stdout == simulated(usual)
-    expect run_command("flights.csv hotels.csv --loss 100").stdout
-      == simulated(Setup { ..usual, conditions: Conditions { ..usual.conditions, loss: 100 } })
-  })
-}
-
-test "a search that hears nothing says so, and counts its requests" with scenarios {
-  on_empty_disk(() => {
-    write_file("flights.csv", two_flights)
-    write_file("hotels.csv", two_hotels)
-    expect trips("--loss 100 --deadline 400ms") == CommandResult {
-      exit_code: 1,
-      stdout: """
-        Search at 0s: NOT CERTAIN at the 400ms deadline, with 0 places settled
-        No trip was found in time.
-        Prices: flights silent, hotels silent
-        Traveled: 0 entries of 4 listed, and 0 lookups, in 6 messages
-
-        """,
-    }
-  })
-}
-
-test "a silent node isn't asked again if the deadline comes before the retry" with scenarios {
-  on_empty_disk(() => {
-    write_file("flights.csv", two_flights)
-    write_file("hotels.csv", two_hotels)
-    expect trips("--silent hotels --deadline 100ms") == CommandResult {
-      exit_code: 1,
-      stdout: """
-        Search at 0s: NOT CERTAIN at the 100ms deadline, with 0 places settled
-            destination  flights   hotels    total
-        1?  Baku          100.00  unknown  unknown
-        2?  Oslo          110.50  unknown  unknown
-        Prices: flights as of 0s, hotels silent
-        Traveled: 2 entries of 4 listed, and 0 lookups, in 3 messages
-
-        """,
-    }
-  })
-}
-
-test "an empty list makes it certain that there's no trip, even with a silent node" with scenarios {
-  on_empty_disk(() => {
-    write_file("flights.csv", "destination,price\n")
-    write_file("hotels.csv", two_hotels)
-    expect trips("--silent hotels") == CommandResult {
-      stdout: """
-        Search at 0s: certain, after 150ms
-        No destination is in every list.
-        Prices: flights as of 0s, hotels silent
-        Traveled: 0 entries of 2 listed, and 0 lookups, in 3 messages
-
-        """,
-    }
-  })
-}
-
-test "nodes whose files have the same name go by their paths" with scenarios {
-  on_empty_disk(() => {
-    write_file("air/prices.csv", two_flights)
-    write_file("inn/prices.csv", two_hotels)
-    expect run_command("air/prices.csv inn/prices.csv --repeat 100 --max-delay 10ms")
-      == CommandResult {
-        stdout: """
-          Search at 0s: certain, after 20ms
-              destination  air/prices.csv  inn/prices.csv   total
-          1.  Oslo                 110.50           10.25  120.75
-          2.  Baku                 100.00           50.00  150.00
-          Prices: air/prices.csv as of 0s, inn/prices.csv as of 0s
-          Traveled: 8 entries of 4 listed, and 0 lookups, in 6 messages
-
-          """,
-      }
-  })
-}
-
-test "searches are printed in the order of --at, and not of their times" with scenarios {
-  on_empty_disk(() => {
-    write_file("flights.csv", "destination,price\nBaku,100\nOslo,110\n")
-    write_file("hotels.csv", "destination,price,as_of\nBaku,10,\nOslo,50,\nOslo,5,1s\n")
-    expect trips("--top 1 --deadline 30ms --at 2s --at 0s") == CommandResult {
-      exit_code: 1,
-      stdout: """
-        Search at 2s: NOT CERTAIN at the 30ms deadline, with 0 places settled
-            destination  flights   hotels    total
-        1?  Baku          100.00  unknown  unknown
-        Prices: flights as of 0s, hotels as of 1s
-        Traveled: 4 entries of 4 listed, and 2 lookups, in 8 messages
-
-        Search at 0s: certain, after 20ms
-            destination  flights  hotels   total
-        1.  Baku          100.00   10.00  110.00
-        Prices: flights as of 0s, hotels as of 0s
-        Traveled: 2 entries of 4 listed, and 0 lookups, in 4 messages
-
-        """,
-    }
   })
 }

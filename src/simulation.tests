@@ -273,7 +273,7 @@ test "overlapping searches each add up one version of each list, while the price
   }
 }
 
-test "a node doesn't drop the version that's being read for one that nobody has read" {
+test "a search keeps its version, though a price changes between any two of its requests" {
   hotels = list_of("a 90, b 80, c 70, d 10, e 5")
   flights = list_of("a 1, b 2, c 3, d 40, e 90")
 
@@ -292,7 +292,7 @@ test "a node doesn't drop the version that's being read for one that nobody has 
 
 type BriefDelay = Int where 1 <= it <= 100
 
-test "no change of prices makes a lone search start again" (
+test "a lone search is exact for the versions that it first reached, however fast prices change" (
   histories: [SmallWorld; 3],
   top: FewPlaces,
   delay: BriefDelay,

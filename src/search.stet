@@ -180,6 +180,14 @@ pub fn Search.step(edit self, now: Duration) -> List<Request> {
       )
   }
 
+  // A retry asks just what planning again would, even if it reuses the last plan.
+  claim if old @stage is :asking(views, requests) and not result.is_empty() {
+    plan(views, @parts, @terms.voucher, @terms.top, requests.overdue_pages()) is some(questions)
+      and @stage is :asking(_, sent)
+      and are_requests_for(sent.unanswered, questions)
+      and identical(result, sent.unanswered.values())
+  }
+
   // Waiting costs nothing: if it has no news, it doesn't look at the trips again.
   claim if now < @started + @terms.deadline
       and old @stage is :asking(_, requests)

@@ -26,8 +26,8 @@
      its way is still answered if the cutoff falls.
    - A lookup is judged by all that's known of its trip's other parts. The trip that sets the cutoff
      may fetch an offer that only ties with it, to settle the seller.
-   - A page is judged by the other parts' thresholds alone. So it may repeat an entry that was looked
-     up, or carry one whose trip another node's price has ruled out.
+   - A page is judged by the other parts' thresholds alone. So it may repeat an entry that was
+     looked up, or carry one whose trip another node's price has ruled out.
    - A price isn't too high if a higher one could earn the voucher and beat the cutoff, even if it
      leaves its own trip short of the minimum spend. A lookup for a trip whose offers already add up
      to less than that is judged without the voucher.
@@ -79,7 +79,7 @@
   at one time, or two columns with the same heading, even one that isn't used.
 - A price's only separator is the decimal point. Any that ends in a point and three digits is
   refused, even one that can't mean thousands, such as 0.500 or 1234.500.
-- Spaces at either end of a destination's name or an amount don't count, in a list or in `--voucher`.
+- Spaces at either end of a destination's name or an amount don't count, in a list or a voucher.
 - In the heading `as_of`, any Unicode space is a space, and U+2010 and U+2011 are hyphens too.
 
 ### The command line

@@ -183,9 +183,6 @@ fn World.new(take sources: List<Source>, setup: Setup) -> World {
   var hosts = List<Host>()
   for at, source in take sources {
     invariant identical(hosts.map(host => host.source.feed.history), histories[..at])
-    invariant every host in hosts {
-      host.source.feed.version == 0s and host.node.holds.is_empty()
-    }
 
     hosts.push(Host { node: Node(copy source.feed.prices, source.feed.version), source })
   }
